@@ -1,0 +1,129 @@
+// Shares money among households, and shares again whatever would take one above the cap. Amounts
+// are in cents.
+import ./rounding { is_rounded, round_to_total }
+import ./shares { Rate, Stake, all_due, cost, due }
+
+// Everyone with any weight has reached the cap, and this much is still unspent.
+pub data Unspent { cents: Int }
+
+// `amounts` has a list for each household, with an amount for each member.
+pub data Sharing { rate: Rate, amounts: List<List<Int>> }
+
+pub spec fn floors_of(household: [Stake]) -> Int { household.sum(stake => stake.floor) }
+
+// What a household is due at this rate, as a numerator over `rate.per`.
+pub spec fn capped_due(household: [Stake], rate: Rate, cap: Int) -> Int {
+  min(all_due(household, rate), cap * rate.per)
+}
+
+// The weights must add up to an Int.
+pub fn share(total: Int, households: [List<Stake>], cap: Int) -> Sharing fails Unspent {
+  proved require cap >= 0 and every household in households { floors_of(household) <= cap }
+  proved require households.sum(household => floors_of(household)) <= total
+  claim if succeeds {
+    result.amounts.size == households.size and result.amounts.sum(paid => paid.sum()) == total
+  }
+
+  claim if succeeds {
+    every h, paid in result.amounts { is_fair(paid, households[h], result.rate, cap) }
+  }
+
+  rate = common_rate(total, households, cap)
+
+  // Households are rounded before their members, or two members' odd cents could pass the cap.
+  exact = households.map(household => capped_cost(household, rate, cap))
+  prove every household in households { all_due(household, rate) >= 0 } by {
+    shares.floors_are_due(household, rate)
+  }
+
+  totals = round_to_total(total, exact, rate.per)
+
+  var amounts = List<List<Int>>()
+  for h, household in households {
+    invariant amounts.size == h and amounts.sum(paid => paid.sum()) == totals[..h].sum()
+    invariant every i, paid in amounts { is_fair(paid, households[i], rate, cap) }
+
+    amounts.push(split_household(totals[h], household, rate, cap))
+  }
+
+  Sharing { rate, amounts }
+}
+
+// A household is paid at the common rate, to within a cent, unless that would pass the cap. Then it
+// gets just the cap. Either way, no member falls below their floor.
+pub spec fn is_fair(paid: [Int], household: [Stake], rate: Rate, cap: Int) -> Bool {
+  if paid.size != household.size or paid.sum() > cap { return false }
+  if any i, cents in paid { cents < household[i].floor } { return false }
+  if all_due(household, rate) > cap * rate.per { return paid.sum() == cap }
+  every i, cents in paid { is_rounded(cents, due(household[i], rate), rate.per) }
+}
+
+pub fn is_over_cap(household: [Stake], rate: Rate, cap: Int) -> Bool {
+  cost(household, rate) > i128(cap) * rate.per
+}
+
+fn capped_cost(household: [Stake], rate: Rate, cap: Int) -> i128 {
+  claim result == capped_due(household, rate, cap)
+
+  min(cost(household, rate), i128(cap) * rate.per)
+}
+
+// Finds the rate at which the households take exactly `total`. Each round raises the rate and
+// brings more of them to the cap, so the search ends within a round for each household.
+fn common_rate(total: Int, households: [List<Stake>], cap: Int) -> Rate fails Unspent {
+  proved require cap >= 0 and households.sum(household => floors_of(household)) <= total
+  claim if succeeds {
+    households.sum(household => capped_due(household, result, cap)) == total * result.per
+  }
+
+  var rate = shares.zero_rate
+  prove every household in households { all_due(household, rate) == floors_of(household) } by {
+    shares.floors_are_due(household, rate)
+  }
+
+  while households.sum(household => capped_cost(household, rate, cap)) < i128(total) * rate.per {
+    invariant households.sum(household => capped_due(household, rate, cap)) <= total * rate.per
+
+    rate = share_again(total, households, cap, rate)
+  }
+
+  rate
+}
+
+// Gives just the cap to the households that pass it at `too_low`, and returns the rate at which the
+// others take the rest.
+fn share_again(total: Int, households: [List<Stake>], cap: Int, too_low: Rate) -> Rate
+    fails Unspent {
+  proved require households.sum(each => capped_due(each, too_low, cap)) < total * too_low.per
+  claim if succeeds {
+    households.sum(each => capped_due(each, result, cap)) <= total * result.per
+  }
+
+  var rest = total, others = List<Stake>()
+  for h, household in households {
+    invariant households[..h].sum(each => capped_due(each, too_low, cap))
+      == (total - rest) * too_low.per + all_due(others, too_low)
+    invariant every rate: Rate {
+      households[..h].sum(each => capped_due(each, rate, cap))
+        <= (total - rest) * rate.per + all_due(others, rate)
+    }
+
+    if is_over_cap(household, too_low, cap) { rest -= cap } else { others.extend(household) }
+  }
+
+  proof shares.floors_are_due(others, too_low)
+  if others.all(stake => stake.weight == 0) { fail Unspent { cents: rest - shares.floors(others) } }
+  shares.rate_for(rest, others)
+}
+
+// Divides a household's total among its members. One that's held to the cap has a lower rate of its
+// own.
+fn split_household(total: Int, household: [Stake], common: Rate, cap: Int) -> List<Int> {
+  proved require floors_of(household) <= cap
+  proved require is_rounded(total, capped_due(household, common, cap), common.per)
+  claim result.sum() == total and is_fair(result, household, common, cap)
+
+  proof shares.floors_are_due(household, common)
+  rate = if is_over_cap(household, common, cap) { shares.rate_for(cap, household) } else { common }
+  round_to_total(total, household.map(stake => stake.share(rate)), rate.per)
+}
