@@ -1,0 +1,156 @@
+// The order in which the fund is spent: expenses, then minimums, and then hardship. Amounts are in
+// cents.
+import ./caps
+import ./expenses { Cents, is_no_more, least_for, total_of }
+import ./shares { Rate, Stake }
+
+pub data Terms { fund: Cents, minimum: Cents, cap: Cents }
+
+// What one tenant has shown. Only the proportions between hardships matter.
+pub data Loss { expenses: Cents, hardship: Int } where hardship >= 0
+
+// What one tenant receives. `repaid` is the part of `total` that repays their expenses.
+pub data Portion { repaid: Cents, total: Cents } where repaid <= total
+
+// `rate` is what hardship earns in a household that's under the cap.
+pub data Allocation { rate: Rate, households: List<List<Portion>> }
+
+// Only `left` remains after expenses, and it takes `needed` to raise everyone to the minimum.
+pub data Unaffordable { needed: Int, left: Int }
+
+pub spec fn household_total(portions: [Portion]) -> Int { portions.sum(portion => portion.total) }
+
+pub spec fn keeps_terms(portions: [Portion], losses: [Loss], terms: Terms) -> Bool {
+  if portions.size != losses.size or household_total(portions) > terms.cap { return false }
+  every i, portion in portions {
+    portion.total >= terms.minimum and portion.repaid <= losses[i].expenses
+  }
+}
+
+pub spec fn repaid_of(portions: [Portion]) -> [Cents] { portions.map(portion => portion.repaid) }
+
+// Only a household whose expenses and minimums pass the cap is excused.
+pub spec fn is_in_full(repaid: [Cents], losses: [Loss], terms: Terms) -> Bool {
+  owed = losses.map(loss => loss.expenses)
+  repaid == owed or least_for(owed, terms.minimum) > terms.cap
+}
+
+// The hardships must add up to an Int, and so must the expenses and minimums.
+pub fn allocate(terms: Terms, households: [List<Loss>]) -> Allocation
+    fails Unaffordable | caps.Unspent {
+  proved require every losses in households { losses.size * terms.minimum <= terms.cap }
+  claim if succeeds {
+    result.households.size == households.size
+      and result.households.sum(portions => household_total(portions)) == terms.fund
+  }
+
+  claim if succeeds {
+    every h, portions in result.households { keeps_terms(portions, households[h], terms) }
+  }
+
+  // Expenses come first: they're repaid in full, or else they take the whole fund.
+  claim if succeeds {
+    spec paid_back = result.households.map(portions => repaid_of(portions))
+    total_of(paid_back) == terms.fund
+      or every h, each in paid_back { is_in_full(each, households[h], terms) }
+  }
+
+  repaid = repay(terms, households)
+  stakes = set_floors(terms, households, repaid)
+  sharing = caps.share(terms.fund, stakes, terms.cap)
+
+  var portions = List<List<Portion>>()
+  for h, totals in sharing.amounts {
+    invariant portions.size == h
+    invariant portions.sum(each => household_total(each))
+      == sharing.amounts[..h].sum(each => each.sum())
+    invariant every i, each in portions { keeps_terms(each, households[i], terms) }
+    invariant every i, each in portions { repaid_of(each) == repaid[i] }
+
+    portions.push(itemize(repaid[h], totals))
+  }
+
+  prove portions.map(each => repaid_of(each)) == repaid
+  Allocation { rate: sharing.rate, households: portions }
+}
+
+fn repay(terms: Terms, households: [List<Loss>]) -> List<List<Cents>> {
+  proved require every losses in households { losses.size * terms.minimum <= terms.cap }
+  claim result.size == households.size
+  claim every h, repaid in result {
+    is_no_more(repaid, households[h].map(loss => loss.expenses))
+      and least_for(repaid, terms.minimum) <= terms.cap
+  }
+
+  claim total_of(result) == terms.fund
+    or every h, repaid in result { is_in_full(repaid, households[h], terms) }
+
+  allowed = households.map(losses => {
+    expenses.within_cap(losses.map(loss => loss.expenses), terms.minimum, terms.cap)
+  })
+
+  expenses.within_fund(allowed, terms.fund)
+}
+
+// Nobody's total may fall below their repaid expenses or the minimum.
+fn set_floors(terms: Terms, households: [List<Loss>], repaid: [List<Cents>]) -> List<List<Stake>>
+    fails Unaffordable {
+  proved require repaid.size == households.size
+  proved require every h, each in repaid { each.size == households[h].size }
+  claim fails == (repaid.sum(each => least_for(each, terms.minimum)) > terms.fund)
+  claim if succeeds {
+    result.size == households.size and result.sum(each => caps.floors_of(each)) <= terms.fund
+  }
+
+  claim if succeeds {
+    every h, each in result { has_floors(each, repaid[h], terms.minimum) }
+  }
+
+  var stakes = List<List<Stake>>(), least = 0
+  for h, losses in households {
+    invariant stakes.size == h and least == stakes.sum(each => caps.floors_of(each))
+    invariant least == repaid[..h].sum(each => least_for(each, terms.minimum))
+    invariant every i, each in stakes { has_floors(each, repaid[i], terms.minimum) }
+
+    household = stakes_of(losses, repaid[h], terms.minimum)
+    least += shares.floors(household)
+    stakes.push(household)
+  }
+
+  if least > terms.fund {
+    spent = repaid.sum(each => each.sum())
+    fail Unaffordable { needed: least - spent, left: terms.fund - spent }
+  }
+
+  stakes
+}
+
+spec fn has_floors(stakes: [Stake], repaid: [Cents], minimum: Int) -> Bool {
+  stakes.size == repaid.size
+    and caps.floors_of(stakes) == least_for(repaid, minimum)
+    and every i, stake in stakes { stake.floor == max(repaid[i], minimum) }
+}
+
+fn stakes_of(losses: [Loss], repaid: [Cents], minimum: Cents) -> List<Stake> {
+  proved require repaid.size == losses.size
+  claim has_floors(result, repaid, minimum)
+
+  var stakes = List<Stake>()
+  for i, cents in repaid {
+    invariant has_floors(stakes, repaid[..i], minimum)
+
+    stakes.push(Stake { base: cents, floor: max(cents, minimum), weight: losses[i].hardship })
+  }
+
+  stakes
+}
+
+fn itemize(repaid: [Cents], totals: [Int]) -> List<Portion> {
+  proved require repaid.size == totals.size and every i, total in totals { repaid[i] <= total }
+  claim result.size == totals.size and household_total(result) == totals.sum()
+  claim every i, portion in result { portion.repaid == repaid[i] and portion.total == totals[i] }
+
+  var portions = List<Portion>()
+  for i, total in totals { portions.push(Portion { repaid: repaid[i], total }) }
+  portions
+}
