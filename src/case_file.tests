@@ -1,0 +1,53 @@
+const example: [u8] = embed "../examples/alder-street.json"
+
+// Returns the complaint about the example, after one edit.
+fn complaint(before: Str, after: Str) -> Text {
+  _ = parse(example.replace(before, after)) catch e { return "{e.path} {e.reason}" }
+  "none"
+}
+
+test "the example is read exactly" {
+  case = parse(example)
+  expect case.plan.fund == 30000
+  expect case.outages.size == 4
+  expect case.claims.map(each => each.contested) == [false, false, false, true, false, false]
+  expect case.claims[0].tenancies[0].to is none
+  expect case.claims[5].expenses[1].amount == 64.20
+}
+
+test "a misspelled field is refused" {
+  expect complaint(`"contested"`, `"contestd"`).contains("contestd isn't allowed here")
+}
+
+test "an amount is a whole number of cents, and not negative" {
+  expect complaint("64.20", "-64.20") == "claims[5].expenses[1].amount can't be negative"
+  expect complaint("64.20", "64.205").ends_with("must have at most 2 digits after the point")
+}
+
+test "dates have to exist, and be in order" {
+  expect complaint("2025-02-28", "2025-02-29").starts_with("outages[0].to must be a date")
+  expect complaint("2025-02-28", "2024-02-28") == "outages[0] ends before it begins"
+  expect complaint("2025-12-31", "2024-12-31") == "plan ends before it begins"
+  expect complaint("2023-09-01", "2026-09-01") == "claims[2].tenancies[0] ends before it begins"
+}
+
+test "losing both heat and water never earns less than losing one" {
+  expect complaint(": 15", ": 10") == "none"
+  expect complaint(": 15", ": 9").ends_with("can't be less than no_heat or no_water")
+}
+
+test "an outage names an apartment" {
+  expect complaint(`["3C"]`, "[]") == "outages[3].apartments can't be empty"
+}
+
+test "a name is one visible line" {
+  expect complaint("Sam Okafor", each(" ", `\u00a0`, `\u200b`, `Sam\fOkafor`, `Sam\nOkafor`))
+    == "claims[4].tenant must be one line of text, and not blank"
+  expect complaint("Sam Okafor", `علی\u200cرضا`) == "none"
+}
+
+test key_of {
+  "  Maria\u{a0} ALVAREZ " => "maria alvarez"
+  "O’Brien\u{200b}"        => "o'brien"
+  "Jose\u{301}"            => key_of("JOSÉ")
+}
