@@ -1,0 +1,138 @@
+// Turns one apartment's outages into hardship points for the people who lived there.
+import time { Date, DayNumber }
+import ./case_file { Condition, Outage, Severity }
+
+// Points are counted in whole parts. 377,580 divides by the length of any month, and 2,520 by any
+// number of roommates up to ten, so those shares are exact.
+pub const parts_per_point = 377_580 * 2520
+
+// Both ends are included.
+pub data Span { from: Date, to: Date } where from <= to
+
+pub fn Span.has(self, date: Date) -> Bool { @from <= date <= @to }
+
+pub fn Span.overlap(self, from: Date, to: Date) -> Span? {
+  first = if from > @from { from } else { @from }
+  last = if to < @to { to } else { @to }
+  if first <= last { Span { from: first, to: last } } else { none }
+}
+
+pub type Lack = heat | water | both
+
+// What one person went through. Each bad day is in one of the first three counts, and also in
+// `days_shared` if a roommate was there.
+pub data Hardship {
+  parts: i128 = 0,
+  days_without_heat: Int = 0,
+  days_without_water: Int = 0,
+  days_without_both: Int = 0,
+  days_shared: Int = 0,
+}
+
+// What the apartment lacked on that date. It makes no difference how many outages report it.
+fn lack_on(date: Date, outages: [Outage]) -> Lack? {
+  match (is_out(:no_heat, date, outages), is_out(:no_water, date, outages)) {
+    (true, true) => :both
+    (true, false) => :heat
+    (false, true) => :water
+    (false, false) => none
+  }
+}
+
+fn is_out(condition: Condition, date: Date, outages: [Outage]) -> Bool {
+  outages.any(outage => outage.condition == condition and outage.from <= date <= outage.to)
+}
+
+// A day is its share of its own month, so every whole month earns exactly the plan's points.
+fn parts_for(lack: Lack, date: Date, severity: Severity) -> Int {
+  claim result >= 0
+
+  points = match lack {
+    :heat => severity.no_heat
+    :water => severity.no_water
+    :both => severity.no_heat_or_water
+  }
+
+  Int(points) * (parts_per_point / time.days_in_month(date.year, date.month))
+}
+
+// The apartment's whole hardship on one day, in parts.
+spec fn worth(day: Int, outages: [Outage], severity: Severity) -> Int {
+  number = DayNumber.of(day) else return 0
+  date = Date.from_day_number(number)
+  is_cold = any each in outages { each.condition == :no_heat and each.from <= date <= each.to }
+  is_dry = any each in outages { each.condition == :no_water and each.from <= date <= each.to }
+  point = parts_per_point / time.days_in_month(date.year, date.month)
+  if is_cold and is_dry { return severity.no_heat_or_water * point }
+  if is_cold { return severity.no_heat * point }
+  if is_dry { severity.no_water * point } else { 0 }
+}
+
+// Returns each resident's hardship during `period`. A resident is the spans when they lived there,
+// which may overlap.
+pub fn in_apartment(
+  outages: [Outage],
+  residents: [List<Span>],
+  period: Span,
+  severity: Severity,
+) -> List<Hardship> {
+  claim result.size == residents.size
+
+  // Each day counts once at most, whoever the residents are and however many.
+  claim result.sum(each => each.parts)
+    <= range_list(period.from.day_number(), period.to.day_number() + 1)
+      .sum(day => worth(day, outages, severity))
+
+  var hardships = List.filled(residents.size, Hardship {})
+  first = period.from.day_number()
+  for day in first..period.to.day_number() + 1 {
+    invariant hardships.size == residents.size
+    invariant hardships.sum(each => each.parts)
+      <= range_list(first, day).sum(each => worth(each, outages, severity))
+
+    date = Date.from_day_number(day)
+    lack = lack_on(date, outages) else continue
+    is_home = residents.map(spans => spans.any(span => span.has(date)))
+    split_day(edit hardships, is_home, lack, parts_for(lack, date, severity))
+  }
+
+  hardships
+}
+
+// Splits one day's hardship equally among those who lived there. Among more than ten, each share is
+// rounded down by less than a part.
+fn split_day(edit hardships: List<Hardship>, is_home: [Bool], lack: Lack, parts: Int) {
+  spec sharers = is_home.count(each => each)
+
+  proved require is_home.size == hardships.size and parts >= 0
+  claim hardships.size == is_home.size
+  claim hardships.sum(each => each.parts) <= (old hardships).sum(each => each.parts) + parts
+  claim every i, each in hardships {
+    each.parts == (old hardships)[i].parts + if is_home[i] { parts / sharers } else { 0 }
+  }
+
+  roommates = is_home.count(each => each)
+  if roommates == 0 { return }
+
+  share = parts / roommates
+  for i in 0..is_home.size {
+    invariant hardships.size == is_home.size
+    invariant hardships.sum(each => each.parts)
+      == (old hardships).sum(each => each.parts) + share * is_home[..i].count(each => each)
+    invariant every j, each in hardships {
+      each.parts == (old hardships)[j].parts + if j < i and is_home[j] { share } else { 0 }
+    }
+
+    if is_home[i] { hardships[i].add_day(lack, share, roommates > 1) }
+  }
+}
+
+fn Hardship.add_day(edit self, lack: Lack, parts: Int, is_shared: Bool) {
+  @parts += parts
+  if is_shared { @days_shared += 1 }
+  match lack {
+    :heat => @days_without_heat += 1
+    :water => @days_without_water += 1
+    :both => @days_without_both += 1
+  }
+}
