@@ -2,9 +2,7 @@
 import json { Json }
 import time { Date }
 import unicode
-
-pub type Dollars = Decimal(2)
-pub type Money = Dollars where it >= 0, "can't be negative"
+import ./money { Money }
 
 // Labels are printed in letters, where a control character could forge a line or a page.
 pub type Label = Text where is_label(it), "must be one line of text, and not blank"

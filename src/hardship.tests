@@ -1,6 +1,7 @@
+import ./samples { date }
+
 const severity = Severity { no_heat: 10, no_water: 8, no_heat_or_water: 15 }
 
-fn date(text: Str) -> Date { Date.parse(text) else panic("that isn't a date") }
 fn span(from: Str, to: Str) -> Span { Span { from: date(from), to: date(to) } }
 fn year() -> Span { span("2024-01-01", "2024-12-31") }
 

@@ -1,0 +1,32 @@
+// The reasons why a case can't be divided as it was entered.
+import time { Date }
+import ./money { Money, dollars }
+
+// Nothing has been awarded, and these have to be put right first.
+pub data Refusal { problems: List<Problem> }
+
+pub type Problem =
+  | claim_id_reused(id: Text)
+  | two_households(tenant: Text, first: Text, second: Text)
+  | two_apartments(tenant: Text, first: Text, second: Text, date: Date)
+  | no_tenancy(tenant: Text)
+  | two_amounts(receipt: Text, first: Money, second: Money)
+
+pub Problem is Shown {
+  fn text(self) -> Text {
+    match self {
+      :claim_id_reused(id) => "Claim {id} is entered for more than one tenant."
+      :two_households(tenant, first, second) =>
+        "{tenant} is in household {first} and also in {second}. "
+          + "If these are two people, tell their names apart."
+      :two_apartments(tenant, first, second, date) =>
+        "{tenant} is in apartment {first} and also in {second} on {date}. "
+          + "End one tenancy before the other begins."
+      :no_tenancy(tenant) =>
+        "{tenant} has no tenancy between the plan's dates. Correct the dates or remove the claim."
+      :two_amounts(receipt, first, second) =>
+        "Receipt {receipt} is entered as {dollars(first)} and also as {dollars(second)}. "
+          + "Enter its whole amount on each claim, or give different receipts different ids."
+    }
+  }
+}
