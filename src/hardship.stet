@@ -29,6 +29,14 @@ pub data Hardship {
   days_shared: Int = 0,
 }
 
+pub fn Hardship.add(edit self, other: Hardship) {
+  @parts += other.parts
+  @days_without_heat += other.days_without_heat
+  @days_without_water += other.days_without_water
+  @days_without_both += other.days_without_both
+  @days_shared += other.days_shared
+}
+
 // What the apartment lacked on that date. It makes no difference how many outages report it.
 fn lack_on(date: Date, outages: [Outage]) -> Lack? {
   match (is_out(:no_heat, date, outages), is_out(:no_water, date, outages)) {

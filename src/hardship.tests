@@ -1,13 +1,7 @@
-import ./samples { date }
-
-const severity = Severity { no_heat: 10, no_water: 8, no_heat_or_water: 15 }
+import ./samples { date, outage, severity }
 
 fn span(from: Str, to: Str) -> Span { Span { from: date(from), to: date(to) } }
 fn year() -> Span { span("2024-01-01", "2024-12-31") }
-
-fn outage(condition: Condition, from: Str, to: Str) -> Outage {
-  Outage { apartments: ["1A"], condition, from: date(from), to: date(to) }
-}
 
 fn parts(outages: [Outage], residents: [List<Span>]) -> List<i128> {
   in_apartment(outages, residents, year(), severity).map(each => each.parts)

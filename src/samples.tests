@@ -1,9 +1,15 @@
 // Short ways to write a case in a test.
 import time { Date }
-import ./case_file { Claim, Expense, Tenancy }
+import ./case_file { Apartments, Claim, Condition, Expense, Outage, Severity, Tenancy }
 import ./money { Money }
 
+pub const severity = Severity { no_heat: 10, no_water: 8, no_heat_or_water: 15 }
+
 pub fn date(text: Str) -> Date { Date.parse(text) else panic("that isn't a date") }
+
+pub fn outage(condition: Condition, from: Str, to: Str, apartments: Apartments = ["1A"]) -> Outage {
+  Outage { apartments, condition, from: date(from), to: date(to) }
+}
 
 pub fn tenancy(apartment: Str, from: Str = "2020-01-01", to: Str? = none) -> Tenancy {
   Tenancy { apartment, from: date(from), to: to.map(text => date(text)) }
