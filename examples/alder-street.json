@@ -1,7 +1,7 @@
 {
   "title": "Tenants of 410 Alder Street v. Harbor Holdings",
   "plan": {
-    "fund": 30000.00,
+    "fund": 24000.00,
     "minimum_award": 1000.00,
     "household_cap": 12000.00,
     "from": "2025-01-01",

@@ -8,7 +8,7 @@ fn complaint(before: Str, after: Str) -> Text {
 
 test "the example is read exactly" {
   case = parse(example)
-  expect case.plan.fund == 30000
+  expect case.plan.fund == 24000
   expect case.outages.size == 4
   expect case.claims.map(each => each.contested) == [false, false, false, true, false, false]
   expect case.claims[0].tenancies[0].to is none

@@ -15,6 +15,10 @@ pub data Tenant {
   receipts: List<Receipt>,
 }
 
+pub fn Tenant.expenses(self) -> Money {
+  money.Dollars.units(@receipts.sum(receipt => receipt.share.units))
+}
+
 // A tenant's stays are in order, don't overlap, and are cut to the plan's period.
 pub data Stay { apartment: Text, span: Span }
 

@@ -11,6 +11,10 @@ pub type Problem =
   | two_apartments(tenant: Text, first: Text, second: Text, date: Date)
   | no_tenancy(tenant: Text)
   | two_amounts(receipt: Text, first: Money, second: Money)
+  | too_large
+  | minimums_over_cap(household: Text, needed: Money, cap: Money)
+  | minimums_over_fund(needed: Money, left: Money)
+  | unspent(amount: Money)
 
 pub Problem is Shown {
   fn text(self) -> Text {
@@ -27,6 +31,15 @@ pub Problem is Shown {
       :two_amounts(receipt, first, second) =>
         "Receipt {receipt} is entered as {dollars(first)} and also as {dollars(second)}. "
           + "Enter its whole amount on each claim, or give different receipts different ids."
+      :too_large => "The expenses, minimums or points add up to more than can be counted exactly."
+      :minimums_over_cap(household, needed, cap) =>
+        "The minimum awards in household {household} come to {dollars(needed)}, "
+          + "which is above the cap of {dollars(cap)}."
+      :minimums_over_fund(needed, left) =>
+        "The fund can't afford the minimum awards. Raising everyone to the minimum takes "
+          + "{dollars(needed)}, and only {dollars(left)} is left after expenses."
+      :unspent(amount) => "{dollars(amount)} of the fund can't be awarded, "
+        + "since no household with hardship points has room under the cap."
     }
   }
 }

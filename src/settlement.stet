@@ -1,0 +1,152 @@
+// The library's entry point: `divide` turns a case into awards and holdbacks.
+import ./allocation { Allocation, Loss, Portion, Terms, Unaffordable, household_total }
+import ./building
+import ./caps
+import ./case_file { Case, Plan, key_of }
+import ./hardship { Hardship, Span }
+import ./merging { Tenant }
+import ./money { Dollars, Money }
+import ./problems { Problem, Refusal }
+import ./shares { Rate }
+
+// What one tenant's claims come to. `amount` includes `expenses_repaid`.
+pub data Award { tenant: Tenant, hardship: Hardship, expenses_repaid: Money, amount: Money }
+  where expenses_repaid <= amount
+
+pub fn Award.paid(self) -> Money {
+  claim if @tenant.is_contested { result == 0 }
+
+  if @tenant.is_contested { 0 } else { @amount }
+}
+
+pub fn Award.held_back(self) -> Money {
+  claim result + @paid() == @amount
+
+  if @tenant.is_contested { @amount } else { 0 }
+}
+
+// Only `divide` can make one, so no letter is ever written from figures that break these rules.
+pub type Distribution {
+  pub readonly title: Text,
+  pub readonly plan: Plan,
+  pub readonly households: List<List<Award>>,
+
+  // The cents that a part of a point earns in a household that's under the cap.
+  pub readonly rate: Rate,
+  pub readonly apartments_without_claims: List<Text>,
+  pub readonly apartments_without_outages: List<Text>,
+}
+  claim @households.sum(awards => cents_in(awards)) == @plan.fund.units
+  claim every awards in @households { keeps_plan(awards, @plan) }
+
+// The awards and holdbacks of one household.
+pub spec fn cents_in(awards: [Award]) -> Int {
+  awards.sum(award => award.paid().units + award.held_back().units)
+}
+
+pub spec fn keeps_plan(awards: [Award], plan: Plan) -> Bool {
+  cents_in(awards) <= plan.household_cap.units
+    and every award in awards { award.amount >= plan.minimum_award }
+}
+
+data Member { tenant: Tenant, hardship: Hardship }
+
+// Contested claims take part like any other, so each holdback is just what its claim gets if
+// upheld.
+pub fn divide(case: Case) -> Distribution fails Refusal {
+  claim if succeeds { result.plan == case.plan }
+
+  plan = case.plan
+  period = Span { from: plan.from, to: plan.to }
+  tenants = merging.merge(case.claims, period)
+  survey = building.survey(case.outages, tenants, period, plan.points_per_month)
+  members =
+    List.filled_by(tenants.size, i => Member { tenant: tenants[i], hardship: survey.hardships[i] })
+  if not is_countable(members, plan) { fail Refusal { problems: [:too_large] } }
+
+  // `merge` has put each household's tenants together.
+  households = members.chunks_by(member => key_of(member.tenant.household)).map(each => copy each)
+  allocated = allocate(households, plan)
+
+  var awards = List<List<Award>>()
+  for h, portions in allocated.households {
+    invariant awards.sum(each => cents_in(each))
+      == allocated.households[..h].sum(each => household_total(each))
+    invariant every each in awards { keeps_plan(each, plan) }
+
+    awards.push(awards_for(households[h], portions))
+  }
+
+  Distribution {
+    title: case.title,
+    plan,
+    households: awards,
+    rate: allocated.rate,
+    apartments_without_claims: survey.apartments_without_claims,
+    apartments_without_outages: survey.apartments_without_outages,
+  }
+}
+
+// Whether the totals that `allocation` works with fit in an Int.
+fn is_countable(members: [Member], plan: Plan) -> Bool {
+  var cents: i128 = 0, parts: i128 = 0
+  for member in members {
+    parts += member.hardship.parts
+    cents += plan.minimum_award.units
+    for receipt in member.tenant.receipts { cents += receipt.share.units }
+  }
+
+  cents <= Int.max_value() and parts <= Int.max_value()
+}
+
+fn allocate(households: [List<Member>], plan: Plan) -> Allocation fails Refusal {
+  terms = Terms {
+    fund: plan.fund.units,
+    minimum: plan.minimum_award.units,
+    cap: plan.household_cap.units,
+  }
+
+  crowded = households.filter(members => members.size * terms.minimum > terms.cap)
+  if not crowded.is_empty() {
+    fail Refusal { problems: crowded.map(members => minimums_over_cap(members, plan)) }
+  }
+
+  losses = households.map(members => members.map(member => loss_of(member)))
+  allocation.allocate(terms, losses) catch e {
+    problem: Problem = match e {
+      Unaffordable(gap) => :minimums_over_fund(Dollars.units(gap.needed), Dollars.units(gap.left))
+      caps.Unspent(rest) => :unspent(Dollars.units(rest.cents))
+    }
+
+    fail Refusal { problems: [problem] }
+  }
+}
+
+fn minimums_over_cap(members: [Member], plan: Plan) -> Problem {
+  needed = plan.minimum_award * members.size
+  :minimums_over_cap(members[0].tenant.household, needed, plan.household_cap)
+}
+
+fn loss_of(member: Member) -> Loss {
+  Loss { expenses: member.tenant.expenses().units, hardship: Int(member.hardship.parts) }
+}
+
+fn awards_for(members: [Member], portions: [Portion]) -> List<Award> {
+  proved require members.size == portions.size
+  claim result.size == members.size and cents_in(result) == household_total(portions)
+  claim every i, award in result {
+    award.tenant == members[i].tenant and award.amount.units == portions[i].total
+  }
+
+  var awards = List<Award>()
+  for i, member in members {
+    awards.push(Award {
+      tenant: member.tenant,
+      hardship: member.hardship,
+      expenses_repaid: Dollars.units(portions[i].repaid),
+      amount: Dollars.units(portions[i].total),
+    })
+  }
+
+  awards
+}

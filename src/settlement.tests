@@ -1,0 +1,106 @@
+import ./case_file { Claim, Severity }
+import ./samples { date, expense, filing, outage, severity }
+
+const example: [u8] = embed "../examples/alder-street.json"
+
+// Apartments 1A and 2B had no heat in January.
+fn cold_january(fund: Money, minimum: Money, cap: Money, claims: [Claim]) -> Case {
+  Case {
+    title: "Test",
+    plan: Plan {
+      fund,
+      minimum_award: minimum,
+      household_cap: cap,
+      from: date("2025-01-01"),
+      to: date("2025-12-31"),
+      points_per_month: severity,
+    },
+    outages: [outage(:no_heat, "2025-01-01", "2025-01-31", ["1A", "2B"])],
+    claims,
+  }
+}
+
+// Each tenant's name, what they're paid and what's held back, or else the problems.
+fn outcome(case: Case) -> List<Text> {
+  distribution = divide(case) catch refusal { return refusal.problems.map(each => each.text()) }
+  distribution.households.flat_map(awards => {
+    awards.map(award => "{award.tenant.name} {award.paid()} {award.held_back()}")
+  })
+}
+
+// Worked by hand. The Alvarezes have 26.5 and 16.5 points, and divide the $11,085.80 that the cap
+// leaves after their expenses. Okafor's 0.8 points are raised to the minimum. Brooks and Chen each
+// get $60.25 for the heater, and their 15 and 5 points share the last $10,879.50.
+test "the example" {
+  expect outcome(case_file.parse(example)) == [
+    "Luis Alvarez 4253.85 0.00",
+    "Maria Alvarez 7746.15 0.00",
+    "Dana Brooks 8219.88 0.00",
+    "Wei Chen 0.00 2780.12",
+    "Sam Okafor 1000.00 0.00",
+  ]
+}
+
+test "more claimants in one apartment take nothing from another" {
+  claims = [filing("1", "Ann", "1A"), filing("2", "Bo", "1A"), filing("3", "Cy", "2B")]
+  expect outcome(cold_january(100, 0, 100, claims))
+    == ["Ann 25.00 0.00", "Bo 25.00 0.00", "Cy 50.00 0.00"]
+}
+
+test "a household has one cap, however it's spelled and wherever its members live" {
+  claims = [
+    Claim { ..filing("1", "Ann", "1A"), household: "Lee" },
+    filing("2", "Bo", "2B"),
+    Claim { ..filing("3", "Cy", "2B"), household: "LEE " },
+  ]
+
+  expect outcome(cold_january(100, 0, 60, claims))
+    == ["Bo 40.00 0.00", "Ann 40.00 0.00", "Cy 20.00 0.00"]
+}
+
+test "a contested claim's expenses and share are all held back" {
+  ann = Claim { ..filing("1", "Ann", "1A", [expense("R1", 20)]), contested: true }
+  expect outcome(cold_january(100, 0, 100, [ann, filing("2", "Bo", "2B")]))
+    == ["Ann 0.00 60.00", "Bo 40.00 0.00"]
+}
+
+test "minimums that the fund can't afford are reported" {
+  claims = [filing("1", "Ann", "1A", [expense("R1", 70)]), filing("2", "Bo", "2B")]
+  expect outcome(cold_january(100, 30.01, 100, claims)) == [
+    "The fund can't afford the minimum awards. Raising everyone to the minimum takes $30.01, "
+      + "and only $30.00 is left after expenses.",
+  ]
+}
+
+test "minimums that the cap can't hold are reported" {
+  claims = [filing("1", "Ann", "1A"), Claim { ..filing("2", "Bo", "1A"), household: "Ann" }]
+  expect outcome(cold_january(60, 30, 60, claims)) == ["Ann 30.00 0.00", "Bo 30.00 0.00"]
+  expect outcome(cold_january(60, 30, 59.99, claims))
+    == ["The minimum awards in household Ann come to $60.00, which is above the cap of $59.99."]
+}
+
+test "money that nobody may receive is reported" {
+  reason = "can't be awarded, since no household with hardship points has room under the cap."
+  expect outcome(cold_january(100, 0, 60, [filing("1", "Ann", "1A")]))
+    == ["$40.00 of the fund {reason}"]
+  expect outcome(cold_january(100, 0, 60, [])) == ["$100.00 of the fund {reason}"]
+}
+
+test "the largest amounts are divided exactly, or refused" {
+  most: Money = Dollars.units(Int.max_value())
+  claims = [filing("1", "Ann", "1A"), filing("2", "Bo", "2B")]
+  expect outcome(cold_january(most, 1, most, claims))
+    == ["Ann 46116860184273879.04 0.00", "Bo 46116860184273879.03 0.00"]
+  expect divide(cold_january(most, most, most, claims)) fails Refusal { problems: [:too_large] }
+
+  var case = cold_january(most, 0, most, claims)
+  case.plan.points_per_month = Severity {
+    no_heat: 4_000_000_000,
+    no_water: 0,
+    no_heat_or_water: 4_000_000_000,
+  }
+
+  expect outcome(case)[0] == "Ann 46116860184273879.04 0.00"
+  case.outages.push(outage(:no_heat, "2025-02-01", "2025-02-28"))
+  expect divide(case) fails Refusal { problems: [:too_large] }
+}
