@@ -25,6 +25,14 @@ pub fn Award.held_back(self) -> Money {
   if @tenant.is_contested { @amount } else { 0 }
 }
 
+pub type Points = Decimal(2)
+
+// Rounded for reading. The amounts come from the exact points.
+pub fn Award.points(self) -> Points {
+  Points.from_ratio(Int(@hardship.parts), hardship.parts_per_point, :half_up)
+    else panic("a point has more than 100 parts")
+}
+
 // Only `divide` can make one, so no letter is ever written from figures that break these rules.
 pub type Distribution {
   pub readonly title: Text,
@@ -38,6 +46,17 @@ pub type Distribution {
 }
   claim @households.sum(awards => cents_in(awards)) == @plan.fund.units
   claim every awards in @households { keeps_plan(awards, @plan) }
+
+pub fn Distribution.awards(self) -> List<Award> { @households.flat_map(awards => awards) }
+
+pub fn Distribution.is_at_cap(self, household: [Award]) -> Bool {
+  household.sum(award => award.amount) == @plan.household_cap
+}
+
+// Whether the award is the minimum, and expenses alone wouldn't have reached it.
+pub fn Distribution.is_minimum(self, award: Award) -> Bool {
+  award.expenses_repaid < award.amount and award.amount == @plan.minimum_award
+}
 
 // The awards and holdbacks of one household.
 pub spec fn cents_in(awards: [Award]) -> Int {

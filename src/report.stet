@@ -1,0 +1,85 @@
+// The office's own view of a distribution: every tenant's figures, and the entries to check.
+import unicode
+import ./case_file { key_of }
+import ./money { Money, dollars }
+import ./settlement { Award, Distribution }
+
+pub fn text(distribution: Distribution) -> Text {
+  awards = distribution.awards()
+  var report =
+    "{distribution.title}\n\n{tenant_table(distribution)}\n{totals(awards, distribution.plan.fund)}"
+  checks = things_to_check(distribution, awards)
+  if not checks.is_empty() {
+    report.add("\nTo check before letters go out:\n")
+    for line in checks { report.add("- {line}\n") }
+  }
+
+  report
+}
+
+fn tenant_table(distribution: Distribution) -> Text {
+  var rows: List<List<Text>> = [
+    ["Tenant", "Household", "Points", "Expenses", "Award", "Held back", "Notes"],
+  ]
+  for household in distribution.households {
+    is_at_cap = distribution.is_at_cap(household)
+    for award in household {
+      var notes = List<Text>()
+      if award.tenant.is_contested { notes.push("contested") }
+      if is_at_cap { notes.push("at cap") }
+      if distribution.is_minimum(award) { notes.push("minimum") }
+      if award.expenses_repaid < award.tenant.expenses() { notes.push("expenses cut") }
+      rows.push([
+        award.tenant.name,
+        award.tenant.household,
+        "{award.points()}",
+        dollars(award.expenses_repaid),
+        dollars(award.paid()),
+        dollars(award.held_back()),
+        notes.join(", "),
+      ])
+    }
+  }
+
+  unicode.format_table(rows, [:left, :left, :right, :right, :right, :right, :left])
+}
+
+fn totals(awards: [Award], fund: Money) -> Text {
+  rows: List<List<Text>> = [
+    ["Awards", dollars(awards.sum(award => award.paid()))],
+    ["Held back", dollars(awards.sum(award => award.held_back()))],
+    ["Fund", dollars(fund)],
+  ]
+
+  unicode.format_table(rows, [:left, :right])
+}
+
+// What was decided from matching labels, or from labels that found no match.
+fn things_to_check(distribution: Distribution, awards: [Award]) -> List<Text> {
+  var lines = List<Text>(), sharers = Map<Text, (Text, List<Text>)>()
+  for award in awards {
+    tenant = award.tenant
+    if tenant.claim_ids.size > 1 {
+      lines.push("Claims {tenant.claim_ids.join(", ")} were merged as one tenant, {tenant.name}.")
+    }
+
+    for receipt in tenant.receipts.filter(receipt => receipt.claimants > 1) {
+      id = receipt.expense.receipt
+      sharers.get_or_insert(key_of(id), (id, [])).1.push(tenant.name)
+    }
+  }
+
+  for _, (id, names) in sharers {
+    lines.push("Receipt {id} was split among {names.join(", ")}.")
+  }
+
+  for name in distribution.apartments_without_claims {
+    lines.push("Apartment {name} has outages, but nobody claims to have lived there.")
+  }
+
+  for name in distribution.apartments_without_outages {
+    lines.push("Apartment {name} has tenants, but no outages between the plan's dates.")
+  }
+
+  lines
+}
