@@ -3,6 +3,7 @@ import cli
 import io
 import json
 import ./case_file
+import ./letters
 import ./report
 import ./settlement
 
@@ -10,9 +11,15 @@ import ./settlement
 data Options { command: Command }
 
 type Command =
-  | report(case: cli.File)  // print every award and holdback, and the entries to check
+  | report(case: cli.File)              // print every award and holdback, and the entries to check
+  | letters(case: cli.File, Selection)  // print the award letters, each on its own page
+
+data Selection {
+  tenant: Text?,  // print only this tenant's letter
+}
 
 Options is cli.Cli { command as "COMMAND" }
+Selection is cli.Cli { tenant as "--tenant NAME" }
 
 // Each line is one message for the user.
 data Failure { exit_code: u8, lines: List<Text> }
@@ -40,9 +47,18 @@ fn locate(error: json.Error, text: [u8]) -> Text {
   "line {1 + text.first_items(offset).count(byte => byte == '\n')}: {error}"
 }
 
+// A form feed starts a new page, so that no sheet has parts of two tenants' letters.
+fn pages(all: [letters.Letter], selection: Selection) -> Text {
+  name = selection.tenant else return all.map(letter => letter.text).join("\u{c}")
+  letter = all.first_where(each => case_file.key_of(each.tenant) == case_file.key_of(name))
+    else fail Failure { exit_code: bad_input, lines: ["no tenant is named {name}"] }
+  letter.text
+}
+
 fn run(command: Command) {
   output = match command {
     :report(file) => report.text(divide_file(file))
+    :letters(file, selection) => pages(letters.write_all(divide_file(file)), selection)
   }
 
   io.with_stdout(add => add(output)) catch e {

@@ -3,6 +3,7 @@ import server/scenarios { CommandResult, run_command, write_file }
 
 const example: [u8] = embed "../examples/alder-street.json"
 const example_report: [u8] = embed "../examples/alder-street.report.txt"
+const example_letters: [u8] = embed "../examples/alder-street.letters.txt"
 
 // Runs a test's commands on a machine that has the example in case.json.
 fn with_tool(scene: fn()) {
@@ -15,6 +16,37 @@ fn with_tool(scene: fn()) {
 test "the example's report" with scenarios {
   with_tool(() => {
     expect run_command("report case.json") == CommandResult { stdout: example_report.utf8_lossy() }
+  })
+}
+
+test "the example's letters" with scenarios {
+  with_tool(() => {
+    expect run_command("letters case.json")
+      == CommandResult { stdout: example_letters.utf8_lossy() }
+  })
+}
+
+test "one tenant's letter can be picked by name, and names nobody else" with scenarios {
+  with_tool(() => {
+    names = ["Luis", "Maria", "Dana", "Wei", "Sam"]
+    surnames = ["alvarez", "alvarez", "brooks", "chen", "okafor"]
+    for i, page in example_letters.utf8_lossy().split('\u{c}').list() {
+      letter = run_command("letters case.json --tenant '{names[i]} {surnames[i]}'").stdout
+      expect letter == page
+      expect names.filter(name => letter.contains(name)) == [names[i]]
+    }
+
+    expect run_command("letters case.json --tenant Pat")
+      == CommandResult { exit_code: 2, stderr: "settle: no tenant is named Pat\n" }
+  })
+}
+
+test "a letter says when expenses were cut" with scenarios {
+  with_tool(() => {
+    write_file("case.json", example.replace("850.00", "85000.00"))
+    letter = run_command("letters case.json --tenant 'Maria Alvarez'").stdout
+    expect letter.contains("Your award from the settlement is $11,000.00.")
+    expect letter.contains("These could not be repaid in full")
   })
 }
 
@@ -35,7 +67,7 @@ test "the report points out cut expenses and a mistyped apartment" with scenario
 test "unaffordable minimums are reported, and nothing else is printed" with scenarios {
   with_tool(() => {
     write_file("case.json", example.replace("1000.00", "5000.00"))
-    expect run_command("report case.json") == CommandResult {
+    expect run_command(each("report case.json", "letters case.json")) == CommandResult {
       exit_code: 1,
       stderr: "settle: The fund can't afford the minimum awards. Raising everyone to the minimum "
         + "takes $23,965.30, and only $22,965.30 is left after expenses.\n"

@@ -23,6 +23,9 @@ examples=$(dirname "$0")/../examples
 expect_exit 0 "$PROGRAM" report "$examples/alder-street.json"
 diff "$examples/alder-street.report.txt" out
 
+expect_exit 0 "$PROGRAM" letters "$examples/alder-street.json"
+diff "$examples/alder-street.letters.txt" out
+
 expect_exit 2 "$PROGRAM" report missing
 expect_text err 'no such file or folder'
 

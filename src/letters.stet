@@ -1,0 +1,131 @@
+// Writes each tenant's award letter. A letter names nobody else, and gives nobody else's figures.
+import unicode
+import ./hardship { parts_per_point }
+import ./money { Dollars, dollars }
+import ./settlement { Award, Distribution }
+import ./shares
+
+pub data Letter { tenant: Text, text: Text }
+
+// Returns a letter for each tenant, in the order of the report.
+pub fn write_all(distribution: Distribution) -> List<Letter> {
+  var letters = List<Letter>()
+  for household in distribution.households {
+    is_at_cap = distribution.is_at_cap(household)
+    for award in household {
+      letters.push(Letter {
+        tenant: award.tenant.name,
+        text: write(distribution, award, is_at_cap),
+      })
+    }
+  }
+
+  letters
+}
+
+fn write(distribution: Distribution, award: Award, is_at_cap: Bool) -> Text {
+  tenant = award.tenant
+  claims = if tenant.claim_ids.size == 1 { "Claim" } else { "Claims" }
+  var paragraphs: List<Text> = [
+    "{distribution.title}\n{claims} {tenant.claim_ids.join(", ")}\n",
+    "Dear {tenant.name},\n",
+    decision(award),
+    breakdown(award, distribution.is_minimum(award)),
+  ]
+
+  if tenant.claim_ids.size > 1 {
+    paragraphs.push("We combined your claims, and counted each day and each receipt once.\n")
+  }
+
+  if not tenant.receipts.is_empty() { paragraphs.push(expenses(award)) }
+  paragraphs.push(days_counted(award))
+  paragraphs.push(points(distribution, award, is_at_cap))
+  paragraphs.join("\n")
+}
+
+fn decision(award: Award) -> Text {
+  if not award.tenant.is_contested {
+    return "Your award from the settlement is {dollars(award.paid())}.\n"
+  }
+
+  "Your claim is still contested, so nothing is being paid on it now.\n"
+    + "We are holding back {dollars(award.held_back())} until it is decided.\n"
+}
+
+fn breakdown(award: Award, is_minimum: Bool) -> Text {
+  rest = if is_minimum { "To reach the minimum award" } else { "Share for hardship" }
+  total = if award.tenant.is_contested { "Total held back" } else { "Total award" }
+  amounts([
+    ["Expenses repaid", dollars(award.expenses_repaid)],
+    [rest, dollars(award.amount - award.expenses_repaid)],
+    [total, dollars(award.amount)],
+  ])
+}
+
+fn expenses(award: Award) -> Text {
+  var rows = List<List<Text>>()
+  for receipt in award.tenant.receipts {
+    expense = receipt.expense
+    var label = "{expense.description} (receipt {expense.receipt})"
+    if receipt.claimants > 1 { label.add(", split {receipt.claimants} ways") }
+    rows.push([label, dollars(receipt.share)])
+  }
+
+  var text = "Your documented expenses:\n{amounts(rows)}"
+  if award.expenses_repaid < award.tenant.expenses() {
+    text.add("These could not be repaid in full within the fund and the household cap.\n")
+  }
+
+  text
+}
+
+fn days_counted(award: Award) -> Text {
+  var text = "The time that we counted:\n"
+  for stay in award.tenant.stays {
+    text.add("    Apartment {stay.apartment}, {stay.span.from} to {stay.span.to}\n")
+  }
+
+  hardship = award.hardship
+  for (days, what) in [
+    (hardship.days_without_heat, "without heat"),
+    (hardship.days_without_water, "without water"),
+    (hardship.days_without_both, "with neither heat nor water"),
+  ] {
+    if days > 0 { text.add("    {days.with_noun("day")} {what}\n") }
+  }
+
+  if hardship.days_shared > 0 {
+    text.add("On {hardship.days_shared.with_commas()} of those days you shared the apartment.\n")
+    text.add("A shared day's points are split equally among everyone who claimed it.\n")
+  }
+
+  text
+}
+
+fn points(distribution: Distribution, award: Award, is_at_cap: Bool) -> Text {
+  plan = distribution.plan
+  monthly = plan.points_per_month
+  var text = "The plan gives {monthly.no_heat} points for a month without heat, "
+    + "{monthly.no_water} for a month\nwithout water, "
+    + "and {monthly.no_heat_or_water} for a month with neither. "
+    + "You have {award.points()} points.\n"
+  if is_at_cap {
+    text.add("Your household's total is limited to the cap of {dollars(plan.household_cap)}.\n")
+  } else if distribution.is_minimum(award) {
+    text.add("Your total was raised to the plan's minimum of {dollars(plan.minimum_award)}.\n")
+  } else if award.hardship.parts > 0 {
+    text.add("Each point is worth about {point_value(distribution.rate)}.\n")
+  }
+
+  text
+}
+
+// This isn't a Money, since a whole point can be worth far more than the fund.
+fn point_value(rate: shares.Rate) -> Text {
+  cents = (i128(rate.cents) * parts_per_point + rate.per / 2) / rate.per
+  "${cents / 100}.{Int(cents % 100).zero_pad(2)}".with_commas()
+}
+
+fn amounts(rows: [List<Text>]) -> Text {
+  unicode.format_table(rows.map(row => copy ["    {row[0]}", row[1]][..]), [:left, :right])
+}
