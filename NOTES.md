@@ -15,10 +15,13 @@ agreed plan.
    awarded, since awards and holdbacks couldn't equal the fund.
 5. **What is a household?** Here it's whatever the caseworker enters on the claim. Roommates may be
    separate households, and a household may move between apartments.
-6. **What makes two claims duplicates?** Here, the same tenant's name.
+6. **What makes two claims duplicates?** Here, the same tenant's name. Two people with one name need
+   it told apart, as with "Jr.", and a misspelled name is a separate tenant.
 7. **What happens when a contested claim is rejected?** The spec has no second round, so there's
    none here. Removing the claim and running again divides the whole fund afresh, with no memory of
-   what has been paid.
+   what has been paid. That can lower an award: if the rejected tenant's household was at the cap,
+   a roommate from another household can gain more than was held back. So once awards are paid, the
+   office should share out just the freed holdback, and not treat a new run as a correction.
 
 ## Rules that must always hold
 
@@ -30,3 +33,26 @@ agreed plan.
    awarded.
 6. Expenses are repaid before anything is shared by hardship points.
 7. Nothing is paid on a contested claim, and what it would receive is held back.
+
+## Other rules that a user would notice
+
+- Names, households, apartments, claim ids and receipt ids match regardless of case, spacing,
+  invisible characters and the style of apostrophe. A tenant's first claim gives the spelling.
+- If one of a tenant's claims is contested, all of that tenant's money is held back, expenses too.
+- A contested tenant takes part as if upheld: they share days and receipts with roommates, and count
+  toward their household's cap.
+- A roommate who files no claim takes no part of a day's points.
+- A tenant with no hardship points still gets their expenses, or the minimum if that's more.
+- When the cap cuts a household's expenses, room is left for each member's minimum.
+- Odd cents go to the largest fractions, among households and then within each. Ties, and the odd
+  cents of a shared receipt, go by household and then by name.
+- Points are exact for up to ten roommates. Among more, each day's share is rounded down by about a
+  billionth of a point at most. Points are printed to two places.
+- These are refused, and not guessed at: one claim id for two tenants, one tenant in two households,
+  one tenant in two apartments on a day (so a move needs separate dates), one receipt with two
+  amounts, and a tenant with no tenancy between the plan's dates.
+- A household whose members' minimums pass the cap is reported as unaffordable too.
+- A file is refused for an unknown field, or if `no_heat_or_water` earns less than either alone.
+- A case is refused as too large at about 9.7 billion points in all, or $92 quadrillion of expenses
+  and minimums.
+- A letter names no other tenant.
