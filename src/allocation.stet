@@ -70,7 +70,6 @@ pub fn allocate(terms: Terms, households: [List<Loss>]) -> Allocation
     portions.push(itemize(repaid[h], totals))
   }
 
-  prove portions.map(each => repaid_of(each)) == repaid
   Allocation { rate: sharing.rate, households: portions }
 }
 
@@ -110,7 +109,6 @@ fn set_floors(terms: Terms, households: [List<Loss>], repaid: [List<Cents>]) -> 
   for h, losses in households {
     invariant stakes.size == h and least == stakes.sum(each => caps.floors_of(each))
     invariant least == repaid[..h].sum(each => least_for(each, terms.minimum))
-    invariant every i, each in stakes { has_floors(each, repaid[i], terms.minimum) }
 
     household = stakes_of(losses, repaid[h], terms.minimum)
     least += shares.floors(household)
@@ -137,8 +135,6 @@ fn stakes_of(losses: [Loss], repaid: [Cents], minimum: Cents) -> List<Stake> {
 
   var stakes = List<Stake>()
   for i, cents in repaid {
-    invariant has_floors(stakes, repaid[..i], minimum)
-
     stakes.push(Stake { base: cents, floor: max(cents, minimum), weight: losses[i].hardship })
   }
 

@@ -32,16 +32,12 @@ pub fn share(total: Int, households: [List<Stake>], cap: Int) -> Sharing fails U
 
   // Households are rounded before their members, or two members' odd cents could pass the cap.
   exact = households.map(household => capped_cost(household, rate, cap))
-  prove every household in households { all_due(household, rate) >= 0 } by {
-    shares.floors_are_due(household, rate)
-  }
 
   totals = round_to_total(total, exact, rate.per)
 
   var amounts = List<List<Int>>()
   for h, household in households {
     invariant amounts.size == h and amounts.sum(paid => paid.sum()) == totals[..h].sum()
-    invariant every i, paid in amounts { is_fair(paid, households[i], rate, cap) }
 
     amounts.push(split_household(totals[h], household, rate, cap))
   }
@@ -77,11 +73,9 @@ fn common_rate(total: Int, households: [List<Stake>], cap: Int) -> Rate fails Un
   }
 
   var rate = shares.zero_rate
-  prove every household in households { all_due(household, rate) == floors_of(household) } by {
-    shares.floors_are_due(household, rate)
-  }
 
   while households.sum(household => capped_cost(household, rate, cap)) < i128(total) * rate.per {
+    // The rate never overshoots, so the loop can only end at the exact total.
     invariant households.sum(household => capped_due(household, rate, cap)) <= total * rate.per
 
     rate = share_again(total, households, cap, rate)

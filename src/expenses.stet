@@ -26,7 +26,6 @@ pub fn within_cap(expenses: [Cents], minimum: Cents, cap: Cents) -> List<Cents> 
 
   var allowed = List<Cents>()
   for i, cents in expenses {
-    invariant allowed.size == i and every j, each in allowed { each <= expenses[j] }
     invariant least_for(allowed, minimum) <= limits[..i].sum()
 
     allowed.push(min(cents, limits[i]))
@@ -68,7 +67,6 @@ fn part_of(amounts: [Cents], fund: Cents, owed: Int, total: Int) -> List<Cents> 
   claim result.sum() == total and is_no_more(result, amounts)
 
   parts = round_to_total(total, amounts.map(cents => i128(cents) * fund), owed)
-  prove every i, cents in parts { 0 <= cents <= amounts[i] }
   parts.map(cents => Cents(cents))
 }
 

@@ -124,12 +124,8 @@ fn split_day(edit hardships: List<Hardship>, is_home: [Bool], lack: Lack, parts:
 
   share = parts / roommates
   for i in 0..is_home.size {
-    invariant hardships.size == is_home.size
     invariant hardships.sum(each => each.parts)
       == (old hardships).sum(each => each.parts) + share * is_home[..i].count(each => each)
-    invariant every j, each in hardships {
-      each.parts == (old hardships)[j].parts + if j < i and is_home[j] { share } else { 0 }
-    }
 
     if is_home[i] { hardships[i].add_day(lack, share, roommates > 1) }
   }

@@ -89,6 +89,10 @@ test "a file that can't be read, or a wrong command, exits with 2" with scenario
 
     write_file("case.json", example.replace("12000.00,", "12000.00,,"))
     expect run_command("report case.json").stderr.starts_with("settle: line 6: must be JSON")
+
+    write_file("case.json", example.replace("contested", "contestd"))
+    expect run_command("report case.json").stderr
+      == "settle: \"claims[3]\": line 33: contestd isn't allowed here. Did you mean contested?\n"
     expect run_command("pay case.json").exit_code == 2
   })
 }

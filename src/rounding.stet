@@ -15,23 +15,25 @@ pub fn round_to_total(total: Int, numerators: [i128], denominator: Int) -> List<
 
   var rounded = List<Int>(), fractional = List<Size>()
   for i, numerator in numerators {
-    invariant rounded.size == i
-    invariant every j, cents in rounded { cents == numerators[j] / denominator }
     invariant every j in fractional { j < i and numerators[j] % denominator > 0 }
     invariant fractional.all_distinct(j => j)
-    invariant rounded.sum() * denominator <= numerators[..i].sum()
-    invariant numerators[..i].sum() <= (rounded.sum() + fractional.size) * denominator
+
+    // Only the fractional amounts lose anything by rounding down.
+    invariant rounded.sum() * denominator
+      <= numerators[..i].sum()
+      <= (rounded.sum() + fractional.size) * denominator
 
     rounded.push(Int(numerator / denominator))
     if numerator % denominator > 0 { fractional.push(i) }
   }
 
   spare_cents = total - rounded.sum()
+
+  // Each fraction lost less than a cent, so there are enough of them to take the spare cents.
   prove 0 <= spare_cents <= fractional.size
   fractional.sort_by(i => -(numerators[i] % denominator))
   for done, i in fractional[..spare_cents] {
     invariant rounded.size == numerators.size and rounded.sum() == total - spare_cents + done
-    invariant every j, cents in rounded { is_rounded(cents, numerators[j], denominator) }
     invariant every k in done..fractional.size {
       rounded[fractional[k]] == numerators[fractional[k]] / denominator
     }

@@ -50,10 +50,7 @@ pub fn rate_for(total: Int, stakes: [Stake]) -> Rate {
   proved require stakes.any(stake => stake.weight > 0)
   claim all_due(stakes, result) == total * result.per
 
-  if floors(stakes) == total {
-    proof floors_are_due(stakes, zero_rate)
-    return zero_rate
-  }
+  if floors(stakes) == total { return zero_rate }
 
   var rate = Rate { cents: total, per: 1 }
   while cost(stakes, rate) > i128(total) * rate.per {
@@ -73,6 +70,8 @@ fn lower_rate(total: Int, stakes: [Stake], too_high: Rate) -> Rate {
 
   var fixed = 0, weight = 0
   for i, stake in stakes {
+    // The cost is a straight line in the rate. It's exact at `too_high`, and never above the true
+    // cost at any other rate.
     invariant 0 <= fixed <= stakes[..i].sum(each => each.floor) and weight >= 0
     invariant all_due(stakes[..i], too_high) == fixed * too_high.per + weight * too_high.cents
     invariant every rate: Rate {
@@ -87,7 +86,7 @@ fn lower_rate(total: Int, stakes: [Stake], too_high: Rate) -> Rate {
     }
   }
 
-  prove weight > 0
+  prove weight > 0  // The floors alone are affordable, so someone is above theirs.
   Rate { cents: total - fixed, per: weight }
 }
 

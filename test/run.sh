@@ -29,5 +29,10 @@ diff "$examples/alder-street.letters.txt" out
 expect_exit 2 "$PROGRAM" report missing
 expect_text err 'no such file or folder'
 
+if [ -w /dev/full ]; then
+  expect_exit 3 sh -c '"$0" letters "$1" > /dev/full' "$PROGRAM" "$examples/alder-street.json"
+  expect_text err 'the output is incomplete'
+fi
+
 expect_exit 0 "$PROGRAM" --help
 expect_text out usage
