@@ -70,8 +70,8 @@ fn letters_for(case_json: [u8]) -> List<letters.Letter> {
 Proved of every distribution that the library returns:
 
 - Awards and holdbacks equal the fund to the cent.
-- No household's total is above the cap, and no award or holdback in it is below the minimum.
-  Putting each tenant in the right household is only tested.
+- No household's total is above the cap, and no tenant's total is below the minimum. That every
+  tenant is listed, and in the right household, is only tested.
 - Nothing is paid to a tenant who is marked as contested. Finding all of a tenant's claims, to mark
   them, is only tested.
 
