@@ -1,10 +1,11 @@
 // Compares `divide` with a slow model in floating point, which shares none of its logic.
 import random
-import ./case_file { Case, key_of }
+import ./case_file { Case, Claim, key_of }
 import ./hardship { parts_per_point }
+import ./samples { expense, tenancy }
 import ./settlement { Award, divide }
-import ./problems
-import ./worlds { Bill, Filed, Person, World, draw_world, draw_worlds }
+import ./problems { Problem }
+import ./worlds { Bill, Filed, Person, World, cents, draw_world, draw_worlds }
 
 fn claims_of(world: World, person: Person) -> List<Filed> {
   world.filed.filter(each => each.person == person)
@@ -100,15 +101,21 @@ fn highest(most: F64, budget: Int, cost: fn(F64) -> F64) -> F64 {
   low
 }
 
-// `divided` also says by how many cents rounding may move an amount.
-type Verdict = divided(List<Row>, F64) | over_cap | over_fund | unspent | decided_by_rounding
+// `rounding` is how many cents rounding may move an amount by.
+type Verdict =
+  | divided(rows: List<Row>, rounding: F64)
+  | over_cap(households: List<List<Row>>)
+  | over_fund(needed: F64, left: F64, rounding: F64)
+  | unspent(cents: F64)
+  | decided_by_rounding
 
 fn verdict(world: World) -> Verdict {
   minimum = F64(world.minimum)
   people = Person.all.filter(person => world.filed.any(each => each.person == person))
   var households =
     people.map(person => row_for(world, person)).group_by(row => row.person.household).values()
-  if households.any(rows => rows.size * world.minimum > world.cap) { return :over_cap }
+  crowded = households.filter(rows => rows.size * world.minimum > world.cap)
+  if not crowded.is_empty() { return :over_cap(crowded) }
 
   for edit rows in households {
     part = highest(1.0, world.cap, part => add_up(rows, row => max(minimum, row.repaid * part)))
@@ -129,7 +136,12 @@ fn verdict(world: World) -> Verdict {
   everyone = households.flat_map(rows => rows)
   if add_up(everyone, row => max(minimum, row.repaid)) > F64(world.fund) + 1e-3 {
     is_close = is_short and everyone.all(row => row.repaid > minimum - 2.0)
-    return if is_close { :decided_by_rounding } else { :over_fund }
+    if is_close { return :decided_by_rounding }
+
+    needed = add_up(everyone, row => max(minimum - row.repaid, 0.0))
+    left = F64(world.fund) - add_up(everyone, row => row.repaid)
+    near_minimum = everyone.count(row => row.repaid < minimum + 2.0)
+    return :over_fund(needed, left, if is_short { 2.0 * F64(near_minimum) } else { 1e-3 })
   }
 
   // The rate rises for everyone, and each household drops out as it reaches the cap.
@@ -139,7 +151,8 @@ fn verdict(world: World) -> Verdict {
   }
 
   var rows = households.flat_map(each => each)
-  if add_up(rows, row => row.total) < F64(world.fund) - 1e-3 { return :unspent }
+  unspent = F64(world.fund) - add_up(rows, row => row.total)
+  if unspent > 1e-3 { return :unspent(unspent) }
   rate =
     highest(1e8, world.fund, rate => add_up(rows, row => min(row.total, row.at(rate, minimum))))
   for edit row in rows { row.total = min(row.total, row.at(rate, minimum)) }
@@ -153,6 +166,11 @@ fn awards_of(case: Case) -> List<Award>? {
   distribution.households.flat_map(awards => awards)
 }
 
+fn problems_of(case: Case) -> List<Problem> {
+  _ = divide(case) catch refusal { return refusal.problems }
+  []
+}
+
 test "agrees with the model" (seed: u64) {
   for world in draw_worlds(seed) { check_against_model(world) }
 }
@@ -160,13 +178,21 @@ test "agrees with the model" (seed: u64) {
 fn check_against_model(world: World) {
   case = world.to_case()
   match verdict(world) {
-    :over_cap => expect divide(case) fails problems.Refusal {
-      problems: [:minimums_over_cap(_, _, _), ..],
+    :over_cap(households) => expect problems_of(case) == households.map(rows => {
+      name = claims_of(world, rows[0].person)[0].spelling.spell("Home {rows[0].person.household}")
+      Problem.minimums_over_cap(name, cents(rows.size * world.minimum), cents(world.cap))
+    })
+    :over_fund(needed, left, rounding) => {
+      [:minimums_over_fund(told_needed, told_left)] =
+        problems_of(case) else panic("the minimums weren't reported")
+      expect (F64(told_needed.units) - needed).abs() < rounding
+      expect (F64(told_left.units) - left).abs() < 1e-3
+      expect told_needed > told_left
     }
-    :over_fund => expect divide(case) fails problems.Refusal {
-      problems: [:minimums_over_fund(_, _)],
+    :unspent(rest) => {
+      [:unspent(told)] = problems_of(case) else panic("the unspent money wasn't reported")
+      expect (F64(told.units) - rest).abs() < 1e-3
     }
-    :unspent => expect divide(case) fails problems.Refusal { problems: [:unspent(_)] }
     :decided_by_rounding => {}
     :divided(rows, rounding) => {
       awards = divide(case).households.flat_map(each => each)
@@ -221,14 +247,14 @@ test "the drawn worlds reach every kind of outcome" {
   for seed in 0..400 {
     seen.increment(match verdict(draw_world(u64(seed))) {
       :divided(_, rounding) => "divided {rounding}"
-      :over_cap => "over cap"
-      :over_fund => "over fund"
-      :unspent => "unspent"
+      :over_cap(_) => "over cap"
+      :over_fund(_, left, _) => "over fund {left > 0.5}"
+      :unspent(_) => "unspent"
       :decided_by_rounding => continue
     })
   }
 
-  expect seen.size == 5
+  expect seen.size == 6
 }
 
 test "the drawn worlds have moves, odd cents to split, and names spelled two ways" {
@@ -248,4 +274,39 @@ test "the drawn worlds have moves, odd cents to split, and names spelled two way
   }
 
   expect moves >= 20 and odd_splits >= 20 and respellings >= 20
+}
+
+// The ways to get a copy of the first claim wrong.
+type Slip = other_name | other_household | other_apartment | other_amount | other_year
+
+test "one slip in a sound case is refused, and is the only reason given" (seed: u64) {
+  world = draw_world(seed)
+  var case = world.to_case()
+  case.claims[0].expenses.push(expense("Taxi", 10))
+  first = case.claims[0]
+  var slipped = Claim { ..first, id: "Slip" }
+  slip = each(Slip.all)
+  match slip {
+    :other_name => slipped = Claim { ..first, id: " c-0", tenant: "Pat" }
+    :other_household => slipped.household = "Elsewhere"
+    :other_apartment => slipped.tenancies = [tenancy("Attic")]
+    :other_amount => slipped.expenses = [expense("TAXI", 10.01)]
+    :other_year => slipped = Claim {
+      ..slipped,
+      tenant: "Pat",
+      tenancies: [tenancy("Attic", "2025-01-01")],
+    }
+  }
+
+  case.claims.push(slipped)
+  found = problems_of(case)
+  match slip {
+    :other_name => expect found == [:claim_id_reused("C-0")]
+    :other_household =>
+      expect found == [:two_households(first.tenant, first.household, "Elsewhere")]
+    :other_apartment => expect found.size > 0
+      and found.all(each => each is :two_apartments(name, _, _, _) and name == first.tenant)
+    :other_amount => expect found == [:two_amounts("Taxi", 10, 10.01)]
+    :other_year => expect found == [:no_tenancy("Pat")]
+  }
 }
