@@ -12,7 +12,7 @@ fn claims_of(world: World, person: Person) -> List<Filed> {
 }
 
 // The apartment that this person claims to have lived in that day.
-fn home_on(world: World, person: Person, today: Int) -> Int? {
+pub fn home_on(world: World, person: Person, today: Int) -> Int? {
   if not world.filed.any(each => each.person == person and each.from <= today <= each.to) {
     return none
   }
@@ -102,14 +102,14 @@ fn highest(most: F64, budget: Int, cost: fn(F64) -> F64) -> F64 {
 }
 
 // `rounding` is how many cents rounding may move an amount by.
-type Verdict =
+pub type Verdict =
   | divided(rows: List<Row>, rounding: F64)
   | over_cap(households: List<List<Row>>)
   | over_fund(needed: F64, left: F64, rounding: F64)
   | unspent(cents: F64)
   | decided_by_rounding
 
-fn verdict(world: World) -> Verdict {
+pub fn verdict(world: World) -> Verdict {
   minimum = F64(world.minimum)
   people = Person.all.filter(person => world.filed.any(each => each.person == person))
   var households =
