@@ -53,6 +53,19 @@ pub fn parse(text: [u8]) -> Case { json.decode_strict<Case>(text) }
 // Labels with the same key name the same thing. The key ignores what varies when two people type
 // one name: case, spacing, invisible characters, and straight or curly apostrophes.
 pub fn key_of(label: Str) -> Text {
+  claim result == key(label)
+
+  normalized(label)
+}
+
+// What claims call in place of `key_of`, since a proof can't rule out a key too long for memory.
+pub spec fn key(label: Str) -> Text {
+  opaque
+
+  if normalized(label) returns _ { normalized(label) } else { "" }
+}
+
+fn normalized(label: Str) -> Text {
   var visible = ""
   for c in label.chars {
     if not unicode.is_default_ignorable(c) {

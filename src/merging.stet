@@ -1,6 +1,6 @@
 // Merges claims into one record for each tenant, and finds the claims that contradict each other.
 import time
-import ./case_file { Claim, Expense, Tenancy, key_of }
+import ./case_file { Claim, Expense, Tenancy, key, key_of }
 import ./hardship { Span }
 import ./money { Money }
 import ./problems { Problem, Refusal }
@@ -25,18 +25,90 @@ pub data Stay { apartment: Text, span: Span }
 // `share` is this tenant's part of a receipt that `claimants` tenants handed in.
 pub data Receipt { expense: Expense, share: Money, claimants: Int }
 
+pub spec fn claims_by(name: Text, claims: [Claim]) -> [Claim] {
+  claims.filter(each => key(each.tenant) == key(name))
+}
+
+// The tenant filed something, is in the household that all their claims name, and is marked just
+// when one of those is contested.
+pub spec fn is_as_filed(tenant: Tenant, filed: [Claim]) -> Bool {
+  filed.size > 0
+    and (every each in filed { key(each.household) == key(tenant.household) })
+    and tenant.is_contested == filed.any(each => each.contested)
+}
+
+// Everyone who filed is listed once, and nobody else is.
+pub spec fn lists_everyone(tenants: [Tenant], claims: [Claim]) -> Bool {
+  tenants.all_distinct(tenant => key(tenant.name))
+    and (every each in claims {
+      any tenant in tenants { key(tenant.name) == key(each.tenant) }
+    })
+    and every tenant in tenants { is_as_filed(tenant, claims_by(tenant.name, claims)) }
+}
+
+pub spec fn is_by_household(tenants: [Tenant]) -> Bool {
+  every j in 0..tenants.size {
+    every i in 0..j { key(tenants[i].household) <= key(tenants[j].household) }
+  }
+}
+
 // Returns the tenants by household and then by name, so that the order of entry can't move a cent.
 pub fn merge(claims: [Claim], period: Span) -> List<Tenant> fails Refusal {
+  claim if succeeds { lists_everyone(result, claims) }
+  claim if succeeds { is_by_household(result) }
+
   var problems = contradictions(claims), tenants = List<Tenant>()
-  for _, filed in claims.group_by(each => key_of(each.tenant)) {
+  groups = by_tenant(claims)
+  for at, filed in groups {
+    invariant tenants.size == at
+      and every i, tenant in tenants { tenant.name == groups[i][0].tenant }
+    invariant if problems.is_empty() {
+      every i, tenant in tenants { is_as_filed(tenant, groups[i]) }
+    }
+
     tenants.push(merge_one(filed, period, edit problems))
   }
 
   if not problems.is_empty() { fail Refusal { problems } }
 
-  tenants.sort_by(tenant => (key_of(tenant.household), key_of(tenant.name)))
+  prove lists_everyone(tenants, claims)
+  sort_by_household(edit tenants)
+  prove lists_everyone(tenants, claims)
   split_shared_receipts(edit tenants)
   tenants
+}
+
+fn by_tenant(claims: [Claim]) -> List<List<Claim>> {
+  claim every filed in result {
+    filed.size > 0 and identical(filed, claims_by(filed[0].tenant, claims))
+  }
+
+  claim every j in 0..result.size {
+    every i in 0..j { key(result[i][0].tenant) != key(result[j][0].tenant) }
+  }
+
+  claim every each in claims {
+    any filed in result { key(filed[0].tenant) == key(each.tenant) }
+  }
+
+  groups = claims.group_by(each => key_of(each.tenant))
+  prove every each in claims { key_of(each.tenant) returns _ }
+  prove every name, filed in groups {
+    identical(filed, claims.filter(each => key_of(each.tenant) == name))
+  }
+
+  prove every name, filed in groups {
+    identical(filed, claims.filter(each => key(each.tenant) == name))
+  }
+
+  prove every name, filed in groups { filed.size > 0 and key(filed[0].tenant) == name }
+  groups.values()
+}
+
+fn sort_by_household(edit tenants: List<Tenant>) {
+  claim is_permutation(tenants, old tenants) and is_by_household(tenants)
+
+  tenants.sort_by(tenant => (key_of(tenant.household), key_of(tenant.name)))
 }
 
 fn contradictions(claims: [Claim]) -> List<Problem> {
@@ -59,7 +131,8 @@ fn contradictions(claims: [Claim]) -> List<Problem> {
 // `filed` is all of one tenant's claims. The first one gives the spelling of each name.
 fn merge_one(filed: [Claim], period: Span, edit problems: List<Problem>) -> Tenant {
   require filed.size > 0
-  claim result.is_contested == filed.any(each => each.contested)
+  claim result.name == filed[0].tenant
+  claim if problems.is_empty() { (old problems).is_empty() and is_as_filed(result, filed) }
 
   name = filed[0].tenant
   household = filed[0].household
@@ -81,10 +154,10 @@ fn merge_one(filed: [Claim], period: Span, edit problems: List<Problem>) -> Tena
   }
 }
 
-fn without_repeats<T: Copy + Owned>(items: [T], key: fn(T) -> Text) -> List<T> {
+fn without_repeats<T: Copy + Owned>(items: [T], key_for: fn(T) -> Text) -> List<T> {
   var seen = Set<Text>(), kept = List<T>()
   for item in items {
-    if seen.add(key(item)) { kept.push(item) }
+    if seen.add(key_for(item)) { kept.push(item) }
   }
 
   kept
@@ -98,6 +171,8 @@ fn join_stays(
   period: Span,
   edit problems: List<Problem>,
 ) -> List<Stay> {
+  claim problems.size >= old problems.size
+
   var stays = List<Stay>()
   for tenancy in tenancies.sorted_by(each => each.from) {
     span = period.overlap(tenancy.from, tenancy.to else period.to) else continue
@@ -121,6 +196,13 @@ fn join_stays(
 
 // A receipt is repaid once, so the tenants who handed in the same one get equal parts of it.
 fn split_shared_receipts(edit tenants: List<Tenant>) {
+  claim tenants.size == old tenants.size
+  claim every i, tenant in tenants {
+    tenant.name == (old tenants)[i].name
+      and tenant.household == (old tenants)[i].household
+      and tenant.is_contested == (old tenants)[i].is_contested
+  }
+
   var holders = Map<Text, List<(Size, Size)>>()
   for t, tenant in tenants {
     for r, receipt in tenant.receipts {

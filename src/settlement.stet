@@ -2,12 +2,14 @@
 import ./allocation { Allocation, Loss, Portion, Terms, Unaffordable, household_total }
 import ./building
 import ./caps
-import ./case_file { Case, Plan, key_of }
+import ./case_file { Case, Plan, key, key_of }
 import ./hardship { Hardship, Span }
 import ./merging { Tenant }
 import ./money { Dollars, Money }
 import ./problems { Problem, Refusal }
 import ./shares { Rate }
+
+part proofs/settlement
 
 // What one tenant's claims come to. `amount` includes `expenses_repaid`.
 pub data Award { tenant: Tenant, hardship: Hardship, expenses_repaid: Money, amount: Money }
@@ -46,6 +48,7 @@ pub type Distribution {
 }
   claim @households.sum(awards => cents_in(awards)) == @plan.fund.units
   claim every awards in @households { keeps_plan(awards, @plan) }
+  claim are_households(@households.map(awards => awards.map(award => award.tenant)))
 
 pub fn Distribution.awards(self) -> List<Award> { @households.flat_map(awards => awards) }
 
@@ -68,12 +71,28 @@ pub spec fn keeps_plan(awards: [Award], plan: Plan) -> Bool {
     and every award in awards { award.amount >= plan.minimum_award }
 }
 
+// Two tenants are in the same list just when they're in the same household.
+pub spec fn are_households(lists: [List<Tenant>]) -> Bool {
+  (every list in lists { list.size > 0 }) and every g in 0..lists.size {
+    every h in 0..lists.size {
+      every one in lists[g] {
+        every other in lists[h] { (key(one.household) == key(other.household)) == (g == h) }
+      }
+    }
+  }
+}
+
+pub spec fn Distribution.tenants(self) -> [Tenant] {
+  @households.flat_map(awards => awards).map(award => award.tenant)
+}
+
 data Member { tenant: Tenant, hardship: Hardship }
 
 // Contested claims take part like any other, so each holdback is just what its claim gets if
 // upheld.
 pub fn divide(case: Case) -> Distribution fails Refusal {
   claim if succeeds { result.plan == case.plan }
+  claim if succeeds { merging.lists_everyone(result.tenants(), case.claims) }
 
   plan = case.plan
   period = Span { from: plan.from, to: plan.to }
@@ -83,8 +102,8 @@ pub fn divide(case: Case) -> Distribution fails Refusal {
     List.filled_by(tenants.size, i => Member { tenant: tenants[i], hardship: survey.hardships[i] })
   if not is_countable(members, plan) { fail Refusal { problems: [:too_large] } }
 
-  // `merge` has put each household's tenants together.
-  households = members.chunks_by(member => key_of(member.tenant.household)).map(each => copy each)
+  prove identical(members.map(member => member.tenant), tenants)
+  households = households_of(members)
   allocated = allocate(households, plan)
 
   var awards = List<List<Award>>()
@@ -92,10 +111,13 @@ pub fn divide(case: Case) -> Distribution fails Refusal {
     invariant awards.sum(each => cents_in(each))
       == allocated.households[..h].sum(each => household_total(each))
     invariant every each in awards { keeps_plan(each, plan) }
+    invariant awards.size == h
+    invariant every g, each in awards { are_for(each, households[g]) }
 
     awards.push(awards_for(households[h], portions))
   }
 
+  proof same_members(awards, households)
   Distribution {
     title: case.title,
     plan,
@@ -104,6 +126,18 @@ pub fn divide(case: Case) -> Distribution fails Refusal {
     apartments_without_claims: survey.apartments_without_claims,
     apartments_without_outages: survey.apartments_without_outages,
   }
+}
+
+// `merge` has put each household's tenants together.
+fn households_of(members: [Member]) -> List<List<Member>> {
+  proved require merging.is_by_household(members.map(member => member.tenant))
+  claim identical(result.flat_map(each => each), members)
+  claim are_households(result.map(each => each.map(member => member.tenant)))
+
+  runs = members.chunks_by(member => key_of(member.tenant.household))
+  prove identical(runs, members.chunks_by(member => home_of(member)))
+  proof runs_are_households(members)
+  runs.map(each => copy each)
 }
 
 // Whether the totals that `allocation` works with fit in an Int.
@@ -153,9 +187,8 @@ fn loss_of(member: Member) -> Loss {
 fn awards_for(members: [Member], portions: [Portion]) -> List<Award> {
   proved require members.size == portions.size
   claim result.size == members.size and cents_in(result) == household_total(portions)
-  claim every i, award in result {
-    award.tenant == members[i].tenant and award.amount.units == portions[i].total
-  }
+  claim are_for(result, members)
+  claim every i, award in result { award.amount.units == portions[i].total }
 
   var awards = List<Award>()
   for i, member in members {
