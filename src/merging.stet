@@ -4,6 +4,9 @@ import ./case_file { Claim, Expense, Tenancy, key, key_of }
 import ./hardship { Span }
 import ./money { Money }
 import ./problems { Problem, Refusal }
+import ./rounding { is_rounded }
+
+part proofs/merging
 
 // If any of a tenant's claims is contested, all of them wait for the outcome.
 pub data Tenant {
@@ -29,12 +32,59 @@ pub spec fn claims_by(name: Text, claims: [Claim]) -> [Claim] {
   claims.filter(each => key(each.tenant) == key(name))
 }
 
-// The tenant filed something, is in the household that all their claims name, and is marked just
-// when one of those is contested.
+pub spec fn expenses_in(claims: [Claim]) -> [Expense] { claims.flat_map(each => each.expenses) }
+
+pub spec fn Tenant.documents(self) -> [Expense] { @receipts.map(receipt => receipt.expense) }
+
+pub spec fn ids_of(expenses: [Expense]) -> [Text] { expenses.map(each => key(each.receipt)) }
+
+// `kept` has each of those receipts once, and no others.
+pub spec fn has_each_once(kept: [Expense], handed_in: [Expense]) -> Bool {
+  kept.all_distinct(each => key(each.receipt))
+    and (every one in kept { handed_in.has(one) })
+    and every each in handed_in {
+      any one in kept { key(one.receipt) == key(each.receipt) }
+    }
+}
+
+pub spec fn holders(id: Text, tenants: [Tenant]) -> Int {
+  tenants.count(tenant => ids_of(tenant.documents()).has(id))
+}
+
+// The cents of that receipt that count among this tenant's expenses.
+pub spec fn Tenant.part_of(self, id: Text) -> Int {
+  @receipts.sum(each => if key(each.expense.receipt) == id { each.share.units } else { 0 })
+}
+
+// However often a receipt was handed in, the tenants' parts of it come to just its amount. Those
+// parts are equal, to within a cent.
+pub spec fn counts_receipts_once(tenants: [Tenant], claims: [Claim]) -> Bool {
+  (every each in expenses_in(claims) {
+    tenants.sum(tenant => tenant.part_of(key(each.receipt))) == each.amount.units
+  })
+    and every tenant in tenants {
+      every each in tenant.receipts {
+        each.claimants == holders(key(each.expense.receipt), tenants)
+          and is_rounded(each.share.units, each.expense.amount.units, each.claimants)
+      }
+    }
+}
+
+pub spec fn amounts_agree(expenses: [Expense]) -> Bool {
+  every one in expenses {
+    every other in expenses {
+      if key(one.receipt) == key(other.receipt) { one.amount == other.amount }
+    }
+  }
+}
+
+// The tenant filed something, is in the household that all their claims name, is marked just
+// when one of those is contested, and holds the receipts that they handed in.
 pub spec fn is_as_filed(tenant: Tenant, filed: [Claim]) -> Bool {
   filed.size > 0
     and (every each in filed { key(each.household) == key(tenant.household) })
     and tenant.is_contested == filed.any(each => each.contested)
+    and has_each_once(tenant.documents(), expenses_in(filed))
 }
 
 // Everyone who filed is listed once, and nobody else is.
@@ -56,12 +106,15 @@ pub spec fn is_by_household(tenants: [Tenant]) -> Bool {
 pub fn merge(claims: [Claim], period: Span) -> List<Tenant> fails Refusal {
   claim if succeeds { lists_everyone(result, claims) }
   claim if succeeds { is_by_household(result) }
+  claim if succeeds { counts_receipts_once(result, claims) }
 
-  var problems = contradictions(claims), tenants = List<Tenant>()
-  groups = by_tenant(claims)
+  var problems = reused_ids(claims) + differing_amounts(claims.flat_map(each => each.expenses))
+  var tenants = List<Tenant>()
+  groups = grouped(claims, each => each.tenant)
   for at, filed in groups {
     invariant tenants.size == at
       and every i, tenant in tenants { tenant.name == groups[i][0].tenant }
+    invariant if problems.is_empty() { amounts_agree(expenses_in(claims)) }
     invariant if problems.is_empty() {
       every i, tenant in tenants { is_as_filed(tenant, groups[i]) }
     }
@@ -75,33 +128,37 @@ pub fn merge(claims: [Claim], period: Span) -> List<Tenant> fails Refusal {
   sort_by_household(edit tenants)
   prove lists_everyone(tenants, claims)
   split_shared_receipts(edit tenants)
+  prove lists_everyone(tenants, claims)
+  proof receipts_count_once(tenants, claims)
   tenants
 }
 
-fn by_tenant(claims: [Claim]) -> List<List<Claim>> {
-  claim every filed in result {
-    filed.size > 0 and identical(filed, claims_by(filed[0].tenant, claims))
+// Gathers the items whose labels match, in the order that they first appear.
+fn grouped<T: Copy + Owned>(items: [T], label: fn(T) -> Text) -> List<List<T>> {
+  claim every group in result {
+    group.size > 0
+      and identical(group, items.filter(each => key(label(each)) == key(label(group[0]))))
   }
 
   claim every j in 0..result.size {
-    every i in 0..j { key(result[i][0].tenant) != key(result[j][0].tenant) }
+    every i in 0..j { key(label(result[i][0])) != key(label(result[j][0])) }
   }
 
-  claim every each in claims {
-    any filed in result { key(filed[0].tenant) == key(each.tenant) }
+  claim every each in items {
+    any group in result { key(label(group[0])) == key(label(each)) }
   }
 
-  groups = claims.group_by(each => key_of(each.tenant))
-  prove every each in claims { key_of(each.tenant) returns _ }
-  prove every name, filed in groups {
-    identical(filed, claims.filter(each => key_of(each.tenant) == name))
+  groups = items.group_by(each => key_of(label(each)))
+  prove every each in items { key_of(label(each)) returns _ }
+  prove every name, group in groups {
+    identical(group, items.filter(each => key_of(label(each)) == name))
   }
 
-  prove every name, filed in groups {
-    identical(filed, claims.filter(each => key(each.tenant) == name))
+  prove every name, group in groups {
+    identical(group, items.filter(each => key(label(each)) == name))
   }
 
-  prove every name, filed in groups { filed.size > 0 and key(filed[0].tenant) == name }
+  prove every name, group in groups { group.size > 0 and key(label(group[0])) == name }
   groups.values()
 }
 
@@ -111,7 +168,7 @@ fn sort_by_household(edit tenants: List<Tenant>) {
   tenants.sort_by(tenant => (key_of(tenant.household), key_of(tenant.name)))
 }
 
-fn contradictions(claims: [Claim]) -> List<Problem> {
+fn reused_ids(claims: [Claim]) -> List<Problem> {
   var problems = List<Problem>()
   for _, filed in claims.group_by(each => key_of(each.id)) {
     if filed.any(each => key_of(each.tenant) != key_of(filed[0].tenant)) {
@@ -119,7 +176,19 @@ fn contradictions(claims: [Claim]) -> List<Problem> {
     }
   }
 
-  for _, copies in claims.flat_map(each => each.expenses).group_by(each => key_of(each.receipt)) {
+  problems
+}
+
+fn differing_amounts(expenses: [Expense]) -> List<Problem> {
+  claim result.is_empty() == amounts_agree(expenses)
+
+  var problems = List<Problem>()
+  groups = grouped(expenses, each => each.receipt)
+  for at, copies in groups {
+    invariant problems.is_empty() == every group in groups[..at] {
+      every each in group { each.amount == group[0].amount }
+    }
+
     if copies.first_where(each => each.amount != copies[0].amount) is some(other) {
       problems.push(:two_amounts(copies[0].receipt, copies[0].amount, other.amount))
     }
@@ -143,21 +212,43 @@ fn merge_one(filed: [Claim], period: Span, edit problems: List<Problem>) -> Tena
   stays = join_stays(name, filed.flat_map(each => each.tenancies), period, edit problems)
   if stays.is_empty() { problems.push(:no_tenancy(name)) }
 
-  expenses = without_repeats(filed.flat_map(each => each.expenses), each => key_of(each.receipt))
+  expenses = without_repeats(filed.flat_map(each => each.expenses), each => each.receipt)
   Tenant {
     name,
     household,
-    claim_ids: without_repeats(filed.map(each => Text(each.id)), id => key_of(id)),
+    claim_ids: without_repeats(filed.map(each => Text(each.id)), id => id),
     is_contested: filed.any(each => each.contested),
     stays,
     receipts: expenses.map(expense => Receipt { expense, share: expense.amount, claimants: 1 }),
   }
 }
 
-fn without_repeats<T: Copy + Owned>(items: [T], key_for: fn(T) -> Text) -> List<T> {
+fn without_repeats<T: Copy + Owned>(items: [T], label: fn(T) -> Text) -> List<T> {
+  claim result.all_distinct(each => key(label(each)))
+  claim every one in result {
+    any other in items { identical(one, other) }
+  }
+
+  claim every each in items {
+    any one in result { key(label(one)) == key(label(each)) }
+  }
+
   var seen = Set<Text>(), kept = List<T>()
-  for item in items {
-    if seen.add(key_for(item)) { kept.push(item) }
+  for at, item in items {
+    invariant kept.all_distinct(each => key(label(each)))
+    invariant every one in kept {
+      seen.has(key(label(one))) and any other in items { identical(one, other) }
+    }
+
+    invariant every name: Text {
+      if seen.has(name) {
+        any one in kept { key(label(one)) == name }
+      }
+    }
+
+    invariant every each in items[..at] { seen.has(key(label(each))) }
+
+    if seen.add(key_of(label(item))) { kept.push(item) }
   }
 
   kept
@@ -196,26 +287,82 @@ fn join_stays(
 
 // A receipt is repaid once, so the tenants who handed in the same one get equal parts of it.
 fn split_shared_receipts(edit tenants: List<Tenant>) {
+  proved require every tenant in tenants {
+    tenant.documents().all_distinct(each => key(each.receipt))
+  }
+
   claim tenants.size == old tenants.size
-  claim every i, tenant in tenants {
-    tenant.name == (old tenants)[i].name
-      and tenant.household == (old tenants)[i].household
-      and tenant.is_contested == (old tenants)[i].is_contested
+  claim every t, tenant in tenants { differ_only_in_shares(tenant, (old tenants)[t]) }
+  claim every t, tenant in tenants { has_parts(tenant.receipts, tenants, tenants[..t]) }
+
+  spec before = tenants
+  ids = tenants.map(tenant => receipt_ids(tenant))
+  prove every t, each in ids {
+    each == ids_of(before[t].documents()) and each.all_distinct(id => id)
   }
 
-  var holders = Map<Text, List<(Size, Size)>>()
-  for t, tenant in tenants {
-    for r, receipt in tenant.receipts {
-      holders.get_or_insert(key_of(receipt.expense.receipt), []).push((t, r))
-    }
+  var claimants = Map<Text, Int>(), served = Map<Text, Int>()
+  for t, each in ids {
+    invariant every id: Text { tallied(claimants, id) == holders(id, before[..t]) }
+
+    tally(edit claimants, each)
   }
 
-  for _, places in holders {
-    for i, (t, r) in places {
-      edit receipt = tenants[t].receipts[r]
-      receipt.share = equal_part(receipt.expense.amount, places.size, i)
-      receipt.claimants = places.size
+  for t in 0..ids.size {
+    invariant tenants.size == before.size
+      and every u in t..before.size { identical(tenants[u], before[u]) }
+    invariant every id: Text { tallied(served, id) == holders(id, before[..t]) }
+    invariant every u in 0..t { differ_only_in_shares(tenants[u], before[u]) }
+    invariant every u in 0..t { has_parts(tenants[u].receipts, before, before[..u]) }
+
+    set_shares(edit tenants[t].receipts, ids[t], claimants, served)
+    tally(edit served, ids[t])
+  }
+
+  prove every t in 0..=before.size {
+    every id: Text { holders(id, tenants[..t]) == holders(id, before[..t]) }
+  }
+}
+
+fn receipt_ids(tenant: Tenant) -> List<Text> {
+  claim result == ids_of(tenant.documents())
+
+  tenant.receipts.map(receipt => key_of(receipt.expense.receipt))
+}
+
+fn tally(edit counts: Map<Text, Int>, ids: [Text]) {
+  proved require ids.all_distinct(id => id)
+  claim every id: Text {
+    tallied(counts, id) == tallied(old counts, id) + Int(ids.has(id))
+  }
+
+  for at, each in ids {
+    invariant every id: Text {
+      tallied(counts, id) == tallied(old counts, id) + Int(ids[..at].has(id))
     }
+
+    counts.get_or_insert(each, 0) += 1
+  }
+}
+
+// `served` counts the tenants who already have their part of each receipt.
+fn set_shares(
+  edit receipts: List<Receipt>,
+  ids: [Text],
+  claimants: Map<Text, Int>,
+  served: Map<Text, Int>,
+) {
+  proved require ids.size == receipts.size
+  claim receipts.size == ids.size
+  claim every r, receipt in receipts {
+    identical(receipt.expense, (old receipts)[r].expense)
+      and is_part(receipt, tallied(claimants, ids[r]), tallied(served, ids[r]))
+  }
+
+  for r, id in ids {
+    edit receipt = receipts[r]
+    receipt.claimants = claimants[id]
+    receipt.share = equal_part(receipt.expense.amount, receipt.claimants, served.get(id) else 0)
   }
 }
 

@@ -93,6 +93,7 @@ data Member { tenant: Tenant, hardship: Hardship }
 pub fn divide(case: Case) -> Distribution fails Refusal {
   claim if succeeds { result.plan == case.plan }
   claim if succeeds { merging.lists_everyone(result.tenants(), case.claims) }
+  claim if succeeds { merging.counts_receipts_once(result.tenants(), case.claims) }
 
   plan = case.plan
   period = Span { from: plan.from, to: plan.to }

@@ -1,0 +1,128 @@
+// Lemmas for the claims in merging.stet.
+part of merging
+
+spec fn tallied(counts: Map<Text, Int>, id: Text) -> Int { counts.get(id) else 0 }
+
+spec fn differ_only_in_shares(one: Tenant, other: Tenant) -> Bool {
+  identical(one, Tenant { ..other, receipts: one.receipts })
+    and identical(one.documents(), other.documents())
+}
+
+// What the first `count` of that many parts come to.
+spec fn first_parts(cents: Int, parts: Int, count: Int) -> Int {
+  if parts <= 0 { 0 } else { count * (cents / parts) + min(count, cents % parts) }
+}
+
+spec fn is_part(receipt: Receipt, parts: Int, position: Int) -> Bool {
+  cents = receipt.expense.amount.units
+  receipt.claimants == parts
+    and (parts <= 0 or receipt.share.units == cents / parts + Int(position < cents % parts))
+}
+
+spec fn has_parts(receipts: [Receipt], everyone: [Tenant], earlier: [Tenant]) -> Bool {
+  every each in receipts {
+    is_part(
+      each,
+      holders(key(each.expense.receipt), everyone),
+      holders(key(each.expense.receipt), earlier),
+    )
+  }
+}
+
+proof fn is_handed_in(expense: Expense, claims: [Claim]) {
+  claim expenses_in(claims).has(expense) == any filed in claims { filed.expenses.has(expense) }
+
+  if claims.size > 0 { is_handed_in(expense, claims[..claims.size - 1]) }
+}
+
+proof fn is_held(expense: Expense, tenants: [Tenant], claims: [Claim]) {
+  require lists_everyone(tenants, claims), expenses_in(claims).has(expense)
+  claim holders(key(expense.receipt), tenants) > 0
+
+  is_handed_in(expense, claims)
+  if claims.find_where(filed => filed.expenses.has(expense)) is some(c)
+      and tenants.find_where(tenant => key(tenant.name) == key(claims[c].tenant)) is some(t) {
+    own = claims_by(tenants[t].name, claims)
+    prove any filed in own { filed.expenses.has(expense) }
+    is_handed_in(expense, own)
+    prove has_each_once(tenants[t].documents(), expenses_in(own))
+    if tenants[t].documents().find_where(each => key(each.receipt) == key(expense.receipt))
+        is some(r) {
+      prove ids_of(tenants[t].documents())[r] == key(expense.receipt)
+    }
+
+    prove ids_of(tenants[t].documents()).has(key(expense.receipt))
+  }
+}
+
+proof fn was_handed_in(expense: Expense, tenant: Tenant, claims: [Claim]) {
+  require is_as_filed(tenant, claims_by(tenant.name, claims)), tenant.documents().has(expense)
+  claim expenses_in(claims).has(expense)
+
+  is_handed_in(expense, claims_by(tenant.name, claims))
+  is_handed_in(expense, claims)
+}
+
+proof fn receipts_count_once(tenants: [Tenant], claims: [Claim]) {
+  require lists_everyone(tenants, claims), amounts_agree(expenses_in(claims))
+  require every t, tenant in tenants { has_parts(tenant.receipts, tenants, tenants[..t]) }
+  claim counts_receipts_once(tenants, claims)
+
+  prove every tenant in tenants {
+    every each in tenant.documents() { expenses_in(claims).has(each) }
+  } by {
+    was_handed_in(each, tenant, claims)
+  }
+
+  prove every tenant in tenants {
+    every r, each in tenant.receipts { expenses_in(claims).has(each.expense) }
+  } by {
+    prove tenant.documents()[r] == each.expense
+  }
+
+  prove every each in expenses_in(claims) { holders(key(each.receipt), tenants) > 0 } by {
+    is_held(each, tenants, claims)
+  }
+
+  prove every each in expenses_in(claims) {
+    tenants.sum(tenant => tenant.part_of(key(each.receipt))) == each.amount.units
+  } by {
+    parts_add_up(tenants, key(each.receipt), each.amount.units, tenants.size)
+  }
+
+  prove every tenant in tenants {
+    every each in tenant.receipts {
+      each.claimants > 0 and is_rounded(each.share.units, each.expense.amount.units, each.claimants)
+    }
+  }
+}
+
+proof fn parts_add_up(tenants: [Tenant], id: Text, cents: Int, count: Int) {
+  require 0 <= count <= tenants.size, cents >= 0, holders(id, tenants) > 0
+  require every t, tenant in tenants { has_parts(tenant.receipts, tenants, tenants[..t]) }
+  require every tenant in tenants { tenant.documents().all_distinct(each => key(each.receipt)) }
+  require every tenant in tenants {
+    every each in tenant.receipts {
+      if key(each.expense.receipt) == id { each.expense.amount.units == cents }
+    }
+  }
+
+  claim tenants[..count].sum(tenant => tenant.part_of(id))
+    == first_parts(cents, holders(id, tenants), holders(id, tenants[..count]))
+
+  if count > 0 {
+    parts_add_up(tenants, id, cents, count - 1)
+    tenant = tenants[count - 1]
+    if ids_of(tenant.documents()).find(id) is some(at) {
+      sum_differs_at(
+        tenant.receipts,
+        at,
+        each => if key(each.expense.receipt) == id { each.share.units } else { 0 },
+        _ => 0,
+      )
+      prove tenant.part_of(id) == tenant.receipts[at].share.units
+    } else {
+      prove tenant.part_of(id) == 0
+    }
+  }
+}
