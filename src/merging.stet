@@ -1,5 +1,5 @@
 // Merges claims into one record for each tenant, and finds the claims that contradict each other.
-import time
+import time { Date }
 import ./case_file { Claim, Expense, Tenancy, key, key_of }
 import ./hardship { Span }
 import ./money { Money }
@@ -78,22 +78,53 @@ pub spec fn amounts_agree(expenses: [Expense]) -> Bool {
   }
 }
 
+pub spec fn tenancies_in(claims: [Claim]) -> [Tenancy] { claims.flat_map(each => each.tenancies) }
+
+pub spec fn covers(tenancy: Tenancy, date: Date) -> Bool {
+  tenancy.from <= date and (tenancy.to is not some(last) or date <= last)
+}
+
+pub spec fn is_claimed(tenancies: [Tenancy], place: Text, date: Date) -> Bool {
+  any each in tenancies { key(each.apartment) == place and covers(each, date) }
+}
+
+pub spec fn lived_in(stays: [Stay], place: Text, date: Date) -> Bool {
+  any stay in stays { key(stay.apartment) == place and stay.span.has(date) }
+}
+
+pub spec fn are_apart(stays: [Stay]) -> Bool {
+  every j in 0..stays.size {
+    every i in 0..j { stays[i].span.to < stays[j].span.from }
+  }
+}
+
+// The stays have just the days of the period that those tenancies cover.
+pub spec fn has_same_days(stays: [Stay], tenancies: [Tenancy], period: Span) -> Bool {
+  every place: Text {
+    every date: Date {
+      lived_in(stays, place, date) == (period.has(date) and is_claimed(tenancies, place, date))
+    }
+  }
+}
+
 // The tenant filed something, is in the household that all their claims name, is marked just
-// when one of those is contested, and holds the receipts that they handed in.
-pub spec fn is_as_filed(tenant: Tenant, filed: [Claim]) -> Bool {
+// when one of those is contested, and has each receipt and each day that they claimed, once.
+pub spec fn is_as_filed(tenant: Tenant, filed: [Claim], period: Span) -> Bool {
   filed.size > 0
     and (every each in filed { key(each.household) == key(tenant.household) })
     and tenant.is_contested == filed.any(each => each.contested)
     and has_each_once(tenant.documents(), expenses_in(filed))
+    and has_same_days(tenant.stays, tenancies_in(filed), period)
+    and are_apart(tenant.stays)
 }
 
 // Everyone who filed is listed once, and nobody else is.
-pub spec fn lists_everyone(tenants: [Tenant], claims: [Claim]) -> Bool {
+pub spec fn lists_everyone(tenants: [Tenant], claims: [Claim], period: Span) -> Bool {
   tenants.all_distinct(tenant => key(tenant.name))
     and (every each in claims {
       any tenant in tenants { key(tenant.name) == key(each.tenant) }
     })
-    and every tenant in tenants { is_as_filed(tenant, claims_by(tenant.name, claims)) }
+    and every tenant in tenants { is_as_filed(tenant, claims_by(tenant.name, claims), period) }
 }
 
 pub spec fn is_by_household(tenants: [Tenant]) -> Bool {
@@ -104,7 +135,7 @@ pub spec fn is_by_household(tenants: [Tenant]) -> Bool {
 
 // Returns the tenants by household and then by name, so that the order of entry can't move a cent.
 pub fn merge(claims: [Claim], period: Span) -> List<Tenant> fails Refusal {
-  claim if succeeds { lists_everyone(result, claims) }
+  claim if succeeds { lists_everyone(result, claims, period) }
   claim if succeeds { is_by_household(result) }
   claim if succeeds { counts_receipts_once(result, claims) }
 
@@ -116,7 +147,7 @@ pub fn merge(claims: [Claim], period: Span) -> List<Tenant> fails Refusal {
       and every i, tenant in tenants { tenant.name == groups[i][0].tenant }
     invariant if problems.is_empty() { amounts_agree(expenses_in(claims)) }
     invariant if problems.is_empty() {
-      every i, tenant in tenants { is_as_filed(tenant, groups[i]) }
+      every i, tenant in tenants { is_as_filed(tenant, groups[i], period) }
     }
 
     tenants.push(merge_one(filed, period, edit problems))
@@ -124,12 +155,12 @@ pub fn merge(claims: [Claim], period: Span) -> List<Tenant> fails Refusal {
 
   if not problems.is_empty() { fail Refusal { problems } }
 
-  prove lists_everyone(tenants, claims)
+  prove lists_everyone(tenants, claims, period)
   sort_by_household(edit tenants)
-  prove lists_everyone(tenants, claims)
+  prove lists_everyone(tenants, claims, period)
   split_shared_receipts(edit tenants)
-  prove lists_everyone(tenants, claims)
-  proof receipts_count_once(tenants, claims)
+  prove lists_everyone(tenants, claims, period)
+  proof receipts_count_once(tenants, claims, period)
   tenants
 }
 
@@ -201,7 +232,9 @@ fn differing_amounts(expenses: [Expense]) -> List<Problem> {
 fn merge_one(filed: [Claim], period: Span, edit problems: List<Problem>) -> Tenant {
   require filed.size > 0
   claim result.name == filed[0].tenant
-  claim if problems.is_empty() { (old problems).is_empty() and is_as_filed(result, filed) }
+  claim if problems.is_empty() {
+    (old problems).is_empty() and is_as_filed(result, filed, period)
+  }
 
   name = filed[0].tenant
   household = filed[0].household
@@ -213,13 +246,16 @@ fn merge_one(filed: [Claim], period: Span, edit problems: List<Problem>) -> Tena
   if stays.is_empty() { problems.push(:no_tenancy(name)) }
 
   expenses = without_repeats(filed.flat_map(each => each.expenses), each => each.receipt)
+  receipts = expenses.map(expense => Receipt { expense, share: expense.amount, claimants: 1 })
+  prove identical(receipts.map(receipt => receipt.expense), expenses)
+  prove has_each_once(expenses, expenses_in(filed))
   Tenant {
     name,
     household,
     claim_ids: without_repeats(filed.map(each => Text(each.id)), id => id),
     is_contested: filed.any(each => each.contested),
     stays,
-    receipts: expenses.map(expense => Receipt { expense, share: expense.amount, claimants: 1 }),
+    receipts,
   }
 }
 
@@ -262,27 +298,61 @@ fn join_stays(
   period: Span,
   edit problems: List<Problem>,
 ) -> List<Stay> {
-  claim problems.size >= old problems.size
+  claim has_same_days(result, tenancies, period)
+  claim if problems.is_empty() { (old problems).is_empty() and are_apart(result) }
 
   var stays = List<Stay>()
-  for tenancy in tenancies.sorted_by(each => each.from) {
-    span = period.overlap(tenancy.from, tenancy.to else period.to) else continue
-    if edit stays.last() is some(last) {
-      gap = time.days_between(last.span.to, span.from)
-      if gap <= 1 and key_of(last.apartment) == key_of(tenancy.apartment) {
-        if span.to > last.span.to { last.span = Span { from: last.span.from, to: span.to } }
-        continue
-      }
-
-      if gap <= 0 {
-        problems.push_unique(:two_apartments(name, last.apartment, tenancy.apartment, span.from))
-      }
+  sorted = tenancies.sorted_by(each => each.from)
+  for at, tenancy in sorted {
+    invariant has_same_days(stays, sorted[..at], period)
+    invariant if problems.is_empty() { (old problems).is_empty() and are_apart(stays) }
+    invariant every stay in stays {
+      stay.span.from <= period.from or every each in sorted[at..] { stay.span.from <= each.from }
     }
 
-    stays.push(Stay { apartment: tenancy.apartment, span })
+    proof one_more_tenancy(sorted, at)
+    span = period.overlap(tenancy.from, tenancy.to else period.to) else continue
+    prove every date: Date {
+      span.has(date) == (period.has(date) and covers(tenancy, date))
+    }
+
+    if add_stay(edit stays, Stay { apartment: tenancy.apartment, span }) is some(other) {
+      problems.push_unique(:two_apartments(name, other, tenancy.apartment, span.from))
+    }
   }
 
+  proof order_is_ignored(sorted, tenancies)
   stays
+}
+
+// Joins `next` to the last stay if they touch. If that was elsewhere, and hadn't ended when `next`
+// began, this returns its apartment.
+fn add_stay(edit stays: List<Stay>, next: Stay) -> Text? {
+  proved require every stay in stays { stay.span.from <= next.span.from }
+  claim every stay in stays { stay.span.from <= next.span.from }
+  claim if result is none and are_apart(old stays) { are_apart(stays) }
+  claim every place: Text {
+    every date: Date {
+      lived_in(stays, place, date)
+        == (lived_in(old stays, place, date)
+          or key(next.apartment) == place and next.span.has(date))
+    }
+  }
+
+  var other: Text? = none
+  if edit stays.last() is some(last) {
+    proof gap_between(last.span.to, next.span.from)
+    gap = time.days_between(last.span.to, next.span.from)
+    if gap <= 1 and key_of(last.apartment) == key_of(next.apartment) {
+      if next.span.to > last.span.to { last.span = Span { from: last.span.from, to: next.span.to } }
+      return none
+    }
+
+    if gap <= 0 { other = last.apartment }
+  }
+
+  stays.push(next)
+  other
 }
 
 // A receipt is repaid once, so the tenants who handed in the same one get equal parts of it.

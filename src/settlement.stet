@@ -92,11 +92,14 @@ data Member { tenant: Tenant, hardship: Hardship }
 // upheld.
 pub fn divide(case: Case) -> Distribution fails Refusal {
   claim if succeeds { result.plan == case.plan }
-  claim if succeeds { merging.lists_everyone(result.tenants(), case.claims) }
+  claim if succeeds {
+    merging.lists_everyone(result.tenants(), case.claims, period_of(case.plan))
+  }
+
   claim if succeeds { merging.counts_receipts_once(result.tenants(), case.claims) }
 
   plan = case.plan
-  period = Span { from: plan.from, to: plan.to }
+  period = period_of(plan)
   tenants = merging.merge(case.claims, period)
   survey = building.survey(case.outages, tenants, period, plan.points_per_month)
   members =
@@ -128,6 +131,8 @@ pub fn divide(case: Case) -> Distribution fails Refusal {
     apartments_without_outages: survey.apartments_without_outages,
   }
 }
+
+fn period_of(plan: Plan) -> Span { Span { from: plan.from, to: plan.to } }
 
 // `merge` has put each household's tenants together.
 fn households_of(members: [Member]) -> List<List<Member>> {

@@ -35,8 +35,8 @@ proof fn is_handed_in(expense: Expense, claims: [Claim]) {
   if claims.size > 0 { is_handed_in(expense, claims[..claims.size - 1]) }
 }
 
-proof fn is_held(expense: Expense, tenants: [Tenant], claims: [Claim]) {
-  require lists_everyone(tenants, claims), expenses_in(claims).has(expense)
+proof fn is_held(expense: Expense, tenants: [Tenant], claims: [Claim], period: Span) {
+  require lists_everyone(tenants, claims, period), expenses_in(claims).has(expense)
   claim holders(key(expense.receipt), tenants) > 0
 
   is_handed_in(expense, claims)
@@ -55,23 +55,24 @@ proof fn is_held(expense: Expense, tenants: [Tenant], claims: [Claim]) {
   }
 }
 
-proof fn was_handed_in(expense: Expense, tenant: Tenant, claims: [Claim]) {
-  require is_as_filed(tenant, claims_by(tenant.name, claims)), tenant.documents().has(expense)
+proof fn was_handed_in(expense: Expense, tenant: Tenant, claims: [Claim], period: Span) {
+  require is_as_filed(tenant, claims_by(tenant.name, claims), period),
+    tenant.documents().has(expense)
   claim expenses_in(claims).has(expense)
 
   is_handed_in(expense, claims_by(tenant.name, claims))
   is_handed_in(expense, claims)
 }
 
-proof fn receipts_count_once(tenants: [Tenant], claims: [Claim]) {
-  require lists_everyone(tenants, claims), amounts_agree(expenses_in(claims))
+proof fn receipts_count_once(tenants: [Tenant], claims: [Claim], period: Span) {
+  require lists_everyone(tenants, claims, period), amounts_agree(expenses_in(claims))
   require every t, tenant in tenants { has_parts(tenant.receipts, tenants, tenants[..t]) }
   claim counts_receipts_once(tenants, claims)
 
   prove every tenant in tenants {
     every each in tenant.documents() { expenses_in(claims).has(each) }
   } by {
-    was_handed_in(each, tenant, claims)
+    was_handed_in(each, tenant, claims, period)
   }
 
   prove every tenant in tenants {
@@ -81,7 +82,7 @@ proof fn receipts_count_once(tenants: [Tenant], claims: [Claim]) {
   }
 
   prove every each in expenses_in(claims) { holders(key(each.receipt), tenants) > 0 } by {
-    is_held(each, tenants, claims)
+    is_held(each, tenants, claims, period)
   }
 
   prove every each in expenses_in(claims) {
@@ -125,4 +126,40 @@ proof fn parts_add_up(tenants: [Tenant], id: Text, cents: Int, count: Int) {
       prove tenant.part_of(id) == 0
     }
   }
+}
+
+proof fn one_more_tenancy(tenancies: [Tenancy], at: Int) {
+  require 0 <= at < tenancies.size
+  claim every place: Text {
+    every date: Date {
+      is_claimed(tenancies[..at + 1], place, date)
+        == (is_claimed(tenancies[..at], place, date)
+          or key(tenancies[at].apartment) == place and covers(tenancies[at], date))
+    }
+  }
+}
+
+proof fn order_is_ignored(sorted: [Tenancy], tenancies: [Tenancy]) {
+  require is_permutation(sorted, tenancies)
+  claim every place: Text {
+    every date: Date {
+      is_claimed(sorted, place, date) == is_claimed(tenancies, place, date)
+    }
+  }
+
+  permutation_has_same_items(sorted, tenancies)
+}
+
+proof fn gap_between(end: Date, start: Date) {
+  spec gap = time.epoch_day(start) - time.epoch_day(end)
+
+  claim (gap <= 0) == (start <= end)
+  claim every date: Date {
+    if gap <= 1 { date <= end or start <= date }
+  } by {
+    time.epoch_day_is_monotonic(end, date)
+    time.epoch_day_is_monotonic(date, start)
+  }
+
+  time.epoch_day_is_monotonic(end, start)
 }
