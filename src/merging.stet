@@ -127,6 +127,43 @@ pub spec fn lists_everyone(tenants: [Tenant], claims: [Claim], period: Span) -> 
     and every tenant in tenants { is_as_filed(tenant, claims_by(tenant.name, claims), period) }
 }
 
+pub spec fn ids_agree(claims: [Claim]) -> Bool {
+  every one in claims {
+    every other in claims {
+      if key(one.id) == key(other.id) { key(one.tenant) == key(other.tenant) }
+    }
+  }
+}
+
+pub spec fn is_in_one_place(tenancies: [Tenancy], period: Span) -> Bool {
+  every date: Date {
+    every one in tenancies {
+      every other in tenancies {
+        if period.has(date) and covers(one, date) and covers(other, date) {
+          key(one.apartment) == key(other.apartment)
+        }
+      }
+    }
+  }
+}
+
+pub spec fn reaches(tenancy: Tenancy, period: Span) -> Bool {
+  tenancy.from <= period.to and (tenancy.to is not some(last) or period.from <= last)
+}
+
+// One tenant's claims name one household, one apartment at a time, and some day in the period.
+pub spec fn tell_one_story(filed: [Claim], period: Span) -> Bool {
+  (every each in filed { key(each.household) == key(filed[0].household) })
+    and is_in_one_place(tenancies_in(filed), period)
+    and any each in tenancies_in(filed) { reaches(each, period) }
+}
+
+pub spec fn are_consistent(claims: [Claim], period: Span) -> Bool {
+  ids_agree(claims)
+    and amounts_agree(expenses_in(claims))
+    and every each in claims { tell_one_story(claims_by(each.tenant, claims), period) }
+}
+
 pub spec fn is_by_household(tenants: [Tenant]) -> Bool {
   every j in 0..tenants.size {
     every i in 0..j { key(tenants[i].household) <= key(tenants[j].household) }
@@ -135,6 +172,8 @@ pub spec fn is_by_household(tenants: [Tenant]) -> Bool {
 
 // Returns the tenants by household and then by name, so that the order of entry can't move a cent.
 pub fn merge(claims: [Claim], period: Span) -> List<Tenant> fails Refusal {
+  claim succeeds == are_consistent(claims, period)
+  claim if fails refusal { refusal.problems.size > 0 }
   claim if succeeds { lists_everyone(result, claims, period) }
   claim if succeeds { is_by_household(result) }
   claim if succeeds { counts_receipts_once(result, claims) }
@@ -145,7 +184,10 @@ pub fn merge(claims: [Claim], period: Span) -> List<Tenant> fails Refusal {
   for at, filed in groups {
     invariant tenants.size == at
       and every i, tenant in tenants { tenant.name == groups[i][0].tenant }
-    invariant if problems.is_empty() { amounts_agree(expenses_in(claims)) }
+    invariant problems.is_empty()
+      == (ids_agree(claims)
+        and amounts_agree(expenses_in(claims))
+        and every each in groups[..at] { tell_one_story(each, period) })
     invariant if problems.is_empty() {
       every i, tenant in tenants { is_as_filed(tenant, groups[i], period) }
     }
@@ -153,6 +195,15 @@ pub fn merge(claims: [Claim], period: Span) -> List<Tenant> fails Refusal {
     tenants.push(merge_one(filed, period, edit problems))
   }
 
+  prove every each in claims {
+    any group in groups { identical(group, claims_by(each.tenant, claims)) }
+  }
+
+  prove every group in groups {
+    any each in claims { identical(group, claims_by(each.tenant, claims)) }
+  }
+
+  prove problems.is_empty() == are_consistent(claims, period)
   if not problems.is_empty() { fail Refusal { problems } }
 
   prove lists_everyone(tenants, claims, period)
@@ -200,8 +251,15 @@ fn sort_by_household(edit tenants: List<Tenant>) {
 }
 
 fn reused_ids(claims: [Claim]) -> List<Problem> {
+  claim result.is_empty() == ids_agree(claims)
+
   var problems = List<Problem>()
-  for _, filed in claims.group_by(each => key_of(each.id)) {
+  groups = grouped(claims, each => each.id)
+  for at, filed in groups {
+    invariant problems.is_empty() == every group in groups[..at] {
+      every each in group { key(each.tenant) == key(group[0].tenant) }
+    }
+
     if filed.any(each => key_of(each.tenant) != key_of(filed[0].tenant)) {
       problems.push(:claim_id_reused(filed[0].id))
     }
@@ -232,9 +290,8 @@ fn differing_amounts(expenses: [Expense]) -> List<Problem> {
 fn merge_one(filed: [Claim], period: Span, edit problems: List<Problem>) -> Tenant {
   require filed.size > 0
   claim result.name == filed[0].tenant
-  claim if problems.is_empty() {
-    (old problems).is_empty() and is_as_filed(result, filed, period)
-  }
+  claim problems.is_empty() == ((old problems).is_empty() and tell_one_story(filed, period))
+  claim if problems.is_empty() { is_as_filed(result, filed, period) }
 
   name = filed[0].tenant
   household = filed[0].household
@@ -299,13 +356,21 @@ fn join_stays(
   edit problems: List<Problem>,
 ) -> List<Stay> {
   claim has_same_days(result, tenancies, period)
-  claim if problems.is_empty() { (old problems).is_empty() and are_apart(result) }
+  claim result.is_empty() == every each in tenancies { not reaches(each, period) }
+  claim problems.is_empty() == ((old problems).is_empty() and is_in_one_place(tenancies, period))
+  claim if problems.is_empty() { are_apart(result) }
 
   var stays = List<Stay>()
   sorted = tenancies.sorted_by(each => each.from)
+  proof order_is_ignored(sorted, tenancies)
   for at, tenancy in sorted {
     invariant has_same_days(stays, sorted[..at], period)
     invariant if problems.is_empty() { (old problems).is_empty() and are_apart(stays) }
+    invariant if (old problems).is_empty() and is_in_one_place(tenancies, period) {
+      problems.is_empty()
+    }
+
+    invariant stays.is_empty() == every each in sorted[..at] { not reaches(each, period) }
     invariant every stay in stays {
       stay.span.from <= period.from or every each in sorted[at..] { stay.span.from <= each.from }
     }
@@ -317,11 +382,12 @@ fn join_stays(
     }
 
     if add_stay(edit stays, Stay { apartment: tenancy.apartment, span }) is some(other) {
+      proof two_places(tenancies, period, key(other), key(tenancy.apartment), span.from)
       problems.push_unique(:two_apartments(name, other, tenancy.apartment, span.from))
     }
   }
 
-  proof order_is_ignored(sorted, tenancies)
+  proof one_place(stays, tenancies, period)
   stays
 }
 
@@ -330,7 +396,12 @@ fn join_stays(
 fn add_stay(edit stays: List<Stay>, next: Stay) -> Text? {
   proved require every stay in stays { stay.span.from <= next.span.from }
   claim every stay in stays { stay.span.from <= next.span.from }
+  claim not stays.is_empty()
   claim if result is none and are_apart(old stays) { are_apart(stays) }
+  claim if result is some(other) {
+    key(other) != key(next.apartment) and lived_in(old stays, key(other), next.span.from)
+  }
+
   claim every place: Text {
     every date: Date {
       lived_in(stays, place, date)

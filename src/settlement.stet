@@ -91,6 +91,7 @@ data Member { tenant: Tenant, hardship: Hardship }
 // Contested claims take part like any other, so each holdback is just what its claim gets if
 // upheld.
 pub fn divide(case: Case) -> Distribution fails Refusal {
+  claim if not merging.are_consistent(case.claims, period_of(case.plan)) { fails }
   claim if succeeds { result.plan == case.plan }
   claim if succeeds {
     merging.lists_everyone(result.tenants(), case.claims, period_of(case.plan))

@@ -163,3 +163,25 @@ proof fn gap_between(end: Date, start: Date) {
 
   time.epoch_day_is_monotonic(end, start)
 }
+
+proof fn two_places(tenancies: [Tenancy], period: Span, one: Text, other: Text, date: Date) {
+  require one != other,
+    period.has(date),
+    is_claimed(tenancies, one, date),
+    is_claimed(tenancies, other, date)
+  claim not is_in_one_place(tenancies, period)
+}
+
+proof fn one_place(stays: [Stay], tenancies: [Tenancy], period: Span) {
+  require has_same_days(stays, tenancies, period)
+  claim if are_apart(stays) { is_in_one_place(tenancies, period) }
+
+  prove every date: Date {
+    every each in tenancies {
+      if period.has(date) and covers(each, date) {
+        is_claimed(tenancies, key(each.apartment), date)
+          and lived_in(stays, key(each.apartment), date)
+      }
+    }
+  }
+}
