@@ -1,7 +1,7 @@
 // The order in which the fund is spent: expenses, then minimums, and then hardship. Amounts are in
 // cents.
 import ./caps
-import ./expenses { Cents, is_no_more, least_for, total_of }
+import ./expenses { Cents, is_in_proportion, is_no_more, least_for, repayable, total_of }
 import ./shares { Rate, Stake }
 
 pub data Terms { fund: Cents, minimum: Cents, cap: Cents }
@@ -27,12 +27,39 @@ pub spec fn keeps_terms(portions: [Portion], losses: [Loss], terms: Terms) -> Bo
   }
 }
 
-pub spec fn repaid_of(portions: [Portion]) -> [Cents] { portions.map(portion => portion.repaid) }
+pub spec fn repaid_of(portions: [Portion]) -> List<Int> {
+  portions.map(portion => Int(portion.repaid))
+}
 
-// Only a household whose expenses and minimums pass the cap is excused.
-pub spec fn is_in_full(repaid: [Cents], losses: [Loss], terms: Terms) -> Bool {
-  owed = losses.map(loss => loss.expenses)
-  repaid == owed or least_for(owed, terms.minimum) > terms.cap
+pub spec fn owed_for(losses: [Loss]) -> List<Int> { losses.map(loss => Int(loss.expenses)) }
+
+pub spec fn all_repayable(owed: [List<Int>], terms: Terms) -> Int {
+  owed.sum(each => repayable(each, terms.minimum, terms.cap))
+}
+
+pub spec fn passes_cap(owed: [Int], terms: Terms) -> Bool {
+  least_for(owed, terms.minimum) > terms.cap
+}
+
+// Expenses come first: they're repaid as far as the cap leaves room, or else they take the whole
+// fund. Both arguments have a list for each household.
+pub spec fn come_first(repaid: [List<Int>], owed: [List<Int>], terms: Terms) -> Bool {
+  total = all_repayable(owed, terms)
+  repaid.size == owed.size
+    and total_of(repaid) == min(total, terms.fund)
+    and every h, each in repaid { is_repaid(each, owed[h], total, terms) }
+}
+
+// `total` is what's repayable in the whole building.
+pub spec fn is_repaid(repaid: [Int], owed: [Int], total: Int, terms: Terms) -> Bool {
+  if not is_no_more(repaid, owed) { return false }
+  if total > terms.fund {
+    return passes_cap(owed, terms) or is_in_proportion(repaid, owed, terms.fund, total)
+  }
+
+  if not passes_cap(owed, terms) { return repaid == owed }
+  least_for(repaid, terms.minimum) == terms.cap
+    and repaid.sum() == repayable(owed, terms.minimum, terms.cap)
 }
 
 // The hardships must add up to an Int, and so must the expenses and minimums.
@@ -48,11 +75,12 @@ pub fn allocate(terms: Terms, households: [List<Loss>]) -> Allocation
     every h, portions in result.households { keeps_terms(portions, households[h], terms) }
   }
 
-  // Expenses come first: they're repaid in full, or else they take the whole fund.
   claim if succeeds {
-    spec paid_back = result.households.map(portions => repaid_of(portions))
-    total_of(paid_back) == terms.fund
-      or every h, each in paid_back { is_in_full(each, households[h], terms) }
+    come_first(
+      result.households.map(each => repaid_of(each)),
+      households.map(each => owed_for(each)),
+      terms,
+    )
   }
 
   repaid = repay(terms, households)
@@ -70,6 +98,7 @@ pub fn allocate(terms: Terms, households: [List<Loss>]) -> Allocation
     portions.push(itemize(repaid[h], totals))
   }
 
+  prove identical(portions.map(each => repaid_of(each)), repaid)
   Allocation { rate: sharing.rate, households: portions }
 }
 
@@ -81,12 +110,20 @@ fn repay(terms: Terms, households: [List<Loss>]) -> List<List<Cents>> {
       and least_for(repaid, terms.minimum) <= terms.cap
   }
 
-  claim total_of(result) == terms.fund
-    or every h, repaid in result { is_in_full(repaid, households[h], terms) }
+  claim come_first(result, households.map(each => owed_for(each)), terms)
 
   allowed = households.map(losses => {
     expenses.within_cap(losses.map(loss => loss.expenses), terms.minimum, terms.cap)
   })
+
+  spec owed = households.map(each => owed_for(each))
+  prove every h, each in allowed { each.sum() == repayable(owed[h], terms.minimum, terms.cap) }
+  prove total_of(allowed) == all_repayable(owed, terms)
+  prove every h, each in allowed {
+    is_no_more(each, owed[h])
+      and (passes_cap(owed[h], terms) or each == owed[h])
+      and least_for(each, terms.minimum) == min(least_for(owed[h], terms.minimum), terms.cap)
+  }
 
   expenses.within_fund(allowed, terms.fund)
 }

@@ -18,7 +18,11 @@ pub data Tenant {
   receipts: List<Receipt>,
 }
 
+pub spec fn Tenant.owed(self) -> Int { @receipts.sum(receipt => receipt.share.units) }
+
 pub fn Tenant.expenses(self) -> Money {
+  claim result.units == @owed()
+
   money.Dollars.units(@receipts.sum(receipt => receipt.share.units))
 }
 

@@ -1,8 +1,11 @@
 // The library's entry point: `divide` turns a case into awards and holdbacks.
-import ./allocation { Allocation, Loss, Portion, Terms, Unaffordable, household_total }
+import ./allocation {
+  Allocation, Loss, Portion, Terms, Unaffordable, come_first, household_total, owed_for, repaid_of,
+}
 import ./building
 import ./caps
 import ./case_file { Case, Plan, key, key_of }
+import ./expenses
 import ./hardship { Hardship, Span }
 import ./merging { Tenant }
 import ./money { Dollars, Money }
@@ -49,6 +52,11 @@ pub type Distribution {
   claim @households.sum(awards => cents_in(awards)) == @plan.fund.units
   claim every awards in @households { keeps_plan(awards, @plan) }
   claim are_households(@households.map(awards => awards.map(award => award.tenant)))
+  claim come_first(
+    @households.map(awards => repaid_in(awards)),
+    @households.map(awards => owed_in(awards)),
+    terms_of(@plan),
+  )
 
 pub fn Distribution.awards(self) -> List<Award> { @households.flat_map(awards => awards) }
 
@@ -71,6 +79,39 @@ pub spec fn keeps_plan(awards: [Award], plan: Plan) -> Bool {
     and every award in awards { award.amount >= plan.minimum_award }
 }
 
+pub spec fn repaid_in(awards: [Award]) -> List<Int> {
+  awards.map(award => award.expenses_repaid.units)
+}
+
+pub spec fn owed_in(awards: [Award]) -> List<Int> { awards.map(award => award.tenant.owed()) }
+
+// Nobody is left out of pocket while money goes to anything else, unless their household already
+// has all that the cap allows.
+pub proof fn no_expense_waits(distribution: Distribution, h: Int, award: Award) {
+  spec households = distribution.households
+
+  require 0 <= h < households.size, households[h].has(award)
+
+  claim award.expenses_repaid.units == award.tenant.owed()
+    or cents_in(households[h]) == distribution.plan.household_cap.units
+    or every awards in households {
+      every other in awards { other.amount == other.expenses_repaid }
+    }
+
+  terms = terms_of(distribution.plan)
+  repaid = households.map(awards => repaid_in(awards))
+  owed = households.map(awards => owed_in(awards))
+  total = allocation.all_repayable(owed, terms)
+  prove allocation.is_repaid(repaid[h], owed[h], total, terms)
+  if total > terms.fund {
+    only_expenses_are_paid(households)
+  } else if allocation.passes_cap(owed[h], terms) {
+    totals_cover_floors(households[h], terms.minimum)
+  } else if households[h].find(award) is some(i) {
+    prove repaid[h][i] == owed[h][i]
+  }
+}
+
 // Two tenants are in the same list just when they're in the same household.
 pub spec fn are_households(lists: [List<Tenant>]) -> Bool {
   (every list in lists { list.size > 0 }) and every g in 0..lists.size {
@@ -87,6 +128,8 @@ pub spec fn Distribution.tenants(self) -> [Tenant] {
 }
 
 data Member { tenant: Tenant, hardship: Hardship }
+
+spec fn owed_to(members: [Member]) -> List<Int> { members.map(member => member.tenant.owed()) }
 
 // Contested claims take part like any other, so each holdback is just what its claim gets if
 // upheld.
@@ -118,11 +161,18 @@ pub fn divide(case: Case) -> Distribution fails Refusal {
     invariant every each in awards { keeps_plan(each, plan) }
     invariant awards.size == h
     invariant every g, each in awards { are_for(each, households[g]) }
+    invariant every g, each in awards { repaid_in(each) == repaid_of(allocated.households[g]) }
 
     awards.push(awards_for(households[h], portions))
   }
 
   proof same_members(awards, households)
+  prove identical(
+    awards.map(each => repaid_in(each)),
+    allocated.households.map(each => repaid_of(each)),
+  )
+  prove every h, each in awards { owed_in(each) == owed_to(households[h]) }
+  prove identical(awards.map(each => owed_in(each)), households.map(each => owed_to(each)))
   Distribution {
     title: case.title,
     plan,
@@ -131,6 +181,10 @@ pub fn divide(case: Case) -> Distribution fails Refusal {
     apartments_without_claims: survey.apartments_without_claims,
     apartments_without_outages: survey.apartments_without_outages,
   }
+}
+
+pub fn terms_of(plan: Plan) -> Terms {
+  Terms { fund: plan.fund.units, minimum: plan.minimum_award.units, cap: plan.household_cap.units }
 }
 
 fn period_of(plan: Plan) -> Span { Span { from: plan.from, to: plan.to } }
@@ -160,18 +214,23 @@ fn is_countable(members: [Member], plan: Plan) -> Bool {
 }
 
 fn allocate(households: [List<Member>], plan: Plan) -> Allocation fails Refusal {
-  terms = Terms {
-    fund: plan.fund.units,
-    minimum: plan.minimum_award.units,
-    cap: plan.household_cap.units,
+  claim if succeeds {
+    come_first(
+      result.households.map(each => repaid_of(each)),
+      households.map(each => owed_to(each)),
+      terms_of(plan),
+    )
   }
 
+  terms = terms_of(plan)
   crowded = households.filter(members => members.size * terms.minimum > terms.cap)
   if not crowded.is_empty() {
     fail Refusal { problems: crowded.map(members => minimums_over_cap(members, plan)) }
   }
 
-  losses = households.map(members => members.map(member => loss_of(member)))
+  losses = households.map(members => losses_of(members))
+  prove every h, each in losses { owed_for(each) == owed_to(households[h]) }
+  prove identical(losses.map(each => owed_for(each)), households.map(each => owed_to(each)))
   allocation.allocate(terms, losses) catch e {
     problem: Problem = match e {
       Unaffordable(gap) => :minimums_over_fund(Dollars.units(gap.needed), Dollars.units(gap.left))
@@ -187,14 +246,19 @@ fn minimums_over_cap(members: [Member], plan: Plan) -> Problem {
   :minimums_over_cap(members[0].tenant.household, needed, plan.household_cap)
 }
 
-fn loss_of(member: Member) -> Loss {
-  Loss { expenses: member.tenant.expenses().units, hardship: Int(member.hardship.parts) }
+fn losses_of(members: [Member]) -> List<Loss> {
+  claim result.size == members.size and owed_for(result) == owed_to(members)
+
+  members.map(member => Loss {
+    expenses: member.tenant.expenses().units,
+    hardship: Int(member.hardship.parts),
+  })
 }
 
 fn awards_for(members: [Member], portions: [Portion]) -> List<Award> {
   proved require members.size == portions.size
   claim result.size == members.size and cents_in(result) == household_total(portions)
-  claim are_for(result, members)
+  claim are_for(result, members) and repaid_in(result) == repaid_of(portions)
   claim every i, award in result { award.amount.units == portions[i].total }
 
   var awards = List<Award>()

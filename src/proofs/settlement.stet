@@ -47,3 +47,36 @@ proof fn same_members(awards: [List<Award>], households: [List<Member>]) {
     households.map(each => each.map(member => member.tenant)),
   )
 }
+
+proof fn totals_cover_floors(awards: [Award], minimum: Int) {
+  require every award in awards { award.amount.units >= minimum }
+  claim cents_in(awards) >= expenses.least_for(repaid_in(awards), minimum)
+
+  if awards.size > 0 { totals_cover_floors(awards[..awards.size - 1], minimum) }
+}
+
+proof fn totals_cover_expenses(awards: [Award]) {
+  claim cents_in(awards) >= repaid_in(awards).sum()
+  claim if cents_in(awards) == repaid_in(awards).sum() {
+    every award in awards { award.amount == award.expenses_repaid }
+  }
+
+  if awards.size > 0 { totals_cover_expenses(awards[..awards.size - 1]) }
+}
+
+proof fn only_expenses_are_paid(households: [List<Award>]) {
+  spec paid = households.sum(awards => cents_in(awards))
+  spec repaid = expenses.total_of(households.map(awards => repaid_in(awards)))
+
+  claim paid >= repaid
+  claim if paid == repaid {
+    every awards in households {
+      every award in awards { award.amount == award.expenses_repaid }
+    }
+  }
+
+  if households.size > 0 {
+    only_expenses_are_paid(households[..households.size - 1])
+    totals_cover_expenses(households[households.size - 1])
+  }
+}
