@@ -62,6 +62,26 @@ pub spec fn is_repaid(repaid: [Int], owed: [Int], total: Int, terms: Terms) -> B
     and repaid.sum() == repayable(owed, terms.minimum, terms.cap)
 }
 
+pub spec fn totals_of(portions: [Portion]) -> List<Int> {
+  portions.map(portion => Int(portion.total))
+}
+
+// Each stake is hardship on top of repaid expenses, and no less than the minimum.
+pub spec fn are_stakes_for(stakes: [Stake], losses: [Loss], repaid: [Int], minimum: Int) -> Bool {
+  stakes.size == losses.size and stakes.size == repaid.size and every i, stake in stakes {
+    stake.base == repaid[i]
+      and stake.floor == max(repaid[i], minimum)
+      and stake.weight == losses[i].hardship
+  }
+}
+
+pub spec fn is_by_hardship(portions: [Portion], losses: [Loss], terms: Terms, rate: Rate) -> Bool {
+  any stakes: List<Stake> {
+    are_stakes_for(stakes, losses, repaid_of(portions), terms.minimum)
+      and caps.is_fair(totals_of(portions), stakes, rate, terms.cap)
+  }
+}
+
 // The hardships must add up to an Int, and so must the expenses and minimums.
 pub fn allocate(terms: Terms, households: [List<Loss>]) -> Allocation
     fails Unaffordable | caps.Unspent {
@@ -83,6 +103,12 @@ pub fn allocate(terms: Terms, households: [List<Loss>]) -> Allocation
     )
   }
 
+  claim if succeeds {
+    every h, portions in result.households {
+      is_by_hardship(portions, households[h], terms, result.rate)
+    }
+  }
+
   repaid = repay(terms, households)
   stakes = set_floors(terms, households, repaid)
   sharing = caps.share(terms.fund, stakes, terms.cap)
@@ -93,12 +119,19 @@ pub fn allocate(terms: Terms, households: [List<Loss>]) -> Allocation
     invariant portions.sum(each => household_total(each))
       == sharing.amounts[..h].sum(each => each.sum())
     invariant every i, each in portions { keeps_terms(each, households[i], terms) }
-    invariant every i, each in portions { repaid_of(each) == repaid[i] }
+    invariant every i, each in portions {
+      repaid_of(each) == repaid[i] and totals_of(each) == sharing.amounts[i]
+    }
 
     portions.push(itemize(repaid[h], totals))
   }
 
   prove identical(portions.map(each => repaid_of(each)), repaid)
+  prove every h, each in portions {
+    are_stakes_for(stakes[h], households[h], repaid_of(each), terms.minimum)
+      and caps.is_fair(totals_of(each), stakes[h], sharing.rate, terms.cap)
+  }
+
   Allocation { rate: sharing.rate, households: portions }
 }
 
@@ -139,7 +172,10 @@ fn set_floors(terms: Terms, households: [List<Loss>], repaid: [List<Cents>]) -> 
   }
 
   claim if succeeds {
-    every h, each in result { has_floors(each, repaid[h], terms.minimum) }
+    every h, each in result {
+      has_floors(each, repaid[h], terms.minimum)
+        and are_stakes_for(each, households[h], repaid[h], terms.minimum)
+    }
   }
 
   var stakes = List<List<Stake>>(), least = 0
@@ -168,7 +204,7 @@ spec fn has_floors(stakes: [Stake], repaid: [Cents], minimum: Int) -> Bool {
 
 fn stakes_of(losses: [Loss], repaid: [Cents], minimum: Cents) -> List<Stake> {
   proved require repaid.size == losses.size
-  claim has_floors(result, repaid, minimum)
+  claim has_floors(result, repaid, minimum) and are_stakes_for(result, losses, repaid, minimum)
 
   var stakes = List<Stake>()
   for i, cents in repaid {

@@ -46,12 +46,17 @@ pub fn share(total: Int, households: [List<Stake>], cap: Int) -> Sharing fails U
 }
 
 // A household is paid at the common rate, to within a cent, unless that would pass the cap. Then it
-// gets just the cap. Either way, no member falls below their floor.
+// gets just the cap, at a rate of its own. Either way, no member falls below their floor.
 pub spec fn is_fair(paid: [Int], household: [Stake], rate: Rate, cap: Int) -> Bool {
   if paid.size != household.size or paid.sum() > cap { return false }
   if any i, cents in paid { cents < household[i].floor } { return false }
-  if all_due(household, rate) > cap * rate.per { return paid.sum() == cap }
-  every i, cents in paid { is_rounded(cents, due(household[i], rate), rate.per) }
+  if all_due(household, rate) <= cap * rate.per { return is_at_rate(paid, household, rate) }
+  paid.sum() == cap and any own: Rate { is_at_rate(paid, household, own) }
+}
+
+pub spec fn is_at_rate(paid: [Int], household: [Stake], rate: Rate) -> Bool {
+  paid.size == household.size
+    and every i, cents in paid { is_rounded(cents, due(household[i], rate), rate.per) }
 }
 
 pub fn is_over_cap(household: [Stake], rate: Rate, cap: Int) -> Bool {
@@ -119,5 +124,7 @@ fn split_household(total: Int, household: [Stake], common: Rate, cap: Int) -> Li
 
   proof shares.floors_are_due(household, common)
   rate = if is_over_cap(household, common, cap) { shares.rate_for(cap, household) } else { common }
-  round_to_total(total, household.map(stake => stake.share(rate)), rate.per)
+  paid = round_to_total(total, household.map(stake => stake.share(rate)), rate.per)
+  prove is_at_rate(paid, household, rate)
+  paid
 }

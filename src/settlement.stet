@@ -1,6 +1,7 @@
 // The library's entry point: `divide` turns a case into awards and holdbacks.
 import ./allocation {
-  Allocation, Loss, Portion, Terms, Unaffordable, come_first, household_total, owed_for, repaid_of,
+  Allocation, Loss, Portion, Terms, Unaffordable, come_first, household_total, is_by_hardship,
+  owed_for, repaid_of, totals_of,
 }
 import ./building
 import ./caps
@@ -10,7 +11,8 @@ import ./hardship { Hardship, Span }
 import ./merging { Tenant }
 import ./money { Dollars, Money }
 import ./problems { Problem, Refusal }
-import ./shares { Rate }
+import ./rounding { is_rounded }
+import ./shares { Rate, Stake }
 
 part proofs/settlement
 
@@ -51,6 +53,7 @@ pub type Distribution {
 }
   claim @households.sum(awards => cents_in(awards)) == @plan.fund.units
   claim every awards in @households { keeps_plan(awards, @plan) }
+  claim every awards in @households { is_by_points(awards, @plan, @rate) }
   claim are_households(@households.map(awards => awards.map(award => award.tenant)))
   claim come_first(
     @households.map(awards => repaid_in(awards)),
@@ -112,6 +115,57 @@ pub proof fn no_expense_waits(distribution: Distribution, h: Int, award: Award) 
   }
 }
 
+// Repaid expenses plus points at this rate, or the minimum if that's more, as a numerator over
+// `rate.per`.
+pub spec fn due(award: Award, plan: Plan, rate: Rate) -> Int {
+  max(
+    award.expenses_repaid.units * rate.per + award.hardship.parts * rate.cents,
+    plan.minimum_award.units * rate.per,
+  )
+}
+
+pub spec fn is_at_rate(awards: [Award], plan: Plan, rate: Rate) -> Bool {
+  every award in awards {
+    is_rounded(award.amount.units, due(award, plan, rate), rate.per)
+  }
+}
+
+// A household is paid at the common rate, unless that would pass the cap. Then it gets just the
+// cap, at a rate of its own. The whole fund is spent, so what the cap cuts off goes to the others.
+pub spec fn is_by_points(awards: [Award], plan: Plan, common: Rate) -> Bool {
+  cap = plan.household_cap.units
+  if awards.sum(award => due(award, plan, common)) <= cap * common.per {
+    return is_at_rate(awards, plan, common)
+  }
+
+  cents_in(awards) == cap and any own: Rate { is_at_rate(awards, plan, own) }
+}
+
+// Sharing again passes nobody over. In the households under the cap, whoever has as many points
+// and as much repaid as someone else never gets less than they do, apart from an odd cent.
+pub proof fn more_points_never_get_less(
+  distribution: Distribution,
+  g: Int,
+  one: Award,
+  h: Int,
+  other: Award,
+) {
+  spec households = distribution.households
+
+  require 0 <= g < households.size, households[g].has(one)
+  require 0 <= h < households.size, households[h].has(other)
+  require cents_in(households[g]) < distribution.plan.household_cap.units
+  require cents_in(households[h]) < distribution.plan.household_cap.units
+  require one.hardship.parts >= other.hardship.parts, one.expenses_repaid >= other.expenses_repaid
+
+  claim one.amount.units >= other.amount.units - 1
+
+  rate = distribution.rate
+  prove is_rounded(one.amount.units, due(one, distribution.plan, rate), rate.per)
+  prove is_rounded(other.amount.units, due(other, distribution.plan, rate), rate.per)
+  prove due(one, distribution.plan, rate) >= due(other, distribution.plan, rate)
+}
+
 // Two tenants are in the same list just when they're in the same household.
 pub spec fn are_households(lists: [List<Tenant>]) -> Bool {
   (every list in lists { list.size > 0 }) and every g in 0..lists.size {
@@ -161,9 +215,12 @@ pub fn divide(case: Case) -> Distribution fails Refusal {
     invariant every each in awards { keeps_plan(each, plan) }
     invariant awards.size == h
     invariant every g, each in awards { are_for(each, households[g]) }
+    invariant every each in awards { is_by_points(each, plan, allocated.rate) }
     invariant every g, each in awards { repaid_in(each) == repaid_of(allocated.households[g]) }
 
-    awards.push(awards_for(households[h], portions))
+    next = awards_for(households[h], portions)
+    proof hardship_is_points(next, households[h], portions, plan, allocated.rate)
+    awards.push(next)
   }
 
   proof same_members(awards, households)
@@ -215,6 +272,12 @@ fn is_countable(members: [Member], plan: Plan) -> Bool {
 
 fn allocate(households: [List<Member>], plan: Plan) -> Allocation fails Refusal {
   claim if succeeds {
+    result.households.size == households.size and every h, portions in result.households {
+      is_shared_among(portions, households[h], plan, result.rate)
+    }
+  }
+
+  claim if succeeds {
     come_first(
       result.households.map(each => repaid_of(each)),
       households.map(each => owed_to(each)),
@@ -229,7 +292,7 @@ fn allocate(households: [List<Member>], plan: Plan) -> Allocation fails Refusal 
   }
 
   losses = households.map(members => losses_of(members))
-  prove every h, each in losses { owed_for(each) == owed_to(households[h]) }
+  prove every h, each in losses { are_losses_of(each, households[h]) }
   prove identical(losses.map(each => owed_for(each)), households.map(each => owed_to(each)))
   allocation.allocate(terms, losses) catch e {
     problem: Problem = match e {
@@ -247,7 +310,7 @@ fn minimums_over_cap(members: [Member], plan: Plan) -> Problem {
 }
 
 fn losses_of(members: [Member]) -> List<Loss> {
-  claim result.size == members.size and owed_for(result) == owed_to(members)
+  claim are_losses_of(result, members)
 
   members.map(member => Loss {
     expenses: member.tenant.expenses().units,

@@ -80,3 +80,71 @@ proof fn only_expenses_are_paid(households: [List<Award>]) {
     totals_cover_expenses(households[households.size - 1])
   }
 }
+
+spec fn are_losses_of(losses: [Loss], members: [Member]) -> Bool {
+  losses.size == members.size
+    and owed_for(losses) == owed_to(members)
+    and every i, loss in losses { loss.hardship == members[i].hardship.parts }
+}
+
+spec fn is_shared_among(portions: [Portion], members: [Member], plan: Plan, rate: Rate) -> Bool {
+  any losses: List<Loss> {
+    are_losses_of(losses, members) and is_by_hardship(portions, losses, terms_of(plan), rate)
+  }
+}
+
+proof fn hardship_is_points(
+  awards: [Award],
+  members: [Member],
+  portions: [Portion],
+  plan: Plan,
+  rate: Rate,
+) {
+  require is_shared_among(portions, members, plan, rate),
+    are_for(awards, members),
+    portions.size == awards.size
+  require repaid_in(awards) == repaid_of(portions), cents_in(awards) == household_total(portions)
+  require every i, award in awards { award.amount.units == portions[i].total }
+  claim is_by_points(awards, plan, rate)
+
+  prove every losses: List<Loss> {
+    every stakes: List<Stake> {
+      if are_losses_of(losses, members)
+          and allocation.are_stakes_for(
+            stakes,
+            losses,
+            repaid_of(portions),
+            plan.minimum_award.units,
+          )
+          and caps.is_fair(totals_of(portions), stakes, rate, plan.household_cap.units) {
+        is_by_points(awards, plan, rate)
+      }
+    }
+  } by {
+    prove every i, stake in stakes { stake.base == repaid_in(awards)[i] }
+    stakes_are_awards(awards, stakes, totals_of(portions), plan, rate)
+  }
+}
+
+proof fn stakes_are_awards(awards: [Award], stakes: [Stake], paid: [Int], plan: Plan, rate: Rate) {
+  require stakes.size == awards.size, paid.size == awards.size, paid.sum() == cents_in(awards)
+  require every i, award in awards {
+    paid[i] == award.amount.units
+      and stakes[i].base == award.expenses_repaid.units
+      and stakes[i].floor == max(stakes[i].base, plan.minimum_award.units)
+      and stakes[i].weight == award.hardship.parts
+  }
+
+  require caps.is_fair(paid, stakes, rate, plan.household_cap.units)
+  claim is_by_points(awards, plan, rate)
+
+  prove every own: Rate {
+    every i, award in awards { due(award, plan, own) == shares.due(stakes[i], own) }
+  }
+
+  prove every own: Rate {
+    if caps.is_at_rate(paid, stakes, own) { is_at_rate(awards, plan, own) }
+  }
+
+  prove awards.sum(award => due(award, plan, rate)) == shares.all_due(stakes, rate)
+}
