@@ -1,8 +1,10 @@
 // The order in which the fund is spent: expenses, then minimums, and then hardship. Amounts are in
 // cents.
 import ./caps
-import ./expenses { Cents, is_in_proportion, is_no_more, least_for, repayable, total_of }
+import ./expenses { Cents, is_in_proportion, is_no_more, least_for, repayable, top_up, total_of }
 import ./shares { Rate, Stake }
+
+part proofs/allocation
 
 pub data Terms { fund: Cents, minimum: Cents, cap: Cents }
 
@@ -62,6 +64,30 @@ pub spec fn is_repaid(repaid: [Int], owed: [Int], total: Int, terms: Terms) -> B
     and repaid.sum() == repayable(owed, terms.minimum, terms.cap)
 }
 
+// It really takes `needed` to raise everyone to the minimum, and expenses leave less than that. If
+// they take the whole fund, `needed` depends on how they were rounded. Then this only says that
+// there's a minimum, and a household whose repayments may not reach it.
+pub spec fn is_shortfall(needed: Int, left: Int, owed: [List<Int>], terms: Terms) -> Bool {
+  total = all_repayable(owed, terms)
+  if needed <= left or left != max(terms.fund - total, 0) { return false }
+  if total <= terms.fund {
+    return needed == owed.sum(each => top_up(each, terms.minimum))
+  }
+
+  terms.minimum > 0 and any each in owed { may_miss_minimum(each, total, terms) }
+}
+
+pub spec fn may_miss_minimum(owed: [Int], total: Int, terms: Terms) -> Bool {
+  passes_cap(owed, terms) or any cents in owed { cents * terms.fund < terms.minimum * total }
+}
+
+// The most that a household may receive. Without hardship, that's its expenses and minimums.
+pub spec fn most_for(owed: [Int], has_points: Bool, terms: Terms) -> Int {
+  if has_points { terms.cap } else { min(least_for(owed, terms.minimum), terms.cap) }
+}
+
+pub spec fn has_hardship(losses: [Loss]) -> Bool { losses.any(loss => loss.hardship > 0) }
+
 pub spec fn totals_of(portions: [Portion]) -> List<Int> {
   portions.map(portion => Int(portion.total))
 }
@@ -86,6 +112,16 @@ pub spec fn is_by_hardship(portions: [Portion], losses: [Loss], terms: Terms, ra
 pub fn allocate(terms: Terms, households: [List<Loss>]) -> Allocation
     fails Unaffordable | caps.Unspent {
   proved require every losses in households { losses.size * terms.minimum <= terms.cap }
+  claim if fails Unaffordable(gap) {
+    is_shortfall(gap.needed, gap.left, households.map(each => owed_for(each)), terms)
+  }
+
+  claim if fails caps.Unspent(rest) {
+    rest.cents > 0
+      and rest.cents
+        == terms.fund - households.sum(each => most_for(owed_for(each), has_hardship(each), terms))
+  }
+
   claim if succeeds {
     result.households.size == households.size
       and result.households.sum(portions => household_total(portions)) == terms.fund
@@ -110,7 +146,9 @@ pub fn allocate(terms: Terms, households: [List<Loss>]) -> Allocation
   }
 
   repaid = repay(terms, households)
+  proof shortfall_is_real(repaid, households.map(each => owed_for(each)), terms)
   stakes = set_floors(terms, households, repaid)
+  proof surplus_is_real(stakes, households, repaid, terms)
   sharing = caps.share(terms.fund, stakes, terms.cap)
 
   var portions = List<List<Portion>>()
@@ -167,6 +205,11 @@ fn set_floors(terms: Terms, households: [List<Loss>], repaid: [List<Cents>]) -> 
   proved require repaid.size == households.size
   proved require every h, each in repaid { each.size == households[h].size }
   claim fails == (repaid.sum(each => least_for(each, terms.minimum)) > terms.fund)
+  claim if fails gap {
+    gap.left == terms.fund - total_of(repaid)
+      and gap.needed == repaid.sum(each => least_for(each, terms.minimum)) - total_of(repaid)
+  }
+
   claim if succeeds {
     result.size == households.size and result.sum(each => caps.floors_of(each)) <= terms.fund
   }
@@ -196,7 +239,7 @@ fn set_floors(terms: Terms, households: [List<Loss>], repaid: [List<Cents>]) -> 
   stakes
 }
 
-spec fn has_floors(stakes: [Stake], repaid: [Cents], minimum: Int) -> Bool {
+spec fn has_floors(stakes: [Stake], repaid: [Int], minimum: Int) -> Bool {
   stakes.size == repaid.size
     and caps.floors_of(stakes) == least_for(repaid, minimum)
     and every i, stake in stakes { stake.floor == max(repaid[i], minimum) }

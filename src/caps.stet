@@ -16,10 +16,20 @@ pub spec fn capped_due(household: [Stake], rate: Rate, cap: Int) -> Int {
   min(all_due(household, rate), cap * rate.per)
 }
 
+// The most that a household takes, however high the rate.
+pub spec fn most_for(household: [Stake], cap: Int) -> Int {
+  if household.any(stake => stake.weight > 0) { cap } else { floors_of(household) }
+}
+
+pub spec fn is_left_over(cents: Int, total: Int, households: [List<Stake>], cap: Int) -> Bool {
+  cents > 0 and cents == total - households.sum(household => most_for(household, cap))
+}
+
 // The weights must add up to an Int.
 pub fn share(total: Int, households: [List<Stake>], cap: Int) -> Sharing fails Unspent {
   proved require cap >= 0 and every household in households { floors_of(household) <= cap }
   proved require households.sum(household => floors_of(household)) <= total
+  claim if fails unspent { is_left_over(unspent.cents, total, households, cap) }
   claim if succeeds {
     result.amounts.size == households.size and result.amounts.sum(paid => paid.sum()) == total
   }
@@ -72,7 +82,9 @@ fn capped_cost(household: [Stake], rate: Rate, cap: Int) -> i128 {
 // Finds the rate at which the households take exactly `total`. Each round raises the rate and
 // brings more of them to the cap, so the search ends within a round for each household.
 fn common_rate(total: Int, households: [List<Stake>], cap: Int) -> Rate fails Unspent {
-  proved require cap >= 0 and households.sum(household => floors_of(household)) <= total
+  proved require cap >= 0 and every household in households { floors_of(household) <= cap }
+  proved require households.sum(household => floors_of(household)) <= total
+  claim if fails unspent { is_left_over(unspent.cents, total, households, cap) }
   claim if succeeds {
     households.sum(household => capped_due(household, result, cap)) == total * result.per
   }
@@ -93,7 +105,9 @@ fn common_rate(total: Int, households: [List<Stake>], cap: Int) -> Rate fails Un
 // others take the rest.
 fn share_again(total: Int, households: [List<Stake>], cap: Int, too_low: Rate) -> Rate
     fails Unspent {
+  proved require every household in households { floors_of(household) <= cap }
   proved require households.sum(each => capped_due(each, too_low, cap)) < total * too_low.per
+  claim if fails unspent { is_left_over(unspent.cents, total, households, cap) }
   claim if succeeds {
     households.sum(each => capped_due(each, result, cap)) <= total * result.per
   }
@@ -107,6 +121,11 @@ fn share_again(total: Int, households: [List<Stake>], cap: Int, too_low: Rate) -
         <= (total - rest) * rate.per + all_due(others, rate)
     }
 
+    invariant if others.all(stake => stake.weight == 0) {
+      households[..h].sum(each => most_for(each, cap)) == total - rest + floors_of(others)
+    }
+
+    proof shares.floors_are_due(household, too_low)
     if is_over_cap(household, too_low, cap) { rest -= cap } else { others.extend(household) }
   }
 
