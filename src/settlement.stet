@@ -185,10 +185,61 @@ data Member { tenant: Tenant, hardship: Hardship }
 
 spec fn owed_to(members: [Member]) -> List<Int> { members.map(member => member.tenant.owed()) }
 
+// These are the case's tenants, by household.
+spec fn are_members_of(households: [List<Member>], case: Case) -> Bool {
+  tenants = households.flat_map(each => each).map(member => member.tenant)
+  are_households(households.map(each => each.map(member => member.tenant)))
+    and merging.lists_everyone(tenants, case.claims, period_of(case.plan))
+    and merging.counts_receipts_once(tenants, case.claims)
+}
+
+// Whether the problem really keeps these households from being paid, and has the right amounts.
+spec fn is_real(problem: Problem, households: [List<Member>], plan: Plan) -> Bool {
+  terms = terms_of(plan)
+  match problem {
+    :too_large => is_too_large(households.flat_map(each => each), plan)
+    :minimums_over_cap(name, needed, cap) => cap == plan.household_cap
+      and needed > cap
+      and any members in households {
+        needed.units == members.size * terms.minimum
+          and members.any(each => each.tenant.household == name)
+      }
+    :minimums_over_fund(needed, left) => allocation.is_shortfall(
+      needed.units,
+      left.units,
+      households.map(each => owed_to(each)),
+      terms,
+    )
+    :unspent(amount) =>
+      amount > 0 and amount.units == terms.fund - households.sum(each => most_for(each, terms))
+    else => false
+  }
+}
+
+spec fn is_too_large(members: [Member], plan: Plan) -> Bool {
+  members.sum(each => each.hardship.parts) > Int.max_value()
+    or members.sum(each => each.tenant.owed() + plan.minimum_award.units) > Int.max_value()
+}
+
+spec fn most_for(members: [Member], terms: Terms) -> Int {
+  allocation.most_for(owed_to(members), members.any(each => each.hardship.parts > 0), terms)
+}
+
 // Contested claims take part like any other, so each holdback is just what its claim gets if
 // upheld.
 pub fn divide(case: Case) -> Distribution fails Refusal {
-  claim if not merging.are_consistent(case.claims, period_of(case.plan)) { fails }
+  spec is_consistent = merging.are_consistent(case.claims, period_of(case.plan))
+
+  // A case is refused if its claims contradict each other, and otherwise only for a real problem.
+  claim if not is_consistent { fails }
+  claim if fails refusal { refusal.problems.size > 0 }
+  claim if is_consistent and fails refusal {
+    any households: List<List<Member>> {
+      are_members_of(households, case)
+        and every problem in refusal.problems { is_real(problem, households, case.plan) }
+    }
+  }
+
   claim if succeeds { result.plan == case.plan }
   claim if succeeds {
     merging.lists_everyone(result.tenants(), case.claims, period_of(case.plan))
@@ -202,34 +253,16 @@ pub fn divide(case: Case) -> Distribution fails Refusal {
   survey = building.survey(case.outages, tenants, period, plan.points_per_month)
   members =
     List.filled_by(tenants.size, i => Member { tenant: tenants[i], hardship: survey.hardships[i] })
-  if not is_countable(members, plan) { fail Refusal { problems: [:too_large] } }
-
   prove identical(members.map(member => member.tenant), tenants)
   households = households_of(members)
-  allocated = allocate(households, plan)
-
-  var awards = List<List<Award>>()
-  for h, portions in allocated.households {
-    invariant awards.sum(each => cents_in(each))
-      == allocated.households[..h].sum(each => household_total(each))
-    invariant every each in awards { keeps_plan(each, plan) }
-    invariant awards.size == h
-    invariant every g, each in awards { are_for(each, households[g]) }
-    invariant every each in awards { is_by_points(each, plan, allocated.rate) }
-    invariant every g, each in awards { repaid_in(each) == repaid_of(allocated.households[g]) }
-
-    next = awards_for(households[h], portions)
-    proof hardship_is_points(next, households[h], portions, plan, allocated.rate)
-    awards.push(next)
+  prove are_members_of(households, case)
+  if not is_countable(members, plan) {
+    prove is_real(:too_large, households, plan)
+    fail Refusal { problems: [:too_large] }
   }
 
-  proof same_members(awards, households)
-  prove identical(
-    awards.map(each => repaid_in(each)),
-    allocated.households.map(each => repaid_of(each)),
-  )
-  prove every h, each in awards { owed_in(each) == owed_to(households[h]) }
-  prove identical(awards.map(each => owed_in(each)), households.map(each => owed_to(each)))
+  allocated = allocate(households, plan)
+  awards = all_awards(households, allocated, plan)
   Distribution {
     title: case.title,
     plan,
@@ -260,6 +293,8 @@ fn households_of(members: [Member]) -> List<List<Member>> {
 
 // Whether the totals that `allocation` works with fit in an Int.
 fn is_countable(members: [Member], plan: Plan) -> Bool {
+  claim result == not is_too_large(members, plan)
+
   var cents: i128 = 0, parts: i128 = 0
   for member in members {
     parts += member.hardship.parts
@@ -271,18 +306,11 @@ fn is_countable(members: [Member], plan: Plan) -> Bool {
 }
 
 fn allocate(households: [List<Member>], plan: Plan) -> Allocation fails Refusal {
-  claim if succeeds {
-    result.households.size == households.size and every h, portions in result.households {
-      is_shared_among(portions, households[h], plan, result.rate)
-    }
-  }
-
-  claim if succeeds {
-    come_first(
-      result.households.map(each => repaid_of(each)),
-      households.map(each => owed_to(each)),
-      terms_of(plan),
-    )
+  proved require every members in households { members.size > 0 }
+  claim if succeeds { is_allocated(result, households, plan) }
+  claim if fails refusal {
+    refusal.problems.size > 0
+      and every problem in refusal.problems { is_real(problem, households, plan) }
   }
 
   terms = terms_of(plan)
@@ -294,6 +322,13 @@ fn allocate(households: [List<Member>], plan: Plan) -> Allocation fails Refusal 
   losses = households.map(members => losses_of(members))
   prove every h, each in losses { are_losses_of(each, households[h]) }
   prove identical(losses.map(each => owed_for(each)), households.map(each => owed_to(each)))
+  prove every h, each in losses {
+    allocation.has_hardship(each) == households[h].any(member => member.hardship.parts > 0)
+  }
+
+  prove losses.sum(
+    each => allocation.most_for(owed_for(each), allocation.has_hardship(each), terms)
+  ) == households.sum(each => most_for(each, terms))
   allocation.allocate(terms, losses) catch e {
     problem: Problem = match e {
       Unaffordable(gap) => :minimums_over_fund(Dollars.units(gap.needed), Dollars.units(gap.left))
@@ -316,6 +351,49 @@ fn losses_of(members: [Member]) -> List<Loss> {
     expenses: member.tenant.expenses().units,
     hardship: Int(member.hardship.parts),
   })
+}
+
+fn all_awards(households: [List<Member>], allocated: Allocation, plan: Plan) -> List<List<Award>> {
+  proved require is_allocated(allocated, households, plan)
+  claim result.sum(each => cents_in(each)) == plan.fund.units
+  claim every each in result {
+    keeps_plan(each, plan) and is_by_points(each, plan, allocated.rate)
+  }
+
+  claim come_first(
+    result.map(each => repaid_in(each)),
+    result.map(each => owed_in(each)),
+    terms_of(plan),
+  )
+  claim are_for(result.flat_map(each => each), households.flat_map(each => each))
+  claim identical(
+    result.map(each => each.map(award => award.tenant)),
+    households.map(each => each.map(member => member.tenant)),
+  )
+
+  var awards = List<List<Award>>()
+  for h, portions in allocated.households {
+    invariant awards.sum(each => cents_in(each))
+      == allocated.households[..h].sum(each => household_total(each))
+    invariant every each in awards { keeps_plan(each, plan) }
+    invariant awards.size == h
+    invariant every g, each in awards { are_for(each, households[g]) }
+    invariant every each in awards { is_by_points(each, plan, allocated.rate) }
+    invariant every g, each in awards { repaid_in(each) == repaid_of(allocated.households[g]) }
+
+    next = awards_for(households[h], portions)
+    proof hardship_is_points(next, households[h], portions, plan, allocated.rate)
+    awards.push(next)
+  }
+
+  proof same_members(awards, households)
+  prove identical(
+    awards.map(each => repaid_in(each)),
+    allocated.households.map(each => repaid_of(each)),
+  )
+  prove every h, each in awards { owed_in(each) == owed_to(households[h]) }
+  prove identical(awards.map(each => owed_in(each)), households.map(each => owed_to(each)))
+  awards
 }
 
 fn awards_for(members: [Member], portions: [Portion]) -> List<Award> {

@@ -93,6 +93,24 @@ spec fn is_shared_among(portions: [Portion], members: [Member], plan: Plan, rate
   }
 }
 
+// What `allocation.allocate` claims, in terms of these households.
+spec fn is_allocated(allocated: Allocation, households: [List<Member>], plan: Plan) -> Bool {
+  terms = terms_of(plan)
+  allocated.households.size == households.size
+    and allocated.households.sum(each => household_total(each)) == terms.fund
+    and come_first(
+      allocated.households.map(each => repaid_of(each)),
+      households.map(each => owed_to(each)),
+      terms,
+    )
+    and every h, portions in allocated.households {
+      portions.size == households[h].size
+        and household_total(portions) <= terms.cap
+        and (every portion in portions { portion.total >= terms.minimum })
+        and is_shared_among(portions, households[h], plan, allocated.rate)
+    }
+}
+
 proof fn hardship_is_points(
   awards: [Award],
   members: [Member],
