@@ -9,7 +9,11 @@ pub const parts_per_point = 377_580 * 2520
 // Both ends are included.
 pub data Span { from: Date, to: Date } where from <= to
 
-pub fn Span.has(self, date: Date) -> Bool { @from <= date <= @to }
+pub fn Span.has(self, date: Date) -> Bool {
+  claim result == not (date < @from or @to < date)
+
+  @from <= date <= @to
+}
 
 pub fn Span.overlap(self, from: Date, to: Date) -> Span? {
   first = if from > @from { from } else { @from }

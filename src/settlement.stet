@@ -21,7 +21,7 @@ pub data Award { tenant: Tenant, hardship: Hardship, expenses_repaid: Money, amo
   where expenses_repaid <= amount
 
 pub fn Award.paid(self) -> Money {
-  claim if @tenant.is_contested { result == 0 }
+  claim if @tenant.is_contested { result == 0 } else { result == @amount }
 
   if @tenant.is_contested { 0 } else { @amount }
 }
@@ -274,10 +274,17 @@ pub fn divide(case: Case) -> Distribution fails Refusal {
 }
 
 pub fn terms_of(plan: Plan) -> Terms {
+  claim result.fund == plan.fund.units and result.cap == plan.household_cap.units
+  claim result.minimum == plan.minimum_award.units
+
   Terms { fund: plan.fund.units, minimum: plan.minimum_award.units, cap: plan.household_cap.units }
 }
 
-fn period_of(plan: Plan) -> Span { Span { from: plan.from, to: plan.to } }
+fn period_of(plan: Plan) -> Span {
+  claim result.from == plan.from and result.to == plan.to
+
+  Span { from: plan.from, to: plan.to }
+}
 
 // `merge` has put each household's tenants together.
 fn households_of(members: [Member]) -> List<List<Member>> {
