@@ -1,5 +1,5 @@
 // Turns one apartment's outages into hardship points for the people who lived there.
-import time { Date, DayNumber }
+import time { Date }
 import ./case_file { Condition, Outage, Severity }
 
 // Points are counted in whole parts. 377,580 divides by the length of any month, and 2,520 by any
@@ -68,16 +68,47 @@ fn parts_for(lack: Lack, date: Date, severity: Severity) -> Int {
   Int(points) * (parts_per_point / time.days_in_month(date.year, date.month))
 }
 
+// The days of a span, by their numbers.
+pub spec fn days_of(span: Span) -> List<Int> {
+  range_list(time.epoch_day(span.from), time.epoch_day(span.to) + 1)
+}
+
+pub spec fn date_of(day: Int) -> Date { time.date_of_epoch_day(day) }
+
+pub spec fn is_reported(condition: Condition, date: Date, outages: [Outage]) -> Bool {
+  any each in outages { each.condition == condition and each.from <= date <= each.to }
+}
+
 // The apartment's whole hardship on one day, in parts.
-spec fn worth(day: Int, outages: [Outage], severity: Severity) -> Int {
-  number = DayNumber.of(day) else return 0
-  date = Date.from_day_number(number)
-  is_cold = any each in outages { each.condition == :no_heat and each.from <= date <= each.to }
-  is_dry = any each in outages { each.condition == :no_water and each.from <= date <= each.to }
+pub spec fn worth(date: Date, outages: [Outage], severity: Severity) -> Int {
+  claim result >= 0
+
+  is_cold = is_reported(:no_heat, date, outages)
+  is_dry = is_reported(:no_water, date, outages)
   point = parts_per_point / time.days_in_month(date.year, date.month)
   if is_cold and is_dry { return severity.no_heat_or_water * point }
   if is_cold { return severity.no_heat * point }
   if is_dry { severity.no_water * point } else { 0 }
+}
+
+pub spec fn was_home(spans: [Span], date: Date) -> Bool {
+  any span in spans { span.has(date) }
+}
+
+pub spec fn split(parts: Int, sharers: Int) -> Int {
+  if sharers > 0 { parts / sharers } else { 0 }
+}
+
+// One resident's equal part of a day's hardship, if they were there.
+pub spec fn share_on(
+  date: Date,
+  spans: [Span],
+  outages: [Outage],
+  residents: [List<Span>],
+  severity: Severity,
+) -> Int {
+  if not was_home(spans, date) { return 0 }
+  split(worth(date, outages, severity), residents.count(each => was_home(each, date)))
 }
 
 // Returns each resident's hardship during `period`. A resident is the spans when they lived there,
@@ -92,19 +123,29 @@ pub fn in_apartment(
 
   // Each day counts once at most, whoever the residents are and however many.
   claim result.sum(each => each.parts)
-    <= range_list(period.from.day_number(), period.to.day_number() + 1)
-      .sum(day => worth(day, outages, severity))
+    <= days_of(period).sum(day => worth(date_of(day), outages, severity))
+  claim every i, each in result {
+    each.parts == days_of(period)
+      .sum(day => share_on(date_of(day), residents[i], outages, residents, severity))
+  }
 
   var hardships = List.filled(residents.size, Hardship {})
   first = period.from.day_number()
   for day in first..period.to.day_number() + 1 {
     invariant hardships.size == residents.size
     invariant hardships.sum(each => each.parts)
-      <= range_list(first, day).sum(each => worth(each, outages, severity))
+      <= range_list(first, day).sum(each => worth(date_of(each), outages, severity))
+    invariant every i, found in hardships {
+      found.parts == range_list(first, day)
+        .sum(each => share_on(date_of(each), residents[i], outages, residents, severity))
+    }
 
     date = Date.from_day_number(day)
     lack = lack_on(date, outages) else continue
     is_home = residents.map(spans => spans.any(span => span.has(date)))
+    prove every i, each in is_home { each == was_home(residents[i], date) }
+    prove is_home.count(each => each) == residents.count(each => was_home(each, date))
+    prove parts_for(lack, date, severity) == worth(date, outages, severity)
     split_day(edit hardships, is_home, lack, parts_for(lack, date, severity))
   }
 
