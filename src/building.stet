@@ -1,7 +1,10 @@
 // Matches tenants with outages, apartment by apartment.
-import ./case_file { Outage, Severity, key_of }
-import ./hardship { Hardship, Span }
-import ./merging { Tenant }
+import time { Date }
+import ./case_file { Condition, Outage, Severity, key, key_of }
+import ./hardship { Hardship, Span, date_of, days_of, is_reported, split, was_home, worth }
+import ./merging { Stay, Tenant, are_apart, lived_in }
+
+part proofs/building
 
 // `hardships` has an item for each tenant. The other two lists may be right, but they're also how a
 // mistyped apartment shows up.
@@ -14,16 +17,65 @@ pub data Survey {
 // `residents` is keyed by the tenant's position.
 data Apartment { name: Text, outages: List<Outage> = [], residents: Map<Size, List<Span>> = Map() }
 
+// All that the points depend on. In claims, a `place` is the key of an apartment's name.
+pub spec data Building {
+  outages: List<Outage>,
+  tenants: List<Tenant>,
+  period: Span,
+  severity: Severity,
+}
+
+pub spec fn outages_in(place: Text, outages: [Outage]) -> [Outage] {
+  outages.filter(outage => outage.apartments.any(name => key(name) == place))
+}
+
+pub spec fn roommates(place: Text, date: Date, tenants: [Tenant]) -> Int {
+  tenants.count(tenant => lived_in(tenant.stays, place, date))
+}
+
+// What everyone in that apartment gets for that day: an equal part of what it's worth.
+pub spec fn Building.share_in(self, place: Text, date: Date) -> Int {
+  split(worth(date, outages_in(place, @outages), @severity), roommates(place, date, @tenants))
+}
+
+pub spec fn Building.earned_on(self, date: Date, stays: [Stay]) -> Int {
+  at = stays.find_where(stay => stay.span.has(date)) else return 0
+  @share_in(key(stays[at].apartment), date)
+}
+
+// The points of the tenant who has these stays, in parts.
+pub spec fn Building.earned(self, stays: [Stay]) -> Int {
+  days_of(@period).sum(day => @earned_on(date_of(day), stays))
+}
+
 pub fn survey(outages: [Outage], tenants: [Tenant], period: Span, severity: Severity) -> Survey {
+  spec building = Building { outages, tenants, period, severity }
+
+  proved require every tenant in tenants { are_apart(tenant.stays) }
+  claim result.hardships.size == tenants.size
+  claim every t, each in result.hardships { each.parts == building.earned(tenants[t].stays) }
+
   apartments = apartments_of(outages, tenants, period)
+  spec places = apartments.map(each => key(each.name))
   var hardships = List.filled(tenants.size, Hardship {})
-  for apartment in apartments {
-    // Days are counted one by one, so skip those before the first outage and after the last.
-    first = apartment.outages.map(outage => outage.from).min() else continue
-    last = apartment.outages.map(outage => outage.to).max() else continue
-    days = period.overlap(first, last) else continue
-    found = hardship.in_apartment(apartment.outages, apartment.residents.values(), days, severity)
-    for i, tenant in apartment.residents.keys() { hardships[tenant].add(found[i]) }
+  for at, apartment in apartments {
+    invariant hardships.size == tenants.size and every t, each in hardships {
+      each.parts == places[..at].sum(place => earned_in(place, tenants[t].stays, building))
+    }
+
+    found = residents_hardships(apartment, period, severity)
+    prove every t, tenant in tenants {
+      found_for(t, apartment.residents.keys(), found)
+        == earned_in(places[at], tenant.stays, building)
+    } by {
+      tenant_is_surveyed(t, found, apartment, building)
+    }
+
+    add_to_tenants(edit hardships, apartment.residents.keys(), found)
+  }
+
+  prove every t, each in hardships { each.parts == building.earned(tenants[t].stays) } by {
+    earned_by_place(places, tenants[t].stays, building)
   }
 
   Survey {
@@ -37,28 +89,174 @@ pub fn survey(outages: [Outage], tenants: [Tenant], period: Span, severity: Seve
   }
 }
 
+fn residents_hardships(apartment: Apartment, period: Span, severity: Severity) -> List<Hardship> {
+  claim are_shares(result, apartment.outages, apartment.residents.values(), period, severity)
+
+  residents = apartment.residents.values()
+  days = days_at_stake(apartment.outages, period) else {
+    proof quiet_days_earn_nothing(period, apartment.outages, residents, severity)
+    return List.filled(residents.size, Hardship {})
+  }
+
+  proof only_these_days_earn(days, period, apartment.outages, residents, severity)
+  hardship.in_apartment(apartment.outages, residents, days, severity)
+}
+
+// Days are counted one by one, so this leaves out those before the first outage and after the last.
+fn days_at_stake(outages: [Outage], period: Span) -> Span? {
+  claim if result is some(days) { period.from <= days.from and days.to <= period.to }
+  claim every date: Date {
+    if period.has(date) and not is_quiet(date, outages) { result is some(days) and days.has(date) }
+  }
+
+  first = try outages.map(outage => outage.from).min()
+  last = try outages.map(outage => outage.to).max()
+  period.overlap(first, last)
+}
+
+fn add_to_tenants(edit hardships: List<Hardship>, positions: [Size], found: [Hardship]) {
+  proved require positions.size == found.size and positions.all_distinct(t => t)
+  claim hardships.size == old hardships.size
+  claim every t, each in hardships {
+    each.parts == (old hardships)[t].parts + found_for(t, positions, found)
+  }
+
+  for i, tenant in positions {
+    invariant hardships.size == old hardships.size
+    invariant every t, each in hardships {
+      each.parts == (old hardships)[t].parts + found_for(t, positions[..i], found)
+    }
+
+    hardships[tenant].add(found[i])
+  }
+}
+
 fn apartments_of(outages: [Outage], tenants: [Tenant], period: Span) -> List<Apartment> {
+  claim result.all_distinct(each => key(each.name))
+  claim every each in result {
+    has_its_outages(each, outages, period) and has_its_residents(each, tenants)
+  }
+
+  claim every tenant in tenants {
+    every stay in tenant.stays {
+      any each in result { key(each.name) == key(stay.apartment) }
+    }
+  }
+
   var apartments = Map<Text, Apartment>()
-  for outage in outages {
-    if period.overlap(outage.from, outage.to) is none { continue }
-    for name in outage.apartments {
-      edit apartment = apartments.get_or_insert(key_of(name), Apartment { name })
-      apartment.outages.push(Outage {
-        apartments: [name],
-        condition: outage.condition,
-        from: outage.from,
-        to: outage.to,
-      })
+  for at, outage in outages {
+    invariant are_filed(apartments, 0)
+    invariant every place: Text {
+      every condition: Condition {
+        every date: Date {
+          if period.has(date) {
+            is_out_in(apartments, place, condition, date)
+              == any each in outages[..at] { affects(each, place, condition, date) }
+          }
+        }
+      }
     }
+
+    if period.overlap(outage.from, outage.to) is not none { add_outage(edit apartments, outage) }
   }
 
+  spec with_outages = apartments
   for position, tenant in tenants {
-    for stay in tenant.stays {
-      name = stay.apartment
-      edit apartment = apartments.get_or_insert(key_of(name), Apartment { name })
-      apartment.residents.get_or_insert(position, []).push(stay.span)
+    invariant are_filed(apartments, position) and have_same_outages(apartments, with_outages)
+    invariant every place: Text {
+      every t in 0..tenants.size {
+        every date: Date {
+          is_home_in(apartments, place, t, date)
+            == (t < position and lived_in(tenants[t].stays, place, date))
+        }
+      }
+    }
+
+    invariant every t in 0..position {
+      every stay in tenants[t].stays { apartments.has(key(stay.apartment)) }
+    }
+
+    add_resident(edit apartments, position, tenant.stays)
+  }
+
+  proof entries_are_apartments(apartments, outages, tenants, period)
+  apartments.values()
+}
+
+fn add_outage(edit apartments: Map<Text, Apartment>, outage: Outage) {
+  proved require are_filed(apartments, 0)
+  claim are_filed(apartments, 0)
+  claim every place: Text {
+    every condition: Condition {
+      every date: Date {
+        is_out_in(apartments, place, condition, date)
+          == (is_out_in(old apartments, place, condition, date)
+            or affects(outage, place, condition, date))
+      }
     }
   }
 
-  apartments.values()
+  for at, name in outage.apartments {
+    invariant are_filed(apartments, 0)
+    invariant every place: Text {
+      every condition: Condition {
+        every date: Date {
+          is_out_in(apartments, place, condition, date)
+            == (is_out_in(old apartments, place, condition, date)
+              or outage.condition == condition
+                and outage.from <= date <= outage.to
+                and any each in outage.apartments[..at] { key(each) == place })
+        }
+      }
+    }
+
+    edit apartment = apartments.get_or_insert(key_of(name), Apartment { name })
+    apartment.outages.push(Outage {
+      apartments: [name],
+      condition: outage.condition,
+      from: outage.from,
+      to: outage.to,
+    })
+  }
+}
+
+fn add_resident(edit apartments: Map<Text, Apartment>, position: Size, stays: [Stay]) {
+  proved require are_filed(apartments, position)
+  claim are_filed(apartments, position + 1) and have_same_outages(apartments, old apartments)
+  claim every place: Text {
+    if (old apartments).has(place) { apartments.has(place) }
+  }
+
+  claim every stay in stays { apartments.has(key(stay.apartment)) }
+  claim every place: Text {
+    every t: Size {
+      every date: Date {
+        is_home_in(apartments, place, t, date)
+          == (is_home_in(old apartments, place, t, date)
+            or t == position and lived_in(stays, place, date))
+      }
+    }
+  }
+
+  for at, stay in stays {
+    invariant are_filed(apartments, position + 1) and have_same_outages(apartments, old apartments)
+    invariant every place: Text {
+      if (old apartments).has(place) { apartments.has(place) }
+    }
+
+    invariant every each in stays[..at] { apartments.has(key(each.apartment)) }
+    invariant every place: Text {
+      every t: Size {
+        every date: Date {
+          is_home_in(apartments, place, t, date)
+            == (is_home_in(old apartments, place, t, date)
+              or t == position and lived_in(stays[..at], place, date))
+        }
+      }
+    }
+
+    name = stay.apartment
+    edit apartment = apartments.get_or_insert(key_of(name), Apartment { name })
+    apartment.residents.get_or_insert(position, []).push(stay.span)
+  }
 }

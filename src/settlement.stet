@@ -3,7 +3,7 @@ import ./allocation {
   Allocation, Loss, Portion, Terms, Unaffordable, come_first, household_total, is_by_hardship,
   owed_for, repaid_of, totals_of,
 }
-import ./building
+import ./building { Building }
 import ./caps
 import ./case_file { Case, Plan, key, key_of }
 import ./expenses
@@ -185,12 +185,25 @@ data Member { tenant: Tenant, hardship: Hardship }
 
 spec fn owed_to(members: [Member]) -> List<Int> { members.map(member => member.tenant.owed()) }
 
-// These are the case's tenants, by household.
+// These are the case's tenants, by household, with their receipts and points.
 spec fn are_members_of(households: [List<Member>], case: Case) -> Bool {
-  tenants = households.flat_map(each => each).map(member => member.tenant)
+  members = households.flat_map(each => each)
+  tenants = members.map(member => member.tenant)
   are_households(households.map(each => each.map(member => member.tenant)))
     and merging.lists_everyone(tenants, case.claims, period_of(case.plan))
     and merging.counts_receipts_once(tenants, case.claims)
+    and every member in members {
+      member.hardship.parts == building_of(case, tenants).earned(member.tenant.stays)
+    }
+}
+
+pub spec fn building_of(case: Case, tenants: [Tenant]) -> Building {
+  Building {
+    outages: case.outages,
+    tenants,
+    period: period_of(case.plan),
+    severity: case.plan.points_per_month,
+  }
 }
 
 // Whether the problem really keeps these households from being paid, and has the right amounts.
@@ -246,6 +259,11 @@ pub fn divide(case: Case) -> Distribution fails Refusal {
   }
 
   claim if succeeds { merging.counts_receipts_once(result.tenants(), case.claims) }
+  claim if succeeds {
+    every award in result.households.flat_map(each => each) {
+      award.hardship.parts == building_of(case, result.tenants()).earned(award.tenant.stays)
+    }
+  }
 
   plan = case.plan
   period = period_of(plan)
