@@ -48,6 +48,32 @@ pub spec fn Building.earned(self, stays: [Stay]) -> Int {
   days_of(@period).sum(day => @earned_on(date_of(day), stays))
 }
 
+// What's handed out for one day in one apartment, however many people claim it.
+pub spec fn Building.counted(self, place: Text, date: Date) -> Int {
+  spec whole = worth(date, outages_in(place, @outages), @severity)
+  spec sharers = roommates(place, date, @tenants)
+
+  // It's the day's worth, once. Among more than ten, each may lose less than a part to rounding.
+  claim if sharers == 0 { result == 0 } else { whole - sharers < result <= whole }
+  claim if 1 <= sharers <= 10 { result == whole } by {
+    divides_evenly(date, outages_in(place, @outages), @severity, sharers)
+  }
+
+  roommates(place, date, @tenants) * @share_in(place, date)
+}
+
+// `places` has every apartment that anyone lived in, and none twice.
+pub spec fn Building.has_places(self, places: [Text]) -> Bool {
+  places.all_distinct(place => place) and every tenant in @tenants {
+    every stay in tenant.stays { places.has(key(stay.apartment)) }
+  }
+}
+
+// Each day in each of those apartments, counted once.
+pub spec fn Building.all_counted(self, places: [Text]) -> Int {
+  places.sum(place => days_of(@period).sum(day => @counted(place, date_of(day))))
+}
+
 pub fn survey(outages: [Outage], tenants: [Tenant], period: Span, severity: Severity) -> Survey {
   spec building = Building { outages, tenants, period, severity }
 

@@ -206,6 +206,15 @@ pub spec fn building_of(case: Case, tenants: [Tenant]) -> Building {
   }
 }
 
+// All the tenants' points together are each day in each apartment, counted once.
+pub spec fn counts_days_once(awards: [Award], whole: Building) -> Bool {
+  every places: List<Text> {
+    if whole.has_places(places) {
+      awards.sum(award => award.hardship.parts) == whole.all_counted(places)
+    }
+  }
+}
+
 // Whether the problem really keeps these households from being paid, and has the right amounts.
 spec fn is_real(problem: Problem, households: [List<Member>], plan: Plan) -> Bool {
   terms = terms_of(plan)
@@ -265,6 +274,10 @@ pub fn divide(case: Case) -> Distribution fails Refusal {
     }
   }
 
+  claim if succeeds {
+    counts_days_once(result.households.flat_map(each => each), building_of(case, result.tenants()))
+  }
+
   plan = case.plan
   period = period_of(plan)
   tenants = merging.merge(case.claims, period)
@@ -281,6 +294,7 @@ pub fn divide(case: Case) -> Distribution fails Refusal {
 
   allocated = allocate(households, plan)
   awards = all_awards(households, allocated, plan)
+  proof points_add_up(awards.flat_map(each => each), building_of(case, tenants))
   Distribution {
     title: case.title,
     plan,

@@ -358,3 +358,69 @@ proof fn earned_by_place(places: [Text], stays: [Stay], building: Building) {
     place => earned_in(place, stays, building),
   )
 }
+
+proof fn divides_evenly(date: Date, outages: [Outage], severity: Severity, sharers: Int) {
+  require 1 <= sharers <= 10
+  claim worth(date, outages, severity) % sharers == 0 by {
+    prove worth(date, outages, severity) % 2520 == 0 by {
+      cases time.days_in_month(date.year, date.month)
+    }
+
+    cases sharers
+  }
+}
+
+proof fn day_counts_once(place: Text, date: Date, building: Building, count: Int) {
+  require 0 <= count <= building.tenants.size
+  claim building.tenants[..count].sum(tenant => earned_at(place, date, tenant.stays, building))
+    == roommates(place, date, building.tenants[..count]) * building.share_in(place, date)
+
+  if count > 0 { day_counts_once(place, date, building, count - 1) }
+}
+
+proof fn apartment_counts_once(place: Text, building: Building) {
+  claim building.tenants.sum(tenant => earned_in(place, tenant.stays, building))
+    == days_of(building.period).sum(day => building.counted(place, date_of(day)))
+
+  prove every day in days_of(building.period) {
+    building.counted(place, date_of(day))
+      == building.tenants.sum(tenant => earned_at(place, date_of(day), tenant.stays, building))
+  } by {
+    day_counts_once(place, date_of(day), building, building.tenants.size)
+  }
+
+  sum_by_rows_or_columns(
+    building.tenants,
+    days_of(building.period),
+    (tenant, day) => earned_at(place, date_of(day), tenant.stays, building),
+    tenant => earned_in(place, tenant.stays, building),
+    day => building.counted(place, date_of(day)),
+  )
+}
+
+pub proof fn building_counts_once(places: [Text], building: Building) {
+  require building.has_places(places), every tenant in building.tenants { are_apart(tenant.stays) }
+  claim building.tenants.sum(tenant => building.earned(tenant.stays))
+    == building.all_counted(places)
+
+  prove every tenant in building.tenants {
+    building.earned(tenant.stays) == places.sum(place => earned_in(place, tenant.stays, building))
+  } by {
+    earned_by_place(places, tenant.stays, building)
+  }
+
+  prove every place in places {
+    days_of(building.period).sum(day => building.counted(place, date_of(day)))
+      == building.tenants.sum(tenant => earned_in(place, tenant.stays, building))
+  } by {
+    apartment_counts_once(place, building)
+  }
+
+  sum_by_rows_or_columns(
+    building.tenants,
+    places,
+    (tenant, place) => earned_in(place, tenant.stays, building),
+    tenant => building.earned(tenant.stays),
+    place => days_of(building.period).sum(day => building.counted(place, date_of(day))),
+  )
+}

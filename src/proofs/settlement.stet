@@ -166,3 +166,20 @@ proof fn stakes_are_awards(awards: [Award], stakes: [Stake], paid: [Int], plan: 
 
   prove awards.sum(award => due(award, plan, rate)) == shares.all_due(stakes, rate)
 }
+
+proof fn points_add_up(awards: [Award], whole: Building) {
+  require identical(awards.map(award => award.tenant), whole.tenants)
+  require every tenant in whole.tenants { merging.are_apart(tenant.stays) }
+  require every award in awards { award.hardship.parts == whole.earned(award.tenant.stays) }
+  claim counts_days_once(awards, whole)
+
+  prove awards.sum(award => award.hardship.parts)
+    == whole.tenants.sum(tenant => whole.earned(tenant.stays))
+  prove every places: List<Text> {
+    if whole.has_places(places) {
+      awards.sum(award => award.hardship.parts) == whole.all_counted(places)
+    }
+  } by {
+    building.building_counts_once(places, whole)
+  }
+}
