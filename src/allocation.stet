@@ -145,6 +145,8 @@ pub fn allocate(terms: Terms, households: [List<Loss>]) -> Allocation
     }
   }
 
+  claim terminates
+
   repaid = repay(terms, households)
   proof shortfall_is_real(repaid, households.map(each => owed_for(each)), terms)
   stakes = set_floors(terms, households, repaid)

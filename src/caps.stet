@@ -3,6 +3,8 @@
 import ./rounding { is_rounded, round_to_total }
 import ./shares { Rate, Stake, all_due, cost, due }
 
+part proofs/caps
+
 // Everyone with any weight has reached the cap, and this much is still unspent.
 pub data Unspent { cents: Int }
 
@@ -37,6 +39,8 @@ pub fn share(total: Int, households: [List<Stake>], cap: Int) -> Sharing fails U
   claim if succeeds {
     every h, paid in result.amounts { is_fair(paid, households[h], result.rate, cap) }
   }
+
+  claim terminates
 
   rate = common_rate(total, households, cap)
 
@@ -95,6 +99,12 @@ fn common_rate(total: Int, households: [List<Stake>], cap: Int) -> Rate fails Un
     // The rate never overshoots, so the loop can only end at the exact total.
     invariant households.sum(household => capped_due(household, rate, cap)) <= total * rate.per
 
+    decreases if households.sum(household => capped_due(household, rate, cap)) < total * rate.per {
+      1 + count_under(households, rate, cap)
+    } else {
+      0
+    }
+
     rate = share_again(total, households, cap, rate)
   }
 
@@ -112,6 +122,11 @@ fn share_again(total: Int, households: [List<Stake>], cap: Int, too_low: Rate) -
     households.sum(each => capped_due(each, result, cap)) <= total * result.per
   }
 
+  claim if succeeds {
+    households.sum(each => capped_due(each, result, cap)) == total * result.per
+      or count_under(households, result, cap) < count_under(households, too_low, cap)
+  }
+
   var rest = total, others = List<Stake>()
   for h, household in households {
     invariant households[..h].sum(each => capped_due(each, too_low, cap))
@@ -125,13 +140,22 @@ fn share_again(total: Int, households: [List<Stake>], cap: Int, too_low: Rate) -
       households[..h].sum(each => most_for(each, cap)) == total - rest + floors_of(others)
     }
 
+    invariant every rate: Rate {
+      households[..h].sum(each => due_if_same_caps(each, rate, too_low, cap))
+        == (total - rest) * rate.per + all_due(others, rate)
+    }
+
     proof shares.floors_are_due(household, too_low)
     if is_over_cap(household, too_low, cap) { rest -= cap } else { others.extend(household) }
   }
 
   proof shares.floors_are_due(others, too_low)
   if others.all(stake => stake.weight == 0) { fail Unspent { cents: rest - shares.floors(others) } }
-  shares.rate_for(rest, others)
+  higher = shares.rate_for(rest, others)
+  proof if shares.is_at_most(higher, too_low) { shares.due_rises(others, higher, too_low) }
+  prove shares.is_at_most(too_low, higher)
+  proof fewer_are_under(households, too_low, higher, cap)
+  higher
 }
 
 // Divides a household's total among its members. One that's held to the cap has a lower rate of its

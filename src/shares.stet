@@ -1,5 +1,7 @@
 // Shares money by weight at one exact rate, above a floor for each person. Amounts are in cents.
 
+part proofs/shares
+
 // One person's part in a sharing. They get `base` and then their weight's share, but never less
 // than `floor` in all.
 pub data Stake { base: Int, floor: Int, weight: Int } where 0 <= base <= floor and weight >= 0
@@ -49,12 +51,18 @@ pub fn rate_for(total: Int, stakes: [Stake]) -> Rate {
   proved require stakes.sum(stake => stake.floor) <= total
   proved require stakes.any(stake => stake.weight > 0)
   claim all_due(stakes, result) == total * result.per
+  claim terminates
 
   if floors(stakes) == total { return zero_rate }
 
   var rate = Rate { cents: total, per: 1 }
   while cost(stakes, rate) > i128(total) * rate.per {
     invariant all_due(stakes, rate) >= total * rate.per
+    decreases if all_due(stakes, rate) > total * rate.per {
+      1 + count_above(stakes, rate)
+    } else {
+      0
+    }
 
     rate = lower_rate(total, stakes, rate)
   }
@@ -67,6 +75,8 @@ fn lower_rate(total: Int, stakes: [Stake], too_high: Rate) -> Rate {
   proved require stakes.sum(stake => stake.floor) <= total
   proved require all_due(stakes, too_high) > total * too_high.per
   claim all_due(stakes, result) >= total * result.per
+  claim all_due(stakes, result) == total * result.per
+    or count_above(stakes, result) < count_above(stakes, too_high)
 
   var fixed = 0, weight = 0
   for i, stake in stakes {
@@ -78,6 +88,9 @@ fn lower_rate(total: Int, stakes: [Stake], too_high: Rate) -> Rate {
       all_due(stakes[..i], rate) >= fixed * rate.per + weight * rate.cents
     }
 
+    invariant fixed == stakes[..i].sum(each => fixed_part(each, too_high))
+    invariant weight == stakes[..i].sum(each => moving_part(each, too_high))
+
     if stake.is_above_floor(too_high) {
       fixed += stake.base
       weight += stake.weight
@@ -87,7 +100,14 @@ fn lower_rate(total: Int, stakes: [Stake], too_high: Rate) -> Rate {
   }
 
   prove weight > 0  // The floors alone are affordable, so someone is above theirs.
-  Rate { cents: total - fixed, per: weight }
+  lower = Rate { cents: total - fixed, per: weight }
+  prove is_at_most(lower, too_high)
+  proof fewer_are_above(stakes, lower, too_high)
+  lower
+}
+
+pub spec fn is_at_most(one: Rate, other: Rate) -> Bool {
+  one.cents * other.per <= other.cents * one.per
 }
 
 // At any rate the floors are due, and with no rate or no weight, nothing else is.
