@@ -9,10 +9,19 @@ pub data Letter { tenant: Text, text: Text }
 
 // Returns a letter for each tenant, in the order of the report.
 pub fn write_all(distribution: Distribution) -> List<Letter> {
+  claim result.map(letter => letter.tenant) == distribution.tenants().map(tenant => tenant.name)
+
   var letters = List<Letter>()
-  for household in distribution.households {
+  for h, household in distribution.households {
+    invariant letters.map(letter => letter.tenant)
+      == distribution.households[..h].flat_map(each => each).map(award => award.tenant.name)
+
     is_at_cap = distribution.is_at_cap(household)
-    for award in household {
+    spec earlier = letters.map(letter => letter.tenant)
+    for i, award in household {
+      invariant letters.map(letter => letter.tenant)
+        == earlier + household[..i].map(each => each.tenant.name)
+
       letters.push(Letter {
         tenant: award.tenant.name,
         text: write(distribution, award, is_at_cap),
@@ -21,6 +30,18 @@ pub fn write_all(distribution: Distribution) -> List<Letter> {
   }
 
   letters
+}
+
+// Of the other tenants, all that a letter can tell is the common rate, and whether the household is
+// at the cap.
+pub proof fn others_stay_private(
+  one: Distribution,
+  other: Distribution,
+  award: Award,
+  is_at_cap: Bool,
+) {
+  require one.title == other.title, one.plan == other.plan, one.rate == other.rate
+  claim write(one, award, is_at_cap) == write(other, award, is_at_cap)
 }
 
 fn write(distribution: Distribution, award: Award, is_at_cap: Bool) -> Text {
