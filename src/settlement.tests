@@ -1,5 +1,5 @@
 import ./case_file { Claim, Severity }
-import ./samples { date, expense, filing, outage, severity }
+import ./samples { date, expense, filing, outage, severity, tenancy }
 
 const example: [u8] = embed "../examples/alder-street.json"
 
@@ -103,4 +103,27 @@ test "the largest amounts are divided exactly, or refused" {
   expect outcome(case)[0] == "Ann 46116860184273879.04 0.00"
   case.outages.push(outage(:no_heat, "2025-02-01", "2025-02-28"))
   expect divide(case) fails Refusal { problems: [:too_large] }
+}
+
+test "a tenant who never lived there, and a case that's too large, are explained" {
+  gone = Claim { ..filing("1", "Ann", "1A"), tenancies: [tenancy("1A", to: "2024-12-31")] }
+  expect outcome(cold_january(100, 0, 100, [gone]))
+    == ["Ann has no tenancy between the plan's dates. Correct the dates or remove the claim."]
+
+  most: Money = Dollars.units(Int.max_value())
+  hoarder = filing("1", "Ann", "1A", [expense("R1", most), expense("R2", 0.01)])
+  expect outcome(cold_january(100, 0, 100, [hoarder]))
+    == ["The expenses, minimums or points add up to more than can be counted exactly."]
+}
+
+test "the first and the last dates of the calendar count like any others" {
+  (from, to) = each(("0000-01-01", "0000-01-31"), ("9999-12-01", "9999-12-31"))
+  var case = cold_january(100, 0, 100, ["Ann", "Bo"].map(name => {
+    Claim { ..filing(name, name, "1A"), tenancies: [tenancy("1A", "0000-01-01")] }
+  }))
+
+  case.plan = Plan { ..case.plan, from: date("0000-01-01"), to: date("9999-12-31") }
+  case.outages = [outage(:no_heat, from, to)]
+  expect divide(case).awards().map(award => "{award.points()} {award.paid()}")
+    == ["5.00 50.00", "5.00 50.00"]
 }
