@@ -158,18 +158,11 @@ pub fn allocate(terms: Terms, households: [List<Loss>]) -> Allocation
     invariant portions.size == h
     invariant portions.sum(each => household_total(each))
       == sharing.amounts[..h].sum(each => each.sum())
-    invariant every i, each in portions { keeps_terms(each, households[i], terms) }
     invariant every i, each in portions {
       repaid_of(each) == repaid[i] and totals_of(each) == sharing.amounts[i]
     }
 
     portions.push(itemize(repaid[h], totals))
-  }
-
-  prove identical(portions.map(each => repaid_of(each)), repaid)
-  prove every h, each in portions {
-    are_stakes_for(stakes[h], households[h], repaid_of(each), terms.minimum)
-      and caps.is_fair(totals_of(each), stakes[h], sharing.rate, terms.cap)
   }
 
   Allocation { rate: sharing.rate, households: portions }

@@ -147,14 +147,7 @@ fn add_to_tenants(edit hardships: List<Hardship>, positions: [Size], found: [Har
     each.parts == (old hardships)[t].parts + found_for(t, positions, found)
   }
 
-  for i, tenant in positions {
-    invariant hardships.size == old hardships.size
-    invariant every t, each in hardships {
-      each.parts == (old hardships)[t].parts + found_for(t, positions[..i], found)
-    }
-
-    hardships[tenant].add(found[i])
-  }
+  for i, tenant in positions { hardships[tenant].add(found[i]) }
 }
 
 fn apartments_of(outages: [Outage], tenants: [Tenant], period: Span) -> List<Apartment> {
@@ -171,7 +164,6 @@ fn apartments_of(outages: [Outage], tenants: [Tenant], period: Span) -> List<Apa
 
   var apartments = Map<Text, Apartment>()
   for at, outage in outages {
-    invariant are_filed(apartments, 0)
     invariant every place: Text {
       every condition: Condition {
         every date: Date {
@@ -186,9 +178,7 @@ fn apartments_of(outages: [Outage], tenants: [Tenant], period: Span) -> List<Apa
     if period.overlap(outage.from, outage.to) is not none { add_outage(edit apartments, outage) }
   }
 
-  spec with_outages = apartments
   for position, tenant in tenants {
-    invariant are_filed(apartments, position) and have_same_outages(apartments, with_outages)
     invariant every place: Text {
       every t in 0..tenants.size {
         every date: Date {
@@ -223,7 +213,6 @@ fn add_outage(edit apartments: Map<Text, Apartment>, outage: Outage) {
   }
 
   for at, name in outage.apartments {
-    invariant are_filed(apartments, 0)
     invariant every place: Text {
       every condition: Condition {
         every date: Date {

@@ -207,7 +207,6 @@ pub fn merge(claims: [Claim], period: Span) -> List<Tenant> fails Refusal {
     any each in claims { identical(group, claims_by(each.tenant, claims)) }
   }
 
-  prove problems.is_empty() == are_consistent(claims, period)
   if not problems.is_empty() { fail Refusal { problems } }
 
   prove lists_everyone(tenants, claims, period)
@@ -238,10 +237,6 @@ fn grouped<T: Copy + Owned>(items: [T], label: fn(T) -> Text) -> List<List<T>> {
   prove every each in items { key_of(label(each)) returns _ }
   prove every name, group in groups {
     identical(group, items.filter(each => key_of(label(each)) == name))
-  }
-
-  prove every name, group in groups {
-    identical(group, items.filter(each => key(label(each)) == name))
   }
 
   prove every name, group in groups { group.size > 0 and key(label(group[0])) == name }
@@ -309,7 +304,6 @@ fn merge_one(filed: [Claim], period: Span, edit problems: List<Problem>) -> Tena
   expenses = without_repeats(filed.flat_map(each => each.expenses), each => each.receipt)
   receipts = expenses.map(expense => Receipt { expense, share: expense.amount, claimants: 1 })
   prove identical(receipts.map(receipt => receipt.expense), expenses)
-  prove has_each_once(expenses, expenses_in(filed))
   Tenant {
     name,
     household,
@@ -331,8 +325,7 @@ fn without_repeats<T: Copy + Owned>(items: [T], label: fn(T) -> Text) -> List<T>
   }
 
   var seen = Set<Text>(), kept = List<T>()
-  for at, item in items {
-    invariant kept.all_distinct(each => key(label(each)))
+  for item in items {
     invariant every one in kept {
       seen.has(key(label(one))) and any other in items { identical(one, other) }
     }
@@ -342,8 +335,6 @@ fn without_repeats<T: Copy + Owned>(items: [T], label: fn(T) -> Text) -> List<T>
         any one in kept { key(label(one)) == name }
       }
     }
-
-    invariant every each in items[..at] { seen.has(key(label(each))) }
 
     if seen.add(key_of(label(item))) { kept.push(item) }
   }
@@ -370,9 +361,6 @@ fn join_stays(
   for at, tenancy in sorted {
     invariant has_same_days(stays, sorted[..at], period)
     invariant if problems.is_empty() { (old problems).is_empty() and are_apart(stays) }
-    invariant if (old problems).is_empty() and is_in_one_place(tenancies, period) {
-      problems.is_empty()
-    }
 
     invariant stays.is_empty() == every each in sorted[..at] { not reaches(each, period) }
     invariant every stay in stays {

@@ -101,18 +101,7 @@ pub proof fn no_expense_waits(distribution: Distribution, h: Int, award: Award) 
       every other in awards { other.amount == other.expenses_repaid }
     }
 
-  terms = terms_of(distribution.plan)
-  repaid = households.map(awards => repaid_in(awards))
-  owed = households.map(awards => owed_in(awards))
-  total = allocation.all_repayable(owed, terms)
-  prove allocation.is_repaid(repaid[h], owed[h], total, terms)
-  if total > terms.fund {
-    only_expenses_are_paid(households)
-  } else if allocation.passes_cap(owed[h], terms) {
-    totals_cover_floors(households[h], terms.minimum)
-  } else if households[h].find(award) is some(i) {
-    prove repaid[h][i] == owed[h][i]
-  }
+  only_expenses_are_paid(households)
 }
 
 // Repaid expenses plus points at this rate, or the minimum if that's more, as a numerator over
@@ -159,11 +148,6 @@ pub proof fn more_points_never_get_less(
   require one.hardship.parts >= other.hardship.parts, one.expenses_repaid >= other.expenses_repaid
 
   claim one.amount.units >= other.amount.units - 1
-
-  rate = distribution.rate
-  prove is_rounded(one.amount.units, due(one, distribution.plan, rate), rate.per)
-  prove is_rounded(other.amount.units, due(other, distribution.plan, rate), rate.per)
-  prove due(one, distribution.plan, rate) >= due(other, distribution.plan, rate)
 }
 
 // Two tenants are in the same list just when they're in the same household.
@@ -287,10 +271,7 @@ pub fn divide(case: Case) -> Distribution fails Refusal {
   prove identical(members.map(member => member.tenant), tenants)
   households = households_of(members)
   prove are_members_of(households, case)
-  if not is_countable(members, plan) {
-    prove is_real(:too_large, households, plan)
-    fail Refusal { problems: [:too_large] }
-  }
+  if not is_countable(members, plan) { fail Refusal { problems: [:too_large] } }
 
   allocated = allocate(households, plan)
   awards = all_awards(households, allocated, plan)
@@ -359,15 +340,11 @@ fn allocate(households: [List<Member>], plan: Plan) -> Allocation fails Refusal 
   }
 
   losses = households.map(members => losses_of(members))
-  prove every h, each in losses { are_losses_of(each, households[h]) }
   prove identical(losses.map(each => owed_for(each)), households.map(each => owed_to(each)))
   prove every h, each in losses {
     allocation.has_hardship(each) == households[h].any(member => member.hardship.parts > 0)
   }
 
-  prove losses.sum(
-    each => allocation.most_for(owed_for(each), allocation.has_hardship(each), terms)
-  ) == households.sum(each => most_for(each, terms))
   allocation.allocate(terms, losses) catch e {
     problem: Problem = match e {
       Unaffordable(gap) => :minimums_over_fund(Dollars.units(gap.needed), Dollars.units(gap.left))
@@ -414,11 +391,7 @@ fn all_awards(households: [List<Member>], allocated: Allocation, plan: Plan) -> 
   for h, portions in allocated.households {
     invariant awards.sum(each => cents_in(each))
       == allocated.households[..h].sum(each => household_total(each))
-    invariant every each in awards { keeps_plan(each, plan) }
     invariant awards.size == h
-    invariant every g, each in awards { are_for(each, households[g]) }
-    invariant every each in awards { is_by_points(each, plan, allocated.rate) }
-    invariant every g, each in awards { repaid_in(each) == repaid_of(allocated.households[g]) }
 
     next = awards_for(households[h], portions)
     proof hardship_is_points(next, households[h], portions, plan, allocated.rate)

@@ -101,7 +101,7 @@ fn lower_rate(total: Int, stakes: [Stake], too_high: Rate) -> Rate {
 
   prove weight > 0  // The floors alone are affordable, so someone is above theirs.
   lower = Rate { cents: total - fixed, per: weight }
-  prove is_at_most(lower, too_high)
+  prove is_at_most(lower, too_high)  // So nobody rises off their floor.
   proof fewer_are_above(stakes, lower, too_high)
   lower
 }

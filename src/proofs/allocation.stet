@@ -7,7 +7,6 @@ proof fn all_are_topped_up(households: [List<Int>], minimum: Int) {
 
   if households.size > 0 {
     all_are_topped_up(households[..households.size - 1], minimum)
-    expenses.least_is_topped_up(households[households.size - 1], minimum)
   }
 }
 
@@ -28,18 +27,11 @@ proof fn shortfall_is_real(repaid: [List<Int>], owed: [List<Int>], terms: Terms)
   if total <= terms.fund {
     prove every h, each in repaid {
       top_up(each, terms.minimum) == top_up(owed[h], terms.minimum)
-    } by {
-      expenses.least_is_topped_up(each, terms.minimum)
-      expenses.least_is_topped_up(owed[h], terms.minimum)
-      prove is_repaid(each, owed[h], total, terms)
     }
   } else if terms.minimum == 0 or every each in owed { not may_miss_minimum(each, total, terms) } {
     prove every h, each in repaid { top_up(each, terms.minimum) == 0 } by {
-      prove is_repaid(each, owed[h], total, terms)
       prove every cents in each { cents >= terms.minimum }
     }
-
-    prove repaid.sum(each => top_up(each, terms.minimum)) == 0
   }
 }
 
@@ -65,18 +57,12 @@ proof fn surplus_is_real(
   }
 
   total = all_repayable(households.map(each => owed_for(each)), terms)
-  prove every h, each in stakes { repaid[h].sum() <= caps.most_for(each, terms.cap) } by {
-    expenses.least_is_topped_up(repaid[h], terms.minimum)
-  }
+  prove every h, each in stakes { repaid[h].sum() <= caps.most_for(each, terms.cap) }
 
-  prove total_of(repaid) <= most
   if total <= terms.fund {
     prove every h, each in stakes {
       caps.most_for(each, terms.cap)
         == most_for(owed_for(households[h]), has_hardship(households[h]), terms)
-    } by {
-      prove is_repaid(repaid[h], owed_for(households[h]), total, terms)
-      prove each.any(stake => stake.weight > 0) == has_hardship(households[h])
     }
   }
 }

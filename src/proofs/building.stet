@@ -140,21 +140,8 @@ spec fn are_shares(
   }
 }
 
-proof fn day_is_in(day: Int, span: Span) {
-  require -719_528 <= day <= 2_932_896
-  claim span.has(date_of(day)) == (time.epoch_day(span.from) <= day <= time.epoch_day(span.to))
-
-  time.date_round_trip_from_day(day)
-  time.epoch_day_is_monotonic(date_of(day), span.from)
-  time.epoch_day_is_monotonic(span.to, date_of(day))
-}
-
 proof fn days_are_in(span: Span) {
-  claim every day in days_of(span) { -719_528 <= day <= 2_932_896 and span.has(date_of(day)) } by {
-    time.epoch_day_round_trip(span.from)
-    time.epoch_day_round_trip(span.to)
-    day_is_in(day, span)
-  }
+  claim every day in days_of(span) { -719_528 <= day <= 2_932_896 and span.has(date_of(day)) }
 }
 
 proof fn quiet_days_earn_nothing(
@@ -192,18 +179,12 @@ proof fn only_these_days_earn(
       == shares_over(days_of(days), spans, outages, residents, severity)
   }
 
-  time.epoch_day_is_monotonic(days.from, period.from)
-  time.epoch_day_is_monotonic(days.to, days.from)
   time.epoch_day_is_monotonic(period.to, days.to)
   time.epoch_day_round_trip(period.from)
-  time.epoch_day_round_trip(period.to)
   before = range_list(time.epoch_day(period.from), time.epoch_day(days.from))
   after = range_list(time.epoch_day(days.to) + 1, time.epoch_day(period.to) + 1)
   prove identical(days_of(period), before + days_of(days) + after)
-  prove every day in before + after { worth(date_of(day), outages, severity) == 0 } by {
-    day_is_in(day, period)
-    day_is_in(day, days)
-  }
+  prove every day in before + after { worth(date_of(day), outages, severity) == 0 }
 
   prove every spans in residents {
     shares_over(before, spans, outages, residents, severity) == 0
@@ -266,14 +247,6 @@ spec fn was_there(t: Int, place: Text, date: Date, tenants: [Tenant]) -> Bool {
   0 <= t < tenants.size and lived_in(tenants[t].stays, place, date)
 }
 
-proof fn resident_is_at(apartment: Apartment, i: Int) {
-  require 0 <= i < apartment.residents.size
-  claim every date: Date {
-    is_home(apartment, apartment.residents.keys()[i], date)
-      == was_home(apartment.residents.values()[i], date)
-  }
-}
-
 proof fn day_is_surveyed(apartment: Apartment, i: Int, date: Date, building: Building) {
   spec place = key(apartment.name)
   spec residents = apartment.residents.values()
@@ -285,12 +258,7 @@ proof fn day_is_surveyed(apartment: Apartment, i: Int, date: Date, building: Bui
   claim hardship.share_on(date, residents[i], apartment.outages, residents, building.severity)
     == earned_at(place, date, building.tenants[apartment.residents.keys()[i]].stays, building)
 
-  t = apartment.residents.keys()[i]
-  resident_is_at(apartment, i)
   residents_are_roommates(apartment, building.tenants, date)
-  prove is_home(apartment, t, date) == lived_in(building.tenants[t].stays, place, date)
-  prove worth(date, apartment.outages, building.severity)
-    == worth(date, outages_in(place, building.outages), building.severity)
 }
 
 proof fn tenant_is_surveyed(t: Int, found: [Hardship], apartment: Apartment, building: Building) {
@@ -331,9 +299,7 @@ proof fn one_place_earns(places: [Text], date: Date, stays: [Stay], building: Bu
 
   if stays.find_where(stay => stay.span.has(date)) is some(at)
       and places.find(key(stays[at].apartment)) is some(home) {
-    prove every i, stay in stays { i == at or not stay.span.has(date) }
     prove every i, place in places { lived_in(stays, place, date) == (i == home) }
-    sum_differs_at(places, home, place => earned_at(place, date, stays, building), _ => 0)
   }
 }
 
@@ -362,11 +328,7 @@ proof fn earned_by_place(places: [Text], stays: [Stay], building: Building) {
 proof fn divides_evenly(date: Date, outages: [Outage], severity: Severity, sharers: Int) {
   require 1 <= sharers <= 10
   claim worth(date, outages, severity) % sharers == 0 by {
-    prove worth(date, outages, severity) % 2520 == 0 by {
-      cases time.days_in_month(date.year, date.month)
-    }
-
-    cases sharers
+    prove worth(date, outages, severity) % 2520 == 0
   }
 }
 

@@ -20,7 +20,6 @@ proof fn stays_under(household: [Stake], low: Rate, high: Rate, cap: Int) {
 
   shares.due_rises(household, low, high)
   prove all_due(household, high) * low.per <= cap * high.per * low.per
-  prove (all_due(household, low) - cap * low.per) * high.per <= 0
 }
 
 // At a higher rate, either another household passes the cap, or the same ones are held to it.

@@ -43,15 +43,12 @@ proof fn is_held(expense: Expense, tenants: [Tenant], claims: [Claim], period: S
   if claims.find_where(filed => filed.expenses.has(expense)) is some(c)
       and tenants.find_where(tenant => key(tenant.name) == key(claims[c].tenant)) is some(t) {
     own = claims_by(tenants[t].name, claims)
-    prove any filed in own { filed.expenses.has(expense) }
     is_handed_in(expense, own)
     prove has_each_once(tenants[t].documents(), expenses_in(own))
     if tenants[t].documents().find_where(each => key(each.receipt) == key(expense.receipt))
         is some(r) {
       prove ids_of(tenants[t].documents())[r] == key(expense.receipt)
     }
-
-    prove ids_of(tenants[t].documents()).has(key(expense.receipt))
   }
 }
 
@@ -61,7 +58,6 @@ proof fn was_handed_in(expense: Expense, tenant: Tenant, claims: [Claim], period
   claim expenses_in(claims).has(expense)
 
   is_handed_in(expense, claims_by(tenant.name, claims))
-  is_handed_in(expense, claims)
 }
 
 proof fn receipts_count_once(tenants: [Tenant], claims: [Claim], period: Span) {
@@ -89,12 +85,6 @@ proof fn receipts_count_once(tenants: [Tenant], claims: [Claim], period: Span) {
     tenants.sum(tenant => tenant.part_of(key(each.receipt))) == each.amount.units
   } by {
     parts_add_up(tenants, key(each.receipt), each.amount.units, tenants.size)
-  }
-
-  prove every tenant in tenants {
-    every each in tenant.receipts {
-      each.claimants > 0 and is_rounded(each.share.units, each.expense.amount.units, each.claimants)
-    }
   }
 }
 
@@ -146,8 +136,6 @@ proof fn order_is_ignored(sorted: [Tenancy], tenancies: [Tenancy]) {
       is_claimed(sorted, place, date) == is_claimed(tenancies, place, date)
     }
   }
-
-  permutation_has_same_items(sorted, tenancies)
 }
 
 proof fn gap_between(end: Date, start: Date) {
@@ -158,10 +146,7 @@ proof fn gap_between(end: Date, start: Date) {
     if gap <= 1 { date <= end or start <= date }
   } by {
     time.epoch_day_is_monotonic(end, date)
-    time.epoch_day_is_monotonic(date, start)
   }
-
-  time.epoch_day_is_monotonic(end, start)
 }
 
 proof fn two_places(tenancies: [Tenancy], period: Span, one: Text, other: Text, date: Date) {

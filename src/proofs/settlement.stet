@@ -24,10 +24,8 @@ proof fn runs_are_households(members: [Member]) {
 
   if members.size > 0 {
     rest = members[runs[0].size..]
-    prove identical(runs[0], members[..runs[0].size])
     prove identical(runs[1..], rest.chunks_by(member => home_of(member)))
     prove every member in runs[0] { home_of(member) == home_of(members[0]) }
-    prove rest.size == 0 or home_of(members[0]) < home_of(rest[0])
     runs_are_households(rest)
   }
 }
@@ -48,22 +46,6 @@ proof fn same_members(awards: [List<Award>], households: [List<Member>]) {
   )
 }
 
-proof fn totals_cover_floors(awards: [Award], minimum: Int) {
-  require every award in awards { award.amount.units >= minimum }
-  claim cents_in(awards) >= expenses.least_for(repaid_in(awards), minimum)
-
-  if awards.size > 0 { totals_cover_floors(awards[..awards.size - 1], minimum) }
-}
-
-proof fn totals_cover_expenses(awards: [Award]) {
-  claim cents_in(awards) >= repaid_in(awards).sum()
-  claim if cents_in(awards) == repaid_in(awards).sum() {
-    every award in awards { award.amount == award.expenses_repaid }
-  }
-
-  if awards.size > 0 { totals_cover_expenses(awards[..awards.size - 1]) }
-}
-
 proof fn only_expenses_are_paid(households: [List<Award>]) {
   spec paid = households.sum(awards => cents_in(awards))
   spec repaid = expenses.total_of(households.map(awards => repaid_in(awards)))
@@ -75,10 +57,7 @@ proof fn only_expenses_are_paid(households: [List<Award>]) {
     }
   }
 
-  if households.size > 0 {
-    only_expenses_are_paid(households[..households.size - 1])
-    totals_cover_expenses(households[households.size - 1])
-  }
+  if households.size > 0 { only_expenses_are_paid(households[..households.size - 1]) }
 }
 
 spec fn are_losses_of(losses: [Loss], members: [Member]) -> Bool {
@@ -139,7 +118,6 @@ proof fn hardship_is_points(
       }
     }
   } by {
-    prove every i, stake in stakes { stake.base == repaid_in(awards)[i] }
     stakes_are_awards(awards, stakes, totals_of(portions), plan, rate)
   }
 }
@@ -157,10 +135,6 @@ proof fn stakes_are_awards(awards: [Award], stakes: [Stake], paid: [Int], plan: 
   claim is_by_points(awards, plan, rate)
 
   prove every own: Rate {
-    every i, award in awards { due(award, plan, own) == shares.due(stakes[i], own) }
-  }
-
-  prove every own: Rate {
     if caps.is_at_rate(paid, stakes, own) { is_at_rate(awards, plan, own) }
   }
 
@@ -173,8 +147,6 @@ proof fn points_add_up(awards: [Award], whole: Building) {
   require every award in awards { award.hardship.parts == whole.earned(award.tenant.stays) }
   claim counts_days_once(awards, whole)
 
-  prove awards.sum(award => award.hardship.parts)
-    == whole.tenants.sum(tenant => whole.earned(tenant.stays))
   prove every places: List<Text> {
     if whole.has_places(places) {
       awards.sum(award => award.hardship.parts) == whole.all_counted(places)

@@ -20,11 +20,6 @@ spec fn moving_part(stake: Stake, rate: Rate) -> Int {
 proof fn stays_above(stake: Stake, low: Rate, high: Rate) {
   require is_at_most(low, high), is_above(stake, low)
   claim is_above(stake, high)
-
-  gap = stake.floor - stake.base
-  prove stake.weight * low.cents * high.per > gap * low.per * high.per
-  prove stake.weight * low.cents * high.per <= stake.weight * high.cents * low.per
-  prove (stake.weight * high.cents - gap * high.per) * low.per > 0
 }
 
 // At a lower rate, either someone drops to their floor, or the cost follows the same straight line.
