@@ -37,7 +37,8 @@ agreed plan.
 ## Other rules that a user would notice
 
 - Names, households, apartments, claim ids and receipt ids match regardless of case, spacing,
-  invisible characters and the style of apostrophe. A tenant's first claim gives the spelling.
+  invisible characters and the style of apostrophe. A tenant's first claim gives the spelling, but
+  each stay's apartment is spelled as in its earliest tenancy.
 - If one of a tenant's claims is contested, all of that tenant's money is held back, expenses too.
 - A contested tenant takes part as if upheld: they share days and receipts with roommates, and count
   toward their household's cap.
@@ -55,4 +56,5 @@ agreed plan.
 - A file is refused for an unknown field, or if `no_heat_or_water` earns less than either alone.
 - A case is refused as too large at about 9.7 billion points in all, or $92 quadrillion of expenses
   and minimums.
-- A letter names no other tenant.
+- A letter names no other tenant. The title and the tenant's own expense descriptions are printed
+  as they were entered, so keep other tenants' names out of those.

@@ -67,28 +67,53 @@ fn letters_for(case_json: [u8]) -> List<letters.Letter> {
 
 ## What's proved, and what's only tested
 
-Proved of every distribution that the library returns:
+The claims are on `divide` and `Distribution` in src/settlement.stet, and their lemmas are in
+src/proofs/. These are proved of every case that `divide` accepts:
 
-- Awards and holdbacks equal the fund to the cent.
-- No household's total is above the cap, and no tenant's total is below the minimum. That every
-  tenant is listed, and in the right household, is only tested.
-- Nothing is paid to a tenant who is marked as contested. Finding all of a tenant's claims, to mark
-  them, is only tested.
+- **The fund.** Awards and holdbacks equal it to the cent.
+- **The tenants.** Everyone who filed is listed once, in the household that they entered, and nobody
+  else is. A tenant's total is held back if any claim of theirs is contested, and otherwise it's paid.
+- **The cap and the minimum.** No household's total is above the cap, and no tenant's is below the
+  minimum.
+- **Points.** For each day of the plan that a tenant claimed, they have an equal part of what that
+  day was worth in their apartment. So the whole building's points are each claimed day of each
+  apartment, counted once. That's exact for up to ten roommates, and rounded down among more.
+- **Receipts.** Each is split equally, to within a cent, among the tenants who handed it in, and
+  their parts add up to just its amount. Nobody is repaid more than their parts.
+- **Expenses come first.** They're repaid in full, with two exceptions. If a household's expenses
+  and minimums pass the cap, it's repaid all that the cap leaves room for. If expenses take the whole
+  fund, those of the households that the cap didn't cut are repaid in one proportion.
+- **Sharing again.** Each total is repaid expenses plus points at one common rate, or the minimum if
+  that's more, to within a cent. A household that would pass the cap at that rate gets exactly the
+  cap, shared in the same way at a rate of its own.
 
-Proved of single steps. Handing each step the right tenants, outages and points is only tested.
+These are proved too:
 
-- An apartment's residents together never get more points than its days are worth, with each day
-  counted once.
-- Nobody is repaid more than their expenses. Those are repaid in full, unless they take the whole
-  fund, or a household's expenses and minimums pass its cap.
-- When the rest is shared, a household that would pass the cap gets exactly the cap, and everyone
-  outside those households gets their amount at one common rate, to within a cent.
+- **Refusals.** Claims that contradict each other, or a tenant with no day in the plan, are always
+  refused. Any other case is refused only if it's too large, its minimums don't fit the cap or the
+  fund, or it leaves money that nobody may receive. Such a refusal gives the right amounts. One kind
+  is proved only in part: see the second item below.
+- **Letters.** There's one for each tenant. Its text is made from that tenant's award, the title, the
+  plan, the common rate and whether their household is at the cap, and from nothing else.
+- The searches for the rates come to an end.
 
-Only tested, by examples and against an independent model on generated cases:
+The proofs stop here, and the rest is tested:
 
-- Each tenant's exact points, and the proportions within a capped household or among cut expenses.
-- Filing twice gains nothing, a receipt is repaid once, and the order of entry moves no money.
-- A case is refused only for a true reason, and the search for the rate ends.
+- **Which labels match.** The proofs take that rule as it's written. It's tested by examples, and by
+  spelling the labels of generated cases in several ways.
+- **Minimums when expenses alone exceed the fund.** No accepted case misses a minimum. But of a
+  refusal it's only proved that there's a minimum, and that either the cap cut some expenses or
+  someone's proportion falls below it. The refusal and its amount are compared with a model.
+- **Details of the division:** the proportions among a household's expenses when the cap cuts them,
+  which contradiction a refusal names, and the counts of days. These are compared with an independent
+  model, or checked on generated cases. Who gets an odd cent is tested by examples, and generated
+  cases show that entering everything twice, in any order, moves no money.
+- **What's printed.** The amounts, days and points in the letters and the report are read back from
+  generated cases and compared with the model. Those cases also check that each letter gets its own
+  tenant's award and names nobody else. The wording, and reading the file, are tested by examples.
 
-Reading the file and the text of the report and letters are tested by examples. A case of 10,000
-tenants over ten years takes about a second. Arithmetic is checked for overflow as it runs.
+The generated cases have up to six tenants, who move, share receipts with odd cents, and file more
+than once. One case of 10,000 tenants over ten years is run too, and takes about a second.
+
+The proofs are about calls that finish, and don't rule out a crash. Arithmetic is checked for
+overflow as it runs.
