@@ -72,7 +72,8 @@ src/proofs/. These are proved of every case that `divide` accepts:
 
 - **The fund.** Awards and holdbacks equal it to the cent.
 - **The tenants.** Everyone who filed is listed once, in the household that they entered, and nobody
-  else is. A tenant's total is held back if any claim of theirs is contested, and otherwise it's paid.
+  else is. A tenant's total is held back if any claim of theirs is contested, and otherwise it's
+  paid.
 - **The cap and the minimum.** No household's total is above the cap, and no tenant's is below the
   minimum.
 - **Points.** For each day of the plan that a tenant claimed, they have an equal part of what that
@@ -81,8 +82,8 @@ src/proofs/. These are proved of every case that `divide` accepts:
 - **Receipts.** Each is split equally, to within a cent, among the tenants who handed it in, and
   their parts add up to just its amount. Nobody is repaid more than their parts.
 - **Expenses come first.** They're repaid in full, with two exceptions. If a household's expenses
-  and minimums pass the cap, it's repaid all that the cap leaves room for. If expenses take the whole
-  fund, those of the households that the cap didn't cut are repaid in one proportion.
+  and minimums pass the cap, it's repaid all that the cap leaves room for. If expenses take the
+  whole fund, those of the households that the cap didn't cut are repaid in one proportion.
 - **Sharing again.** Each total is repaid expenses plus points at one common rate, or the minimum if
   that's more, to within a cent. A household that would pass the cap at that rate gets exactly the
   cap, shared in the same way at a rate of its own.
@@ -91,10 +92,10 @@ These are proved too:
 
 - **Refusals.** Claims that contradict each other, or a tenant with no day in the plan, are always
   refused. Any other case is refused only if it's too large, its minimums don't fit the cap or the
-  fund, or it leaves money that nobody may receive. Such a refusal gives the right amounts. One kind
-  is proved only in part: see the second item below.
-- **Letters.** There's one for each tenant. Its text is made from that tenant's award, the title, the
-  plan, the common rate and whether their household is at the cap, and from nothing else.
+  fund, or it leaves money that nobody may receive. Such a refusal gives the right amounts. That's
+  proved only in part when expenses alone exceed the fund (see below).
+- **Letters.** There's one for each tenant. Its text is made from that tenant's award, the title,
+  the plan, the common rate and whether their household is at the cap, and from nothing else.
 - The searches for the rates come to an end.
 
 The proofs stop here, and the rest is tested:
@@ -105,9 +106,9 @@ The proofs stop here, and the rest is tested:
   refusal it's only proved that there's a minimum, and that either the cap cut some expenses or
   someone's proportion falls below it. The refusal and its amount are compared with a model.
 - **Details of the division:** the proportions among a household's expenses when the cap cuts them,
-  which contradiction a refusal names, and the counts of days. These are compared with an independent
-  model, or checked on generated cases. Who gets an odd cent is tested by examples, and generated
-  cases show that entering everything twice, in any order, moves no money.
+  which contradiction a refusal names, and the counts of days. These are compared with an
+  independent model, or checked on generated cases. Who gets an odd cent is tested by examples, and
+  generated cases show that entering everything twice, in any order, moves no money.
 - **What's printed.** The amounts, days and points in the letters and the report are read back from
   generated cases and compared with the model. Those cases also check that each letter gets its own
   tenant's award and names nobody else. The wording, and reading the file, are tested by examples.
