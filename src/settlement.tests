@@ -64,6 +64,18 @@ test "a contested claim's expenses and share are all held back" {
     == ["Ann 0.00 60.00", "Bo 40.00 0.00"]
 }
 
+test "a short fund repays everyone the same fraction, if that leaves them under the cap" {
+  ann = filing("1", "Ann", "1A", [expense("R1", 300)])
+  bo = filing("2", "Bo", "2B", [expense("R2", 100)])
+  cap: Money = each(75, 100, 1000)
+  expect outcome(cold_january(100, 0, cap, [ann, bo])) == ["Ann 75.00 0.00", "Bo 25.00 0.00"]
+
+  // A fifth of each one's expenses is enough for the minimum.
+  cy = Claim { ..filing("3", "Cy", "1A", [expense("R3", 50)]), household: "Ann" }
+  expect outcome(cold_january(90, 10, cap, [ann, bo, cy]))
+    == ["Ann 60.00 0.00", "Cy 10.00 0.00", "Bo 20.00 0.00"]
+}
+
 test "minimums that the fund can't afford are reported" {
   claims = [filing("1", "Ann", "1A", [expense("R1", 70)]), filing("2", "Bo", "2B")]
   expect outcome(cold_january(100, 30.01, 100, claims)) == [
