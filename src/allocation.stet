@@ -47,21 +47,37 @@ pub spec fn passes_cap(owed: [Int], terms: Terms) -> Bool {
 // fund. Both arguments have a list for each household.
 pub spec fn come_first(repaid: [List<Int>], owed: [List<Int>], terms: Terms) -> Bool {
   total = all_repayable(owed, terms)
-  repaid.size == owed.size
-    and total_of(repaid) == min(total, terms.fund)
-    and every h, each in repaid { is_repaid(each, owed[h], total, terms) }
-}
-
-// `total` is what's repayable in the whole building.
-pub spec fn is_repaid(repaid: [Int], owed: [Int], total: Int, terms: Terms) -> Bool {
-  if not is_no_more(repaid, owed) { return false }
-  if total > terms.fund {
-    return passes_cap(owed, terms) or is_in_proportion(repaid, owed, terms.fund, total)
+  if repaid.size != owed.size or total_of(repaid) != min(total, terms.fund) { return false }
+  if any h, each in repaid { not is_no_more(each, owed[h]) } { return false }
+  if total <= terms.fund {
+    return every h, each in repaid { is_all_repayable(each, owed[h], terms) }
   }
 
+  any fraction: Rate { are_cut_alike(repaid, owed, fraction, terms) }
+}
+
+// The household is repaid in full, or else all that the cap leaves room for.
+pub spec fn is_all_repayable(repaid: [Int], owed: [Int], terms: Terms) -> Bool {
   if not passes_cap(owed, terms) { return repaid == owed }
   least_for(repaid, terms.minimum) == terms.cap
     and repaid.sum() == repayable(owed, terms.minimum, terms.cap)
+}
+
+// Everyone is repaid this fraction, except in a household that it would take to the cap.
+pub spec fn are_cut_alike(
+  repaid: [List<Int>],
+  owed: [List<Int>],
+  fraction: Rate,
+  terms: Terms,
+) -> Bool {
+  repaid.size == owed.size and every h, each in repaid {
+    if owed[h].sum() * fraction.cents
+        < repayable(owed[h], terms.minimum, terms.cap) * fraction.per {
+      is_in_proportion(each, owed[h], fraction.cents, fraction.per)
+    } else {
+      is_all_repayable(each, owed[h], terms)
+    }
+  }
 }
 
 // It really takes `needed` to raise everyone to the minimum, and expenses leave less than that. If

@@ -124,12 +124,21 @@ pub fn verdict(world: World) -> Verdict {
     }
   }
 
-  // When the fund is short too, expenses are rounded a second time.
-  owed = add_up(households.flat_map(rows => rows), row => row.repaid)
-  is_short = owed > F64(world.fund) + 1e-3
+  // If the fund is short, the fraction that's repaid rises for everyone, and each household drops
+  // out as it reaches what the cap allows.
+  is_short = add_up(households.flat_map(rows => rows), row => row.repaid) > F64(world.fund) + 1e-3
   if is_short {
-    for edit rows in households {
-      for edit row in rows { row.repaid *= F64(world.fund) / owed }
+    limits = households.map(rows => add_up(rows, row => row.repaid))
+    owed = households.map(rows => add_up(rows, row => F64(row.expenses)))
+    fraction = highest(1.0, world.fund, fraction => {
+      var total = 0.0
+      for h, limit in limits { total += min(limit, owed[h] * fraction) }
+      total
+    })
+
+    for h, limit in limits {
+      if owed[h] * fraction >= limit { continue }
+      for edit row in households[h] { row.repaid = F64(row.expenses) * fraction }
     }
   }
 
@@ -240,6 +249,16 @@ test "upholding the contested claims pays just their holdbacks" (seed: u64) {
   world = draw_world(seed)
   upheld = World { ..world, filed: world.filed.map(each => Filed { ..each, is_contested: false }) }
   expect amounts(upheld) == amounts(world)
+}
+
+test "a cap that no household would reach moves no money" (seed: u64) {
+  for world in draw_worlds(seed) {
+    uncapped = World { ..world, cap: 1 << 40 }
+    distribution = divide(uncapped.to_case()) catch _ { continue }
+    most = distribution.households.map(awards => awards.sum(award => award.amount.units)).max()
+      else panic("every world has a tenant")
+    expect amounts(World { ..world, cap: most + 1 }) == amounts(uncapped)
+  }
 }
 
 test "the drawn worlds reach every kind of outcome" {
