@@ -9,8 +9,10 @@ agreed plan.
    award, so no household ever receives more than the cap.
 2. **Is the minimum a floor, or a flat payment with shares on top?** Here it's a floor. It only
    raises the awards that would fall below it.
-3. **What if the expenses alone exceed the fund?** Here everyone is repaid the same fraction.
-   Expenses are never cut to let the fund afford the minimums: those are reported instead.
+3. **What if the expenses alone exceed the fund?** Here everyone is repaid the same fraction,
+   except that a household stops at the cap. Expenses are never cut to let the fund afford the
+   minimums: those are reported instead. So if that fraction leaves even one tenant below the
+   minimum, as it does anyone with no expenses, nothing is awarded until the plan is changed.
 4. **What if the caps leave money that nobody may receive?** Here that's reported and nothing is
    awarded, since awards and holdbacks couldn't equal the fund.
 5. **What is a household?** Here it's whatever the caseworker enters on the claim. Roommates may be

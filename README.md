@@ -83,7 +83,8 @@ src/proofs/. These are proved of every case that `divide` accepts:
   their parts add up to just its amount. Nobody is repaid more than their parts.
 - **Expenses come first.** They're repaid in full, with two exceptions. If a household's expenses
   and minimums pass the cap, it's repaid all that the cap leaves room for. If expenses take the
-  whole fund, those of the households that the cap didn't cut are repaid in one proportion.
+  whole fund, everyone is repaid the same fraction, except in a household that this would take to
+  the cap.
 - **Sharing again.** Each total is repaid expenses plus points at one common rate, or the minimum if
   that's more, to within a cent. A household that would pass the cap at that rate gets exactly the
   cap, shared in the same way at a rate of its own.
@@ -92,8 +93,7 @@ These are proved too:
 
 - **Refusals.** Claims that contradict each other, or a tenant with no day in the plan, are always
   refused. Any other case is refused only if it's too large, its minimums don't fit the cap or the
-  fund, or it leaves money that nobody may receive. Such a refusal gives the right amounts. That's
-  proved only in part when expenses alone exceed the fund (see below).
+  fund, or it leaves money that nobody may receive. Such a refusal gives the right amounts.
 - **Letters.** There's one for each tenant. Its text is made from that tenant's award, the title,
   the plan, the common rate and whether their household is at the cap, and from nothing else.
 - The searches for the rates come to an end.
@@ -102,9 +102,6 @@ The proofs stop here, and the rest is tested:
 
 - **Which labels match.** The proofs take that rule as it's written. It's tested by examples, and by
   spelling the labels of generated cases in several ways.
-- **Minimums when expenses alone exceed the fund.** No accepted case misses a minimum. But of a
-  refusal it's only proved that there's a minimum, and that either the cap cut some expenses or
-  someone's proportion falls below it. The refusal and its amount are compared with a model.
 - **Details of the division:** the proportions among a household's expenses when the cap cuts them,
   which contradiction a refusal names, and the counts of days. These are compared with an
   independent model, or checked on generated cases. Who gets an odd cent is tested by examples, and

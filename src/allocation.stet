@@ -73,7 +73,7 @@ pub spec fn are_cut_alike(
   repaid.size == owed.size and every h, each in repaid {
     if owed[h].sum() * fraction.cents
         < repayable(owed[h], terms.minimum, terms.cap) * fraction.per {
-      is_in_proportion(each, owed[h], fraction.cents, fraction.per)
+      is_in_proportion(each, owed[h], fraction)
     } else {
       is_all_repayable(each, owed[h], terms)
     }
@@ -81,20 +81,18 @@ pub spec fn are_cut_alike(
 }
 
 // It really takes `needed` to raise everyone to the minimum, and expenses leave less than that. If
-// they take the whole fund, `needed` depends on how they were rounded. Then this only says that
-// there's a minimum, and a household whose repayments may not reach it.
+// they take the whole fund, `needed` depends on how they were rounded.
 pub spec fn is_shortfall(needed: Int, left: Int, owed: [List<Int>], terms: Terms) -> Bool {
   total = all_repayable(owed, terms)
   if needed <= left or left != max(terms.fund - total, 0) { return false }
-  if total <= terms.fund {
-    return needed == owed.sum(each => top_up(each, terms.minimum))
+  if total <= terms.fund { return needed == all_top_ups(owed, terms) }
+  any repaid: List<List<Int>> {
+    come_first(repaid, owed, terms) and needed == all_top_ups(repaid, terms)
   }
-
-  terms.minimum > 0 and any each in owed { may_miss_minimum(each, total, terms) }
 }
 
-pub spec fn may_miss_minimum(owed: [Int], total: Int, terms: Terms) -> Bool {
-  passes_cap(owed, terms) or any cents in owed { cents * terms.fund < terms.minimum * total }
+pub spec fn all_top_ups(expenses: [List<Int>], terms: Terms) -> Int {
+  expenses.sum(each => top_up(each, terms.minimum))
 }
 
 // The most that a household may receive. Without hardship, that's its expenses and minimums.
@@ -166,6 +164,7 @@ pub fn allocate(terms: Terms, households: [List<Loss>]) -> Allocation
   repaid = repay(terms, households)
   proof shortfall_is_real(repaid, households.map(each => owed_for(each)), terms)
   stakes = set_floors(terms, households, repaid)
+  proof floors_fit_the_cap(repaid, households.map(each => owed_for(each)), terms)
   proof surplus_is_real(stakes, households, repaid, terms)
   sharing = caps.share(terms.fund, stakes, terms.cap)
 
@@ -188,26 +187,30 @@ fn repay(terms: Terms, households: [List<Loss>]) -> List<List<Cents>> {
   proved require every losses in households { losses.size * terms.minimum <= terms.cap }
   claim result.size == households.size
   claim every h, repaid in result {
-    is_no_more(repaid, households[h].map(loss => loss.expenses))
-      and least_for(repaid, terms.minimum) <= terms.cap
+    is_no_more(repaid, households[h].map(loss => loss.expenses)) and repaid.sum() <= terms.cap
   }
 
   claim come_first(result, households.map(each => owed_for(each)), terms)
 
-  allowed = households.map(losses => {
-    expenses.within_cap(losses.map(loss => loss.expenses), terms.minimum, terms.cap)
-  })
+  claimed = households.map(losses => losses.map(loss => loss.expenses))
+  allowed = claimed.map(each => expenses.within_cap(each, terms.minimum, terms.cap))
 
   spec owed = households.map(each => owed_for(each))
+  prove every h, each in claimed { each == owed[h] }
   prove every h, each in allowed { each.sum() == repayable(owed[h], terms.minimum, terms.cap) }
   prove total_of(allowed) == all_repayable(owed, terms)
   prove every h, each in allowed {
-    is_no_more(each, owed[h])
-      and (passes_cap(owed[h], terms) or each == owed[h])
-      and least_for(each, terms.minimum) == min(least_for(owed[h], terms.minimum), terms.cap)
+    is_no_more(each, owed[h]) and is_all_repayable(each, owed[h], terms)
   }
 
-  expenses.within_fund(allowed, terms.fund)
+  repaid = expenses.within_fund(claimed, allowed, terms.fund)
+  prove every fraction: Rate {
+    if expenses.are_cut_to(fraction, repaid, claimed, allowed) {
+      are_cut_alike(repaid, owed, fraction, terms)
+    }
+  }
+
+  repaid
 }
 
 // Nobody's total may fall below their repaid expenses or the minimum.

@@ -60,46 +60,103 @@ pub spec fn is_no_more(repaid: [Int], owed: [Int]) -> Bool {
   repaid.size == owed.size and every i, cents in repaid { cents <= owed[i] }
 }
 
-// Each is repaid fund / total of what they're owed, to within a cent.
-pub spec fn is_in_proportion(repaid: [Int], owed: [Int], fund: Int, total: Int) -> Bool {
-  repaid.size == owed.size and every i, cents in repaid { is_rounded(cents, owed[i] * fund, total) }
+// Each is repaid that fraction of what they're owed, to within a cent.
+pub spec fn is_in_proportion(repaid: [Int], owed: [Int], fraction: Rate) -> Bool {
+  repaid.size == owed.size
+    and every i, cents in repaid { is_rounded(cents, owed[i] * fraction.cents, fraction.per) }
 }
 
-// Repays everyone the same fraction, if the fund can't repay it all.
-pub fn within_fund(households: [List<Cents>], fund: Cents) -> List<List<Cents>> {
-  claim result.size == households.size
-  claim every h, repaid in result { is_no_more(repaid, households[h]) }
-  claim if total_of(households) <= fund { result == households } else { total_of(result) == fund }
-  claim if total_of(households) > fund {
-    every h, repaid in result {
-      is_in_proportion(repaid, households[h], fund, total_of(households))
+// Each household is repaid that fraction of what it's owed, or what it's allowed if that's no more.
+pub spec fn are_cut_to(
+  fraction: Rate,
+  repaid: [List<Int>],
+  owed: [List<Int>],
+  allowed: [List<Int>],
+) -> Bool {
+  repaid.size <= owed.size and owed.size == allowed.size and every h, each in repaid {
+    if owed[h].sum() * fraction.cents < allowed[h].sum() * fraction.per {
+      is_in_proportion(each, owed[h], fraction)
+    } else {
+      each == allowed[h]
     }
   }
+}
 
-  owed = households.sum(household => household.sum())
-  if owed <= fund { return households }
+// Repays everyone the same fraction, if the fund can't repay all that the cap has `allowed`. It's a
+// fraction of what they're `owed`, or a household that's under the cap would still be cut by it.
+pub fn within_fund(owed: [List<Cents>], allowed: [List<Cents>], fund: Cents) -> List<List<Cents>> {
+  proved require allowed.size == owed.size
+    and every h, each in allowed { is_no_more(each, owed[h]) }
+  claim result.size == owed.size
+  claim every h, repaid in result {
+    is_no_more(repaid, owed[h]) and repaid.sum() <= allowed[h].sum()
+  }
 
-  totals = part_of(households.map(household => Cents(household.sum())), fund, owed, fund)
+  claim if total_of(allowed) <= fund { result == allowed } else { total_of(result) == fund }
+  claim if total_of(allowed) > fund {
+    any fraction: Rate { are_cut_to(fraction, result, owed, allowed) }
+  }
+
+  if allowed.sum(household => household.sum()) <= fund { return allowed }
+
+  debts = List.filled_by(owed.size, h => Debt { owed: owed[h].sum(), allowed: allowed[h].sum() })
+  prove debts.sum(debt => debt.allowed) == total_of(allowed)
+  fraction = common_fraction(debts, fund)
+  totals = round_to_total(fund, debts.map(debt => debt.repaid_at(fraction)), fraction.per)
   var repaid = List<List<Cents>>()
-  for h, household in households {
+  for h, debt in debts {
     invariant repaid.size == h and total_of(repaid) == totals[..h].sum()
     invariant every i, each in repaid {
-      is_no_more(each, households[i]) and is_in_proportion(each, households[i], fund, owed)
+      is_no_more(each, owed[i]) and each.sum() <= allowed[i].sum()
     }
 
-    repaid.push(part_of(household, fund, owed, totals[h]))
+    invariant are_cut_to(fraction, repaid, owed, allowed)
+
+    is_under_cap = i128(debt.owed) * fraction.cents < i128(debt.allowed) * fraction.per
+    repaid.push(if is_under_cap { part_of(owed[h], fraction, totals[h]) } else { allowed[h] })
   }
 
+  prove are_cut_to(fraction, repaid, owed, allowed)
   repaid
 }
 
-// Takes fund / owed of each amount, rounded so that they make `total`.
-fn part_of(amounts: [Cents], fund: Cents, owed: Int, total: Int) -> List<Cents> {
-  proved require fund < owed and is_rounded(total, amounts.sum() * fund, owed)
-  claim result.sum() == total and is_no_more(result, amounts)
-  claim is_in_proportion(result, amounts, fund, owed)
+// One household's expenses, and how much of them the cap leaves room for.
+data Debt { owed: Int, allowed: Int } where 0 <= allowed <= owed
 
-  parts = round_to_total(total, amounts.map(cents => i128(cents) * fund), owed)
+spec fn due_on(debt: Debt, fraction: Rate) -> Int {
+  min(debt.owed * fraction.cents, debt.allowed * fraction.per)
+}
+
+// As a numerator over `fraction.per`.
+fn Debt.repaid_at(self, fraction: Rate) -> i128 {
+  claim result == due_on(self, fraction)
+
+  min(i128(@owed) * fraction.cents, i128(@allowed) * fraction.per)
+}
+
+// Finds the fraction at which the debts take exactly `fund`. That's a sharing of what goes unpaid,
+// by what each household is owed, with what the cap cuts from it as its floor.
+fn common_fraction(debts: [Debt], fund: Cents) -> Rate {
+  proved require debts.sum(debt => debt.allowed) > fund
+  claim result.cents < result.per
+  claim debts.sum(debt => due_on(debt, result)) == fund * result.per
+
+  stakes = debts.map(debt => Stake { base: 0, floor: debt.owed - debt.allowed, weight: debt.owed })
+  unpaid = shares.rate_for(debts.sum(debt => debt.owed) - fund, stakes)
+  proof shares.floors_are_due(stakes, unpaid)
+  prove unpaid.cents > 0  // The cap's cuts alone aren't enough.
+  proof rest_is_repaid(debts, stakes, unpaid)
+  Rate { cents: unpaid.per - unpaid.cents, per: unpaid.per }
+}
+
+// Takes that fraction of each amount, rounded so that they make `total`.
+fn part_of(amounts: [Cents], fraction: Rate, total: Int) -> List<Cents> {
+  proved require fraction.cents < fraction.per
+  proved require is_rounded(total, amounts.sum() * fraction.cents, fraction.per)
+  claim result.sum() == total and is_no_more(result, amounts)
+  claim is_in_proportion(result, amounts, fraction)
+
+  parts = round_to_total(total, amounts.map(cents => i128(cents) * fraction.cents), fraction.per)
   parts.map(cents => Cents(cents))
 }
 
@@ -113,8 +170,11 @@ test within_cap {
 }
 
 test within_fund {
-  [[30], [20, 50]], 100   => [[30], [20, 50]]
-  [[30], [20, 50]], 50    => [[15], [10, 25]]
-  [[50], [50], [50]], 100 => [[34], [33], [33]]
-  [[1], [0, 1]], 0        => [[0], [0, 0]]
+  [[30], [20, 50]], [[30], [20, 50]], 100     => [[30], [20, 50]]
+  [[30], [20, 50]], [[30], [20, 50]], 50      => [[15], [10, 25]]
+  [[50], [50], [50]], [[50], [50], [50]], 100 => [[34], [33], [33]]
+  [[1], [0, 1]], [[1], [0, 1]], 0             => [[0], [0, 0]]
+  [[300], [100]], [[80], [80]], 100           => [[75], [25]]
+  [[300], [100]], [[70], [70]], 100           => [[70], [30]]
+  [[500, 20], [80]], [[90, 10], [80]], 140    => [[90, 10], [40]]
 }

@@ -28,11 +28,16 @@ proof fn shortfall_is_real(repaid: [List<Int>], owed: [List<Int>], terms: Terms)
     prove every h, each in repaid {
       top_up(each, terms.minimum) == top_up(owed[h], terms.minimum)
     }
-  } else if terms.minimum == 0 or every each in owed { not may_miss_minimum(each, total, terms) } {
-    prove every h, each in repaid { top_up(each, terms.minimum) == 0 } by {
-      prove every cents in each { cents >= terms.minimum }
-    }
   }
+}
+
+// If expenses take the whole fund and the minimums are still affordable, nobody needs a top-up.
+proof fn floors_fit_the_cap(repaid: [List<Int>], owed: [List<Int>], terms: Terms) {
+  require come_first(repaid, owed, terms), every each in repaid { each.sum() <= terms.cap }
+  require repaid.sum(each => least_for(each, terms.minimum)) <= terms.fund
+  claim every each in repaid { least_for(each, terms.minimum) <= terms.cap }
+
+  all_are_topped_up(repaid, terms.minimum)
 }
 
 // If the households can't take the whole fund, then it didn't cut their expenses.

@@ -15,3 +15,24 @@ proof fn full_rate_covers(expenses: [Int], stakes: [Stake], minimum: Int, rate: 
     full_rate_covers(expenses[..stakes.size - 1], stakes[..stakes.size - 1], minimum, rate)
   }
 }
+
+// What doesn't go unpaid at one rate is what's repaid at one minus that rate.
+proof fn rest_is_repaid(debts: [Debt], stakes: [Stake], unpaid: Rate) {
+  require stakes.size == debts.size
+  require every i, stake in stakes {
+    stake.base == 0
+      and stake.floor == debts[i].owed - debts[i].allowed
+      and stake.weight == debts[i].owed
+  }
+
+  claim every fraction: Rate {
+    if fraction.per == unpaid.per and fraction.cents == unpaid.per - unpaid.cents {
+      debts.sum(debt => due_on(debt, fraction))
+        == debts.sum(debt => debt.owed) * unpaid.per - all_due(stakes, unpaid)
+    }
+  }
+
+  if debts.size > 0 {
+    rest_is_repaid(debts[..debts.size - 1], stakes[..debts.size - 1], unpaid)
+  }
+}
