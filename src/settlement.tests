@@ -64,6 +64,20 @@ test "a contested claim's expenses and share are all held back" {
     == ["Ann 0.00 60.00", "Bo 40.00 0.00"]
 }
 
+test "filing again under a name that's typed another way gets nothing, and evades no contest" {
+  (first, second) = each(
+    ("Pat O'Dell", "Pat O\u{2018}Dell"),
+    ("Pat O'Dell", "Pat O\u{2bc}Dell"),
+    ("Pat O'Dell", "Pat O\u{b4}Dell"),
+    ("Ali Yılmaz", "ALI YILMAZ"),
+    ("Jo Day-Lee", "Jo Day\u{2011}Lee"),
+  )
+
+  contested = Claim { ..filing("1", first, "1A"), contested: true }
+  claims = [contested, filing("2", second, "1A"), filing("3", "Zoe", "1A")]
+  expect outcome(cold_january(90, 0, 90, claims)) == ["{first} 0.00 45.00", "Zoe 45.00 0.00"]
+}
+
 test "a short fund repays everyone the same fraction, if that leaves them under the cap" {
   ann = filing("1", "Ann", "1A", [expense("R1", 300)])
   bo = filing("2", "Bo", "2B", [expense("R2", 100)])
