@@ -51,3 +51,23 @@ test key_of {
   "O’Brien\u{200b}"        => "o'brien"
   "Jose\u{301}"            => key_of("JOSÉ")
 }
+
+test "every letter matches itself in capitals and in lower case, however its accent is typed" {
+  for code in 0..0x20000 {
+    letter = Char.of(u32(code)) else continue
+    label = "a{letter}z"
+    for other in [unicode.upper(label), unicode.lower(label), unicode.nfd(label)] {
+      expect key_of(other) == key_of(label)
+    }
+  }
+}
+
+test "every mark that's typed for an apostrophe or a hyphen matches the plain one" {
+  for mark in "`´ʹʻʼʽ‘’‛′＇".chars { expect key_of("O{mark}Dell") == key_of("O'Dell") }
+  for mark in "‐‑‒–—―−﹣－".chars { expect key_of("R{mark}1") == key_of("R-1") }
+}
+
+test "labels that may name different things are kept apart" {
+  labels = ["1-11", "11-1", "1 11", "111", "1'11", "1.11", "José", "Jose", "Anna Lee", "Ann Alee"]
+  expect Set.of(labels.map(label => key_of(label))).size == labels.size
+}

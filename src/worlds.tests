@@ -2,6 +2,7 @@
 // caseworkers might, with each label spelled in several ways.
 import random { Rng }
 import time { Date }
+import unicode
 import ./case_file { Case, Claim, Condition, Outage, Plan, Tenancy }
 import ./money { Dollars, Money }
 import ./samples { date, expense, severity }
@@ -14,7 +15,7 @@ pub table Person | full_name: Str | household: Int | first_home: Int | second_ho
   bo             | "Bo Núñez"     | 1              | 0               | 2
   ed             | "Ed Park"      | 1              | 1               | 0
   ann            | "Ann Quist"    | 2              | 1               | 2
-  di             | "Di Reyes"     | 3              | 2               | 0
+  di             | "Di Işık-Rey"  | 3              | 2               | 0
 }
 
 // Only the first splits into whole cents among any number of those people.
@@ -26,14 +27,15 @@ pub table Bill | cents: Int {
   motel        | 90_007
 }
 
-pub type Spelling = plain | capitals | spaced | pasted
+pub type Spelling = plain | capitals | spaced | pasted | typeset
 
 pub fn Spelling.spell(self, label: Str) -> Text {
   match self {
     :plain => label
-    :capitals => label.upper_ascii().replace("úñ", "ÚÑ")
+    :capitals => unicode.upper(label)
     :spaced => " {label.replace(" ", "  ")} "
     :pasted => "\u{ad}{label.replace("'", "’").replace("ñ", "n\u{303}")}"
+    :typeset => label.replace("'", "\u{2bc}").replace("-", "\u{2011}")
   }
 }
 
@@ -93,7 +95,7 @@ fn draw_filed(edit rng: Rng) -> Filed {
     to: max(from, 5) + rng.below(56 - max(from, 5)),
     bills: List.filled_by(rng.below(3), _ => Bill.all[rng.below(5)]),
     is_contested: rng.below(4) == 0,
-    spelling: Spelling.all[rng.below(4)],
+    spelling: Spelling.all[rng.below(Spelling.all.size)],
   }
 }
 
@@ -104,7 +106,7 @@ fn draw_lapse(edit rng: Rng) -> Lapse {
     condition: if rng.below(2) == 0 { :no_heat } else { :no_water },
     from,
     to: from + rng.below(56 - from),
-    spelling: Spelling.all[rng.below(4)],
+    spelling: Spelling.all[rng.below(Spelling.all.size)],
   }
 }
 
