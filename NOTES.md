@@ -38,9 +38,10 @@ agreed plan.
 
 ## Other rules that a user would notice
 
-- Names, households, apartments, claim ids and receipt ids match regardless of case, spacing,
-  invisible characters and the style of apostrophe. A tenant's first claim gives the spelling, but
-  each stay's apartment is spelled as in its earliest tenancy.
+- Names, households, apartments, claim ids and receipt ids match regardless of case (the Turkish ı
+  and İ count as i), extra spaces, invisible characters and the style of apostrophe or hyphen. A
+  tenant's first claim gives the spelling, but each stay's apartment is spelled as in its earliest
+  tenancy.
 - If one of a tenant's claims is contested, all of that tenant's money is held back, expenses too.
 - A contested tenant takes part as if upheld: they share days and receipts with roommates, and count
   toward their household's cap.

@@ -51,7 +51,7 @@ pub Case is Json
 pub fn parse(text: [u8]) -> Case { json.decode_strict<Case>(text) }
 
 // Labels with the same key name the same thing. The key ignores what varies when two people type
-// one name: case, spacing, invisible characters, and straight or curly apostrophes.
+// one name: case, extra spaces, invisible characters, and the style of apostrophe or hyphen.
 pub fn key_of(label: Str) -> Text {
   claim result == key(label)
 
@@ -66,14 +66,26 @@ pub spec fn key(label: Str) -> Text {
 }
 
 fn normalized(label: Str) -> Text {
-  var visible = ""
+  var visible = "", plain = ""
   for c in label.chars {
-    if not unicode.is_default_ignorable(c) {
-      visible.push_char(if c == '’' { '\'' } else { c })
-    }
+    if not unicode.is_default_ignorable(c) { visible.push_char(c) }
   }
 
-  unicode.words(unicode.name_key(visible)).join(" ")
+  for c in without_case(visible).chars { plain.push_char(plain_mark(c)) }
+  unicode.words(plain).join(" ")
+}
+
+// Turkish pairs ı with I and i with İ, which `name_key` doesn't. So all four count as one letter.
+fn without_case(label: Str) -> Text {
+  unicode.name_key(label.replace("ı", "i")).replace("i\u{307}", "i")
+}
+
+const apostrophes = "`´ʹʻʼʽ‘’‛′＇"
+const minus_sign = '\u{2212}'
+
+fn plain_mark(c: Char) -> Char {
+  if apostrophes.chars.any(mark => mark == c) { return '\'' }
+  if c == minus_sign or unicode.category(c) is :dash_punctuation { '-' } else { c }
 }
 
 fn is_label(text: Str) -> Bool {
