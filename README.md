@@ -51,17 +51,16 @@ Start from [the example](examples/alder-street.json). Amounts are in dollars, da
 
 ## Using the library
 
-The library is everything in src/ but main.stet. It reads no files and prints nothing.
+Add it to your project with `stet add DIR office/settle`, where DIR is this folder.
+[settle.stet](settle.stet) lists what it offers. It reads no files and prints nothing.
 
 ```stet
-import /src/case_file
-import /src/letters
-import /src/settlement
+import office/settle
 
-fn letters_for(case_json: [u8]) -> List<letters.Letter> {
-  case = case_file.parse(case_json)       // or build a case_file.Case yourself
-  distribution = settlement.divide(case)  // fails with a problems.Refusal, which lists the reasons
-  letters.write_all(distribution)         // for the figures, use distribution.awards()
+fn letters_from(case_json: [u8]) -> List<settle.Letter> {
+  case = settle.parse(case_json)      // or build a settle.Case yourself
+  distribution = settle.divide(case)  // fails with a settle.Refusal, which lists the reasons
+  settle.letters_for(distribution)    // for the figures, use distribution.awards()
 }
 ```
 

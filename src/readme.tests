@@ -1,15 +1,13 @@
 // The example in README.md.
-import /src/case_file
-import /src/letters
-import /src/settlement
+import /settle
 
-fn letters_for(case_json: [u8]) -> List<letters.Letter> {
-  case = case_file.parse(case_json)       // or build a case_file.Case yourself
-  distribution = settlement.divide(case)  // fails with a problems.Refusal, which lists the reasons
-  letters.write_all(distribution)         // for the figures, use distribution.awards()
+fn letters_from(case_json: [u8]) -> List<settle.Letter> {
+  case = settle.parse(case_json)      // or build a settle.Case yourself
+  distribution = settle.divide(case)  // fails with a settle.Refusal, which lists the reasons
+  settle.letters_for(distribution)    // for the figures, use distribution.awards()
 }
 
 const example: [u8] = embed "../examples/alder-street.json"
 
-expect letters_for(example).map(letter => letter.tenant)
+expect letters_from(example).map(letter => letter.tenant)
   == ["Luis Alvarez", "Maria Alvarez", "Dana Brooks", "Wei Chen", "Sam Okafor"]
