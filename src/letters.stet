@@ -10,6 +10,7 @@ pub data Letter { tenant: Text, text: Text }
 // Returns a letter for each tenant, in the order of the report.
 pub fn write_all(distribution: Distribution) -> List<Letter> {
   claim result.map(letter => letter.tenant) == distribution.tenants().map(tenant => tenant.name)
+  claim every letter in result { is_own(letter, distribution) }
 
   var letters = List<Letter>()
   for h, household in distribution.households {
@@ -30,6 +31,17 @@ pub fn write_all(distribution: Distribution) -> List<Letter> {
   }
 
   letters
+}
+
+// The letter is written from the award of the tenant that it's for.
+pub spec fn is_own(letter: Letter, distribution: Distribution) -> Bool {
+  any household in distribution.households {
+    any award in household {
+      award.tenant.name == letter.tenant
+        and write(distribution, award, distribution.is_at_cap(household)) returns _
+        and write(distribution, award, distribution.is_at_cap(household)) == letter.text
+    }
+  }
 }
 
 // Of the other tenants, all that a letter can tell is the common rate, and whether the household is
