@@ -56,11 +56,12 @@ pub spec fn come_first(repaid: [List<Int>], owed: [List<Int>], terms: Terms) -> 
   any fraction: Rate { are_cut_alike(repaid, owed, fraction, terms) }
 }
 
-// The household is repaid in full, or else all that the cap leaves room for.
+// The household is repaid in full, or else all that the cap leaves room for, in proportion.
 pub spec fn is_all_repayable(repaid: [Int], owed: [Int], terms: Terms) -> Bool {
   if not passes_cap(owed, terms) { return repaid == owed }
   least_for(repaid, terms.minimum) == terms.cap
     and repaid.sum() == repayable(owed, terms.minimum, terms.cap)
+    and any own: Rate { expenses.is_cut_to_fit(repaid, owed, own, terms.minimum) }
 }
 
 // Everyone is repaid this fraction, except in a household that it would take to the cap.

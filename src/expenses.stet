@@ -22,6 +22,18 @@ pub spec fn repayable(expenses: [Int], minimum: Int, cap: Int) -> Int {
   min(expenses.sum(), cap - top_up(expenses, minimum))
 }
 
+// Each is repaid that fraction of what they're owed, to within a cent, but isn't cut below the
+// minimum.
+pub spec fn is_cut_to_fit(repaid: [Int], owed: [Int], fraction: Rate, minimum: Int) -> Bool {
+  repaid.size == owed.size and every i, cents in repaid {
+    is_rounded(
+      cents,
+      max(owed[i] * fraction.cents, min(owed[i], minimum) * fraction.per),
+      fraction.per,
+    )
+  }
+}
+
 // Cuts one household's expenses in proportion, if that's needed to stay within the cap. It leaves
 // room for every member's minimum, so one person's large bill can't shut out the others.
 pub fn within_cap(expenses: [Cents], minimum: Cents, cap: Cents) -> List<Cents> {
@@ -30,6 +42,9 @@ pub fn within_cap(expenses: [Cents], minimum: Cents, cap: Cents) -> List<Cents> 
   claim least_for(result, minimum) == min(least_for(expenses, minimum), cap)
   claim result.sum() == repayable(expenses, minimum, cap)
   claim if least_for(expenses, minimum) <= cap { result == expenses }
+  claim if least_for(expenses, minimum) > cap {
+    any fraction: Rate { is_cut_to_fit(result, expenses, fraction, minimum) }
+  }
 
   proof least_is_topped_up(expenses, minimum)
   if expenses.sum(cents => max(cents, minimum)) <= cap { return expenses }
@@ -51,6 +66,7 @@ pub fn within_cap(expenses: [Cents], minimum: Cents, cap: Cents) -> List<Cents> 
     allowed.push(min(cents, limits[i]))
   }
 
+  prove is_cut_to_fit(allowed, expenses, rate, minimum)
   allowed
 }
 
