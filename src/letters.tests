@@ -6,12 +6,12 @@ import ./settlement { divide }
 import ./worlds { Bill, Person, World, day, draw_worlds }
 
 // Calls `check` with each tenant's letter, if the world can be divided.
-fn for_each_letter(seed: u64, check: fn(World, Row, Str, F64)) {
+fn for_each_letter(seed: u64, check: fn(World, Row, Str)) {
   for world in draw_worlds(seed) {
-    :divided(rows, rounding) = verdict(world) else continue
+    :divided(rows) = verdict(world) else continue
     letters = write_all(divide(world.to_case()) catch _ { panic("the case was refused") })
     if letters.size != rows.size { panic("there isn't a letter for each tenant") }
-    for i, row in rows { check(world, row, letters[i].text, rounding) }
+    for i, row in rows { check(world, row, letters[i].text) }
   }
 }
 
@@ -41,7 +41,7 @@ fn total_in(letter: Str) -> Int {
 }
 
 test "a letter's breakdown has the model's amounts, and adds up to its headline" (seed: u64) {
-  for_each_letter(seed, (world, row, letter, rounding) => {
+  for_each_letter(seed, (world, row, letter) => {
     total = total_in(letter)
     promised = (
       figure_after(letter, "Your award from the settlement is"),
@@ -56,15 +56,15 @@ test "a letter's breakdown has the model's amounts, and adds up to its headline"
     rest =
       figure(letter, if is_raised { "To reach the minimum award" } else { "Share for hardship" })
     expect letter.contains("Dear {row.name},\n")
-    expect (F64(total) - row.total).abs() < rounding
-    expect (F64(repaid) - row.repaid).abs() < rounding
+    expect (F64(total) - row.total).abs() < 1.0
+    expect (F64(repaid) - row.repaid).abs() < 1.0
     expect repaid + rest == total
     expect letter.contains("could not be repaid in full") == (repaid < row.expenses)
   })
 }
 
 test "a letter lists each of the tenant's receipts once, with their part of it" (seed: u64) {
-  for_each_letter(seed, (world, row, letter, _) => {
+  for_each_letter(seed, (world, row, letter) => {
     for bill in Bill.all {
       holders = holders_of(world, bill)
       lines =
@@ -79,7 +79,7 @@ test "a letter lists each of the tenant's receipts once, with their part of it" 
 }
 
 test "a letter's stays, days and points are the model's" (seed: u64) {
-  for_each_letter(seed, (world, row, letter, _) => {
+  for_each_letter(seed, (world, row, letter) => {
     var listed = List<Text>()
     for line in letter.lines().filter(each => each.starts_with("    Apartment")) {
       [_, _, unit, from, _, to] =
@@ -104,7 +104,7 @@ test "a letter's stays, days and points are the model's" (seed: u64) {
 
 test "a letter's last line explains its total" (seed: u64) {
   for world in draw_worlds(seed) {
-    :divided(rows, _) = verdict(world) else continue
+    :divided(rows) = verdict(world) else continue
     letters = write_all(divide(world.to_case())).map(letter => letter.text)
     for i, row in rows {
       letter = letters[i]
@@ -136,7 +136,7 @@ test "a letter's last line explains its total" (seed: u64) {
 }
 
 test "a letter names no other tenant" (seed: u64) {
-  for_each_letter(seed, (_, row, letter, _) => {
+  for_each_letter(seed, (_, row, letter) => {
     text = key_of(letter)
     expect Person.all.filter(person => text.contains(key_of(person.full_name))) == [row.person]
   })
@@ -159,7 +159,7 @@ fn with_others_relabeled(world: World, reader: Person) -> Case {
 }
 
 test "a letter is the same whatever the others are called, bought or have contested" (seed: u64) {
-  for_each_letter(seed, (world, row, letter, _) => {
+  for_each_letter(seed, (world, row, letter) => {
     again = divide(with_others_relabeled(world, row.person)) catch _ {
       panic("the case was refused")
     }

@@ -101,9 +101,9 @@ fn highest(most: F64, budget: Int, cost: fn(F64) -> F64) -> F64 {
   low
 }
 
-// `rounding` is how many cents rounding may move an amount by.
+// `rounding` is how many cents rounding may move `needed` by.
 pub type Verdict =
-  | divided(rows: List<Row>, rounding: F64)
+  | divided(List<Row>)
   | over_cap(households: List<List<Row>>)
   | over_fund(needed: F64, left: F64, rounding: F64)
   | unspent(cents: F64)
@@ -144,13 +144,13 @@ pub fn verdict(world: World) -> Verdict {
 
   everyone = households.flat_map(rows => rows)
   if add_up(everyone, row => max(minimum, row.repaid)) > F64(world.fund) + 1e-3 {
-    is_close = is_short and everyone.all(row => row.repaid > minimum - 2.0)
+    is_close = is_short and everyone.all(row => row.repaid > minimum - 1.0)
     if is_close { return :decided_by_rounding }
 
     needed = add_up(everyone, row => max(minimum - row.repaid, 0.0))
     left = F64(world.fund) - add_up(everyone, row => row.repaid)
-    near_minimum = everyone.count(row => row.repaid < minimum + 2.0)
-    return :over_fund(needed, left, if is_short { 2.0 * F64(near_minimum) } else { 1e-3 })
+    below_minimum = everyone.count(row => row.repaid < minimum)
+    return :over_fund(needed, left, if is_short { F64(below_minimum) } else { 1e-3 })
   }
 
   // The rate rises for everyone, and each household drops out as it reaches the cap.
@@ -165,7 +165,7 @@ pub fn verdict(world: World) -> Verdict {
   rate =
     highest(1e8, world.fund, rate => add_up(rows, row => min(row.total, row.at(rate, minimum))))
   for edit row in rows { row.total = min(row.total, row.at(rate, minimum)) }
-  :divided(rows, if is_short { 2.0 } else { 1.0 })
+  :divided(rows)
 }
 
 fn Row.at(self, rate: F64, minimum: F64) -> F64 { max(minimum, @repaid + @points * rate) }
@@ -203,15 +203,15 @@ fn check_against_model(world: World) {
       expect (F64(told.units) - rest).abs() < 1e-3
     }
     :decided_by_rounding => {}
-    :divided(rows, rounding) => {
+    :divided(rows) => {
       awards = divide(case).households.flat_map(each => each)
       expect awards.map(award => award.tenant.name) == rows.map(row => row.name)
-      for i, row in rows { check_award(awards[i], row, rounding) }
+      for i, row in rows { check_award(awards[i], row) }
     }
   }
 }
 
-fn check_award(award: Award, row: Row, rounding: F64) {
+fn check_award(award: Award, row: Row) {
   (due, other) = if row.is_contested {
     (award.held_back(), award.paid())
   } else {
@@ -219,8 +219,8 @@ fn check_award(award: Award, row: Row, rounding: F64) {
   }
 
   expect other == 0
-  expect (F64(due.units) - row.total).abs() < rounding
-  expect (F64(award.expenses_repaid.units) - row.repaid).abs() < rounding
+  expect (F64(due.units) - row.total).abs() < 1.0
+  expect (F64(award.expenses_repaid.units) - row.repaid).abs() < 1.0
   expect award.tenant.expenses().units == row.expenses
   expect (F64(Int(award.hardship.parts)) - row.points * F64(parts_per_point)).abs() < 0.5
 }
@@ -265,7 +265,7 @@ test "the drawn worlds reach every kind of outcome" {
   var seen = Map<Text, Int>()
   for seed in 0..400 {
     seen.increment(match verdict(draw_world(u64(seed))) {
-      :divided(_, rounding) => "divided {rounding}"
+      :divided(rows) => "divided {rows.any(row => row.total > row.repaid + 0.5)}"
       :over_cap(_) => "over cap"
       :over_fund(_, left, _) => "over fund {left > 0.5}"
       :unspent(_) => "unspent"

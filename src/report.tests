@@ -12,7 +12,7 @@ fn figures_in(line: Str) -> List<Int> {
 
 test "the report has the model's figures, and its columns add up to the fund" (seed: u64) {
   for world in draw_worlds(seed) {
-    :divided(rows, rounding) = verdict(world) else continue
+    :divided(rows) = verdict(world) else continue
     report = text(divide(world.to_case()))
     lines = report.lines()[3..]
     var all_paid = 0, all_held = 0
@@ -20,8 +20,8 @@ test "the report has the model's figures, and its columns add up to the fund" (s
       [points, repaid, paid, held] = figures_in(lines[i]) else panic("the row lacks a figure")
       expect lines[i].starts_with(row.name)
       expect (F64(points) - row.points * 100.0).abs() < 0.5 + 1e-6
-      expect (F64(repaid) - row.repaid).abs() < rounding
-      expect (F64(paid + held) - row.total).abs() < rounding
+      expect (F64(repaid) - row.repaid).abs() < 1.0
+      expect (F64(paid + held) - row.total).abs() < 1.0
       expect (if row.is_contested { paid } else { held }) == 0
       expect lines[i].contains("contested") == row.is_contested
       expect lines[i].contains("expenses cut") == (repaid < row.expenses)
