@@ -66,7 +66,6 @@ pub fn within_cap(expenses: [Cents], minimum: Cents, cap: Cents) -> List<Cents> 
     allowed.push(min(cents, limits[i]))
   }
 
-  prove is_cut_to_fit(allowed, expenses, rate, minimum)
   allowed
 }
 

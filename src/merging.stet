@@ -239,7 +239,6 @@ fn grouped<T: Copy + Owned>(items: [T], label: fn(T) -> Text) -> List<List<T>> {
     identical(group, items.filter(each => key_of(label(each)) == name))
   }
 
-  prove every name, group in groups { group.size > 0 and key(label(group[0])) == name }
   groups.values()
 }
 

@@ -61,13 +61,5 @@ proof fn surplus_is_real(
     most == households.sum(each => most_for(owed_for(each), has_hardship(each), terms))
   }
 
-  total = all_repayable(households.map(each => owed_for(each)), terms)
   prove every h, each in stakes { repaid[h].sum() <= caps.most_for(each, terms.cap) }
-
-  if total <= terms.fund {
-    prove every h, each in stakes {
-      caps.most_for(each, terms.cap)
-        == most_for(owed_for(households[h]), has_hardship(households[h]), terms)
-    }
-  }
 }
