@@ -18,7 +18,9 @@ agreed plan.
 5. **What is a household?** Here it's whatever the caseworker enters on the claim. Roommates may be
    separate households, and a household may move between apartments.
 6. **What makes two claims duplicates?** Here, the same tenant's name. Two people with one name need
-   it told apart, as with "Jr.", and a misspelled name is a separate tenant.
+   it told apart, as with "Jr.", and a misspelled name is a separate tenant. So is "Jose" beside
+   "José", or "DeLeon" beside "De Leon". Each is paid, even if the other is contested, and the
+   report doesn't point out near matches. Receipt ids match in the same way.
 7. **What happens when a contested claim is rejected?** The spec has no second round, so there's
    none here. Removing the claim and running again divides the whole fund afresh, with no memory of
    what has been paid. That can lower an award: if the rejected tenant's household was at the cap,
@@ -57,7 +59,9 @@ agreed plan.
   amounts, and a tenant with no tenancy between the plan's dates.
 - A household whose members' minimums pass the cap is reported as unaffordable too.
 - A file is refused for an unknown field, or if `no_heat_or_water` earns less than either alone.
+- A label is refused if it has a tab, a line break or a mark that changes the direction of text.
 - A case is refused as too large at about 9.7 billion points in all, or $92 quadrillion of expenses
   and minimums.
 - A letter names no other tenant. The title and the tenant's own expense descriptions are printed
-  as they were entered, so keep other tenants' names out of those.
+  as they were entered, so keep other tenants' names out of those. A letter does say when the
+  household is at the cap, so the reader can work out what the rest of their household gets.

@@ -81,9 +81,9 @@ src/proofs/. These are proved of every case that `divide` accepts:
 - **Receipts.** Each is split equally, to within a cent, among the tenants who handed it in, and
   their parts add up to just its amount. Nobody is repaid more than their parts.
 - **Expenses come first.** They're repaid in full, with two exceptions. If a household's expenses
-  and minimums pass the cap, it's repaid all that the cap leaves room for. If expenses take the
-  whole fund, everyone is repaid the same fraction, except in a household that this would take to
-  the cap.
+  and minimums pass the cap, its expenses are cut in proportion until they fit, leaving room for
+  each member's minimum. If the fund still can't cover them, it all goes on expenses. Then everyone
+  is repaid the same fraction of what they spent, except that a household stops at the cap.
 - **Sharing again.** Each total is repaid expenses plus points at one common rate, or the minimum if
   that's more, to within a cent. A household that would pass the cap at that rate gets exactly the
   cap, shared in the same way at a rate of its own.
@@ -99,15 +99,15 @@ These are proved too:
 
 The proofs stop here, and the rest is tested:
 
-- **Which labels match.** The proofs take that rule as it's written. It's tested by examples, and by
-  spelling the labels of generated cases in several ways.
-- **Details of the division:** the proportions among a household's expenses when the cap cuts them,
-  which contradiction a refusal names, and the counts of days. These are compared with an
-  independent model, or checked on generated cases. Who gets an odd cent is tested by examples, and
-  generated cases show that entering everything twice, in any order, moves no money.
+- **Which labels match.** The proofs take that rule as it's written, so a misspelled name is another
+  tenant to them. It's tested on every letter's capitals, on the styles of apostrophe and hyphen,
+  and by spelling the labels of generated cases in several ways.
+- **Details of the division.** Which contradiction a refusal names, and the counts of days, are
+  checked on generated cases. Who gets an odd cent is tested by examples, and generated cases show
+  that entering everything twice, in any order, moves no money.
 - **What's printed.** The amounts, days and points in the letters and the report are read back from
-  generated cases and compared with the model. Those cases also check that each letter gets its own
-  tenant's award and names nobody else. The wording, and reading the file, are tested by examples.
+  generated cases and compared with an independent model. Those cases also check that a letter names
+  nobody else. The wording, reading the file, and `--tenant` are tested by examples.
 
 The generated cases have up to six tenants, who move, share receipts with odd cents, and file more
 than once. One case of 10,000 tenants over ten years is run too, and takes about a second.
