@@ -2,30 +2,7 @@
 
 ## Open questions about the spec
 
-The spec is silent on these, and each one moves money. The office should read them beside the
-agreed plan.
-
-1. **Do the minimum and the cap count repaid expenses?** Here both do. They apply to the whole
-   award, so no household ever receives more than the cap.
-2. **Is the minimum a floor, or a flat payment with shares on top?** Here it's a floor. It only
-   raises the awards that would fall below it.
-3. **What if the expenses alone exceed the fund?** Here everyone is repaid the same fraction,
-   except that a household stops at the cap. Expenses are never cut to let the fund afford the
-   minimums: those are reported instead. So if that fraction leaves even one tenant below the
-   minimum, as it does anyone with no expenses, nothing is awarded until the plan is changed.
-4. **What if the caps leave money that nobody may receive?** Here that's reported and nothing is
-   awarded, since awards and holdbacks couldn't equal the fund.
-5. **What is a household?** Here it's whatever the caseworker enters on the claim. Roommates may be
-   separate households, and a household may move between apartments.
-6. **What makes two claims duplicates?** Here, the same tenant's name. Two people with one name need
-   it told apart, as with "Jr.", and a misspelled name is a separate tenant. So is "Jose" beside
-   "José", or "DeLeon" beside "De Leon". Each is paid, even if the other is contested, and the
-   report doesn't point out near matches. Receipt ids match in the same way.
-7. **What happens when a contested claim is rejected?** The spec has no second round, so there's
-   none here. Removing the claim and running again divides the whole fund afresh, with no memory of
-   what has been paid. That can lower an award: if the rejected tenant's household was at the cap,
-   a roommate from another household can gain more than was held back. So once awards are paid, the
-   office should share out just the freed holdback, and not treat a new run as a correction.
+None. The owner has decided the earlier ones, and they're among the rules below.
 
 ## Rules that must always hold
 
@@ -37,13 +14,44 @@ agreed plan.
    awarded.
 6. Expenses are repaid before anything is shared by hardship points.
 7. Nothing is paid on a contested claim, and what it would receive is held back.
+8. Every label that looks like another is named in exactly one line of the report, with all of those
+   that it looks like, and no other label is.
+9. That warning moves no money, refuses no case and changes no letter.
+10. A case of 10,000 tenants takes about as long with the warning as it did without.
 
 ## Other rules that a user would notice
 
+- **Don't run a case again after awards are paid.** There's no second round. Removing a rejected
+  claim and running again divides the whole fund afresh, with no memory of what has been paid. That
+  can lower an award: if the rejected tenant's household was at the cap, a roommate from another
+  household can gain more than was held back. So once awards are paid, the office should share out
+  just the freed holdback, and not treat a new run as a correction.
+- The minimum and the cap apply to the whole award, repaid expenses included.
+- The minimum is a floor. It only raises the awards that would fall below it.
+- If the expenses alone exceed the fund, everyone is repaid the same fraction, except that a
+  household stops at the cap. Expenses are never cut to let the fund afford the minimums: those are
+  reported instead. So if that fraction leaves even one tenant below the minimum, as it does anyone
+  with no expenses, nothing is awarded until the plan is changed.
+- If the caps leave money that nobody may receive, that's reported and nothing is awarded.
+- A household is whatever the caseworker enters on the claim. Roommates may be separate households,
+  and a household may move between apartments.
+- Claims are duplicates when the tenant's name matches, so two people with one name need it told
+  apart, as with "Jr.". A name that's spelled another way is a separate tenant, and is paid even if
+  the other is contested. The report warns of it only if the two look alike.
 - Names, households, apartments, claim ids and receipt ids match regardless of case (the Turkish ı
   and İ count as i), extra spaces, invisible characters and the style of apostrophe or hyphen. A
   tenant's first claim gives the spelling, but each stay's apartment is spelled as in its earliest
   tenancy.
+- Two tenants, households, apartments or receipts look alike when they don't match, but have the
+  same letters and digits in the same order, ignoring case, accents (with the strokes of đ, ł and ø)
+  and every other character. For tenants' names, the order of the letters is ignored too. Every
+  label on a claim or an outage counts, whatever its dates.
+- Each group that looks alike gets one line, above the report's other things to check: tenants, then
+  households, apartments and receipts. Labels that match appear once, spelled as first entered,
+  reading the claims and then the outages. That's also the order of a line, and of a kind's lines.
+- In looking alike, letters and digits of every script count, and a styled one, such as a full-width
+  Ａ, is the plain one. Signs such as ½, ² and ʿ are ignored, and so are the vowel marks of scripts
+  such as Arabic and Hindi. Labels with no letter or digit at all look like each other.
 - If one of a tenant's claims is contested, all of that tenant's money is held back, expenses too.
 - A contested tenant takes part as if upheld: they share days and receipts with roommates, and count
   toward their household's cap.
