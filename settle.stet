@@ -5,6 +5,7 @@ import json
 import ./src/case_file
 import ./src/hardship
 import ./src/letters
+import ./src/look_alikes
 import ./src/merging
 import ./src/money
 import ./src/problems
@@ -36,6 +37,8 @@ pub type Stay = merging.Stay
 pub type Receipt = merging.Receipt
 pub type Hardship = hardship.Hardship
 pub type Span = hardship.Span
+pub type LookAlikes = look_alikes.Group
+pub type LabelKind = look_alikes.Kind
 pub type Letter = letters.Letter
 pub type Refusal = problems.Refusal
 pub type Problem = problems.Problem

@@ -96,3 +96,30 @@ test "a file that can't be read, or a wrong command, exits with 2" with scenario
     expect run_command("pay case.json").exit_code == 2
   })
 }
+
+test "the report warns of each slip that moves money in the example" with scenarios {
+  with_tool(() => {
+    for (before, after, kind, labels) in [
+      ("MARIA ALVAREZ", "María Alvarez", "tenants", `"Maria Alvarez", "María Alvarez"`),
+      ("Sam Okafor", "Chen, Wei", "tenants", `"Wei Chen", "Chen, Wei"`),
+      (
+        `Luis Alvarez", "household": "Alvarez`,
+        `Luis Alvarez", "household": "Álvarez`,
+        "households",
+        `"Alvarez", "Álvarez"`,
+      ),
+      (
+        `R-1", "amount": 850.00, "description": "Motel"`,
+        `R1", "amount": 850.00, "description": "Motel"`,
+        "receipts",
+        `"R-1", "R1"`,
+      ),
+    ] {
+      write_file("case.json", example.replace(before, after))
+      outcome = run_command("report case.json")
+      expect outcome.exit_code == 0
+      expect outcome.stdout.lines().filter(line => line.contains("look alike"))
+        == ["- These {kind} look alike, but were counted separately: {labels}."]
+    }
+  })
+}

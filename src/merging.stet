@@ -313,7 +313,8 @@ fn merge_one(filed: [Claim], period: Span, edit problems: List<Problem>) -> Tena
   }
 }
 
-fn without_repeats<T: Copy + Owned>(items: [T], label: fn(T) -> Text) -> List<T> {
+// Keeps the first of the items whose labels match.
+pub fn without_repeats<T: Copy + Owned>(items: [T], label: fn(T) -> Text) -> List<T> {
   claim result.all_distinct(each => key(label(each)))
   claim every one in result {
     any other in items { identical(one, other) }

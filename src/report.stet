@@ -57,6 +57,11 @@ fn totals(awards: [Award], fund: Money) -> Text {
 // What was decided from matching labels, or from labels that found no match.
 fn things_to_check(distribution: Distribution, awards: [Award]) -> List<Text> {
   var lines = List<Text>(), sharers = Map<Text, (Text, List<Text>)>()
+  for group in distribution.look_alikes {
+    labels = group.labels.map(label => "\"{label}\"").join(", ")
+    lines.push("These {group.kind.name} look alike, but were counted separately: {labels}.")
+  }
+
   for award in awards {
     tenant = award.tenant
     if tenant.claim_ids.size > 1 {

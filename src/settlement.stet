@@ -8,6 +8,7 @@ import ./caps
 import ./case_file { Case, Plan, key, key_of }
 import ./expenses
 import ./hardship { Hardship, Span }
+import ./look_alikes
 import ./merging { Tenant }
 import ./money { Dollars, Money }
 import ./problems { Problem, Refusal }
@@ -50,6 +51,7 @@ pub type Distribution {
   pub readonly rate: Rate,
   pub readonly apartments_without_claims: List<Text>,
   pub readonly apartments_without_outages: List<Text>,
+  pub readonly look_alikes: List<look_alikes.Group>,
 }
   claim @households.sum(awards => cents_in(awards)) == @plan.fund.units
   claim every awards in @households { keeps_plan(awards, @plan) }
@@ -283,6 +285,7 @@ pub fn divide(case: Case) -> Distribution fails Refusal {
     rate: allocated.rate,
     apartments_without_claims: survey.apartments_without_claims,
     apartments_without_outages: survey.apartments_without_outages,
+    look_alikes: look_alikes.find(case),
   }
 }
 
