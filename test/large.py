@@ -60,7 +60,8 @@ with open("case.json", "w") as file:
     json.dump(case, file)
 
 amounts, households = {}, collections.Counter()
-for line in run("report").split("\n\n")[1].splitlines()[1:]:
+report = run("report")
+for line in report.split("\n\n")[1].splitlines()[1:]:
     tenant, household, _, _, award, held_back, *notes = line.replace(",", "").split()
     assert cents(award if int(tenant[1:]) % 17 == 0 else held_back) == 0, line
     amounts[tenant] = cents(award) + cents(held_back)
@@ -76,3 +77,14 @@ promised = {
     for letter in run("letters").split("\f")
 }
 assert promised == amounts
+
+# Names such as T12 and T21 have the same digits, so nearly every tenant looks like another.
+anagrams = collections.defaultdict(list)
+for claim in claims:
+    anagrams["".join(sorted(claim["tenant"]))].append(f'"{claim["tenant"]}"')
+
+assert [line for line in report.splitlines() if "look alike" in line] == [
+    f"- These tenants look alike, but were counted separately: {', '.join(names)}."
+    for names in anagrams.values()
+    if len(names) > 1
+]
