@@ -249,6 +249,7 @@ pub fn divide(case: Case) -> Distribution fails Refusal {
   }
 
   claim if succeeds { result.plan == case.plan }
+  claim if succeeds { look_alikes.are_all_in(result.look_alikes, case) }
   claim if succeeds {
     merging.lists_everyone(result.tenants(), case.claims, period_of(case.plan))
   }
