@@ -5,7 +5,8 @@ merges duplicate claims, splits shared days among roommates, repays expenses, an
 hardship points, with a minimum for each tenant and a cap for each household. It writes the award
 letters, and holds back the money for contested claims. It's a library, with a small command.
 
-**Read the open questions in [NOTES.md](NOTES.md) beside your plan before you send letters.**
+**Read the rules in [NOTES.md](NOTES.md) beside your plan before you send letters. Once awards are
+paid, don't run the case again as a correction,** since a new run can lower an award.
 
 ## Running it
 
@@ -14,10 +15,10 @@ letters, and holds back the money for contested claims. It's a library, with a s
     tmp/main letters examples/alder-street.json
     tmp/main letters examples/alder-street.json --tenant "Wei Chen"
 
-`report` prints [every tenant's figures](examples/alder-street.report.txt), and the merges and
-unmatched apartments that a caseworker should check. Its Expenses column is part of the award or
-holdback, and not an addition to it. `letters` prints [the letters](examples/alder-street.letters.txt),
-each on its own page. Neither command writes a file.
+`report` prints [every tenant's figures](examples/alder-street.report.txt), and the look-alike
+labels, merges and unmatched apartments that a caseworker should check. Its Expenses column is part
+of the award or holdback, and not an addition to it. `letters` prints
+[the letters](examples/alder-street.letters.txt), each on its own page. Neither command writes a file.
 
 The exit code is 1 if the case can't be divided as entered, such as when the minimums are
 unaffordable. The reasons go to standard error, and no award is printed. It's 2 for a wrong command
@@ -48,6 +49,25 @@ Start from [the example](examples/alder-street.json). Amounts are in dollars, da
    if that's more. A household that would pass the cap gets just the cap, and the rate rises for
    everyone else until the fund is spent.
 5. A contested tenant's total is held back. Every other total is awarded.
+
+## Labels that look alike
+
+A label that's typed another way is counted as something else, so a tenant can be paid twice, a
+household can pass the cap, or a receipt can be repaid twice. Only a caseworker can tell whether two
+such labels are one thing, so the report points them out, and the money is divided as entered:
+
+    - These tenants look alike, but were counted separately: "Maria Alvarez", "María Alvarez".
+
+Two tenants, households, apartments or receipts look alike when they don't match, but have the same
+letters and digits in the same order, once case, accents and every other character are ignored. The
+strokes of đ, ł and ø count as accents. For tenants' names only, the order is ignored too, so
+"Chen, Wei" looks like "Wei Chen", and "Amy Lee" like "May Lee". Every label on a claim or an outage
+counts, whatever its dates.
+
+**If they're one thing, retype the labels the same way,** and run the report again before letters go
+out. If they aren't, there's nothing to change.
+
+**A nickname, an added initial or a wrong letter isn't noticed.**
 
 ## Using the library
 
@@ -93,6 +113,9 @@ These are proved too:
 - **Refusals.** Claims that contradict each other, or a tenant with no day in the plan, are always
   refused. Any other case is refused only if it's too large, its minimums don't fit the cap or the
   fund, or it leaves money that nobody may receive. Such a refusal gives the right amounts.
+- **Look-alikes.** In a case that's accepted, every label that looks like another is in exactly one
+  group, with all of those that it looks like, and no other label is. The rules for the money,
+  refusals and letters hold whatever looks alike. Printing a line for each group is only tested.
 - **Letters.** There's one for each tenant. Its text is made from that tenant's award, the title,
   the plan, the common rate and whether their household is at the cap, and from nothing else.
 - The searches for the rates come to an end.
@@ -102,6 +125,9 @@ The proofs stop here, and the rest is tested:
 - **Which labels match.** The proofs take that rule as it's written, so a misspelled name is another
   tenant to them. It's tested on every letter's capitals, on the styles of apostrophe and hyphen,
   and by spelling the labels of generated cases in several ways.
+- **Which labels look alike.** The proofs take that rule as it's written too. It's tested by
+  examples, and on the accented Latin letters. The groups, with their order and spelling, are
+  compared with an independent model on generated labels.
 - **Details of the division.** Which contradiction a refusal names, and the counts of days, are
   checked on generated cases. Who gets an odd cent is tested by examples, and generated cases show
   that entering everything twice, in any order, moves no money.
@@ -109,8 +135,9 @@ The proofs stop here, and the rest is tested:
   generated cases and compared with an independent model. Those cases also check that a letter names
   nobody else. The wording, reading the file, and `--tenant` are tested by examples.
 
-The generated cases have up to six tenants, who move, share receipts with odd cents, and file more
-than once. One case of 10,000 tenants over ten years is run too, and takes about a second.
+The generated cases that are divided have up to six tenants, who move, share receipts with odd cents,
+and file more than once. One case of 10,000 tenants over ten years is run too, and takes about a
+second.
 
 The proofs are about calls that finish, and don't rule out a crash. Arithmetic is checked for
 overflow as it runs.
