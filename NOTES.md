@@ -6,33 +6,33 @@ None. The owner has decided the earlier ones, and they're among the rules below.
 
 ## Rules that must always hold
 
-1. Awards and holdbacks equal the fund to the cent.
+1. After every round, all that's been paid and held, for tenants or for the court, equals the fund
+   to the cent.
 2. An apartment's hardship on a given day counts only once, however many people claim it.
 3. Nobody gains by filing twice, and no receipt is repaid twice.
-4. No household gets more than the cap, and the money above it is shared again.
-5. Every tenant gets at least the minimum. If that can't be afforded, it's reported and nothing is
-   awarded.
-6. Expenses are repaid before anything is shared by hardship points.
-7. Nothing is paid on a contested claim, and what it would receive is held back.
-8. Every label that looks like another is named in exactly one line of the report, with all of those
-   that it looks like, and no other label is.
+4. No household gets more than the cap, over all rounds, and the money above it is shared again.
+5. Every tenant who hasn't dropped out gets at least the minimum. If round 1 can't afford that, it's
+   reported and nothing is awarded.
+6. Expenses are repaid before anything is shared by hardship points. In a later round, the totals
+   that tenants keep from the round before come ahead of both.
+7. No tenant with a claim still contested has been paid, and what they would receive is held back.
+8. Every label that looks like another is named in exactly one line of round 1's report, with all of
+   those that it looks like, and no other label is.
 9. That warning moves no money, refuses no case and changes no letter.
 10. A case of 10,000 tenants takes about as long with the warning as it did without.
+11. Nothing paid is ever taken back, and a tenant's total falls only when their own claim is
+    rejected.
+12. Adding a round never changes an earlier round's report or letters.
 
 ## Other rules that a user would notice
 
-- **Don't run a case again after awards are paid.** There's no second round. Removing a rejected
-  claim and running again divides the whole fund afresh, with no memory of what has been paid. That
-  can lower an award: if the rejected tenant's household was at the cap, a roommate from another
-  household can gain more than was held back. So once awards are paid, the office should share out
-  just the freed holdback, and not treat a new run as a correction.
 - The minimum and the cap apply to the whole award, repaid expenses included.
 - The minimum is a floor. It only raises the awards that would fall below it.
-- If the expenses alone exceed the fund, everyone is repaid the same fraction, except that a
-  household stops at the cap. Expenses are never cut to let the fund afford the minimums: those are
-  reported instead. So if that fraction leaves even one tenant below the minimum, as it does anyone
-  with no expenses, nothing is awarded until the plan is changed.
-- If the caps leave money that nobody may receive, that's reported and nothing is awarded.
+- If the expenses alone exceed the fund in round 1, everyone is repaid the same fraction, except
+  that a household stops at the cap. That round never cuts expenses to afford the minimums: those
+  are reported instead. So if that fraction leaves even one tenant below the minimum, as it does
+  anyone with no expenses, nothing is awarded until the plan is changed.
+- If the caps leave money that nobody may receive in round 1, that's reported and nothing is awarded.
 - A household is whatever the caseworker enters on the claim. Roommates may be separate households,
   and a household may move between apartments.
 - Claims are duplicates when the tenant's name matches, so two people with one name need it told
@@ -64,7 +64,7 @@ None. The owner has decided the earlier ones, and they're among the rules below.
   billionth of a point at most. Points are printed to two places.
 - These are refused, and not guessed at: one claim id for two tenants, one tenant in two households,
   one tenant in two apartments on a day (so a move needs separate dates), one receipt with two
-  amounts, and a tenant with no tenancy between the plan's dates.
+  amounts, and a tenant who filed no tenancy between the plan's dates.
 - A household whose members' minimums pass the cap is reported as unaffordable too.
 - A file is refused for an unknown field, or if `no_heat_or_water` earns less than either alone.
 - A label is refused if it has a tab, a line break or a mark that changes the direction of text.
@@ -73,3 +73,17 @@ None. The owner has decided the earlier ones, and they're among the rules below.
 - A letter names no other tenant. The title and the tenant's own expense descriptions are printed
   as they were entered, so keep other tenants' names out of those. A letter does say when the
   household is at the cap, so the reader can work out what the rest of their household gets.
+- A decision is on every claim entered under its id. The id counts as contested if any of those
+  claims is, and rejecting it rejects them all.
+- An id that's listed twice is decided twice, even in one list. A wrong id in any round refuses the
+  whole case, whichever round is asked for.
+- A round that decides nothing is accepted. It moves no money, and has no letters.
+- When a tenant drops out, their other claims go too, so their part of a shared receipt goes to
+  whoever else handed it in. If one of those claims is decided later, they get a letter that says
+  so, and still no money.
+- A later round holds money for the court once every household with points is at the cap, which
+  includes when nobody with points is left.
+- A later letter's heading keeps the ids of rejected claims. Its receipts and apartments are spelled
+  as in the claims that remain.
+- In a later round, "expenses cut" and the letter's sentence about it mean that the tenant's total
+  is less than their expenses.
