@@ -13,6 +13,8 @@ import ./src/report
 import ./src/settlement
 import ./src/shares
 
+pub type Decisions = case_file.Decisions
+
 // What goes in.
 pub type Case = case_file.Case
 pub type Plan = case_file.Plan

@@ -7,7 +7,14 @@ import ./money { Money }
 // Labels are printed in letters, where a control character could forge a line or a page.
 pub type Label = Text where is_label(it), "must be one line of text, and not blank"
 
-pub data Case { title: Label, plan: Plan, outages: List<Outage>, claims: List<Claim> }
+// `later_rounds` has rounds 2, 3 and so on.
+pub data Case {
+  title: Label,
+  plan: Plan,
+  outages: List<Outage>,
+  claims: List<Claim>,
+  later_rounds: List<Decisions> = [],
+}
 
 // Only hardship between `from` and `to` earns points.
 pub data Plan {
@@ -44,6 +51,9 @@ pub data Tenancy { apartment: Label, from: Date, to: Date? = none }
 
 // `receipt` identifies the document throughout the case, and `amount` is its whole amount.
 pub data Expense { receipt: Label, amount: Money, description: Label }
+
+// The ids of the contested claims that are decided in one round.
+pub data Decisions { upheld: List<Label> = [], rejected: List<Label> = [] }
 
 pub Case is Json
 

@@ -19,6 +19,19 @@ test "a misspelled field is refused" {
   expect complaint(`"contested"`, `"contestd"`).contains("contestd isn't allowed here")
 }
 
+test "a later round has either list or both, and nothing else" {
+  rounds = `[{"upheld": ["A"]}, {"rejected": ["B", "C"]}, {"upheld": ["D"], "rejected": ["E"]}]`
+  expect parse(example).later_rounds == []
+  expect parse(example.replace(`"claims"`, `"later_rounds": ` + rounds + `, "claims"`)).later_rounds
+    == [
+      Decisions { upheld: ["A"] },
+      Decisions { rejected: ["B", "C"] },
+      Decisions { upheld: ["D"], rejected: ["E"] },
+    ]
+  expect complaint(`"claims"`, `"later_rounds": [{"rejectd": ["C-4"]}], "claims"`)
+    .contains("rejectd isn't allowed here")
+}
+
 test "an amount is a whole number of cents, and not negative" {
   expect complaint("64.20", "-64.20") == "claims[5].expenses[1].amount can't be negative"
   expect complaint("64.20", "64.205").ends_with("must have at most 2 digits after the point")

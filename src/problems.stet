@@ -15,6 +15,9 @@ pub type Problem =
   | minimums_over_cap(household: Text, needed: Money, cap: Money)
   | minimums_over_fund(needed: Money, left: Money)
   | unspent(amount: Money)
+  | unknown_claim(id: Text, round: Int)
+  | not_contested(id: Text, round: Int)
+  | decided_twice(id: Text, round: Int)
 
 pub Problem is Shown {
   fn text(self) -> Text {
@@ -40,6 +43,9 @@ pub Problem is Shown {
           + "{dollars(needed)}, and only {dollars(left)} is left after expenses."
       :unspent(amount) => "{dollars(amount)} of the fund can't be awarded, "
         + "since no household with hardship points has room under the cap."
+      :unknown_claim(id, round) => "Round {round} decides claim {id}, but no claim has that id."
+      :not_contested(id, round) => "Round {round} decides claim {id}, which isn't contested."
+      :decided_twice(id, round) => "Round {round} decides claim {id}, which is already decided."
     }
   }
 }

@@ -23,3 +23,5 @@ pub fn expense(receipt: Str, amount: Money) -> Expense {
 pub fn filing(id: Str, tenant: Str, apartment: Str, expenses: [Expense] = []) -> Claim {
   Claim { id, tenant, household: tenant, tenancies: [tenancy(apartment)], expenses }
 }
+
+pub fn contested(filed: Claim) -> Claim { Claim { ..filed, contested: true } }
