@@ -34,6 +34,57 @@ pub spec fn is_cut_to_fit(repaid: [Int], owed: [Int], fraction: Rate, minimum: I
   }
 }
 
+// What one person is due before any points: their expenses, or their minimum if that's more.
+pub data Need { expenses: Cents, minimum: Cents }
+
+// At a rate that's a fraction, this is due that fraction of the expenses, or else the minimum.
+pub fn Need.stake(self) -> Stake { Stake { base: 0, floor: @minimum, weight: @expenses } }
+
+pub spec fn all_needed(needs: [Need]) -> Int { needs.sum(need => max(need.expenses, need.minimum)) }
+
+// Each gets that fraction of their expenses, or their minimum if that's more, to within a cent.
+pub spec fn are_at_fraction(amounts: [Int], needs: [Need], fraction: Rate) -> Bool {
+  amounts.size == needs.size and every i, cents in amounts {
+    is_rounded(
+      cents,
+      max(needs[i].expenses * fraction.cents, needs[i].minimum * fraction.per),
+      fraction.per,
+    )
+  }
+}
+
+// The household's needs are met in full, or else they take just the cap, at one fraction.
+pub spec fn are_met(amounts: [Int], needs: [Need], cap: Int) -> Bool {
+  if amounts.size != needs.size or amounts.sum() != min(all_needed(needs), cap) { return false }
+  if all_needed(needs) <= cap {
+    return every i, cents in amounts { cents == max(needs[i].expenses, needs[i].minimum) }
+  }
+
+  (every i, cents in amounts {
+    needs[i].minimum <= cents <= max(needs[i].expenses, needs[i].minimum)
+  }) and any fraction: Rate { are_at_fraction(amounts, needs, fraction) }
+}
+
+// Meets the needs of one household. If they'd pass the cap, its expenses are cut in proportion
+// until they fit, but nobody is cut below their minimum.
+pub fn floors_within_cap(needs: [Need], cap: Cents) -> List<Int> {
+  proved require needs.sum(need => need.minimum) <= cap
+  claim are_met(result, needs, cap)
+
+  in_full = needs.map(need => Int(max(need.expenses, need.minimum)))
+  if in_full.sum(cents => i128(cents)) <= cap { return in_full }
+
+  stakes = needs.map(need => need.stake())
+  rate = shares.rate_for(cap, stakes)
+  floors = round_to_total(cap, stakes.map(stake => stake.share(rate)), rate.per)
+
+  // Repaying everything would pass the cap, so the rate is less than one.
+  proof if rate.cents >= rate.per { full_rate_covers(needs, stakes, rate) }
+  prove rate.cents < rate.per
+  prove are_at_fraction(floors, needs, rate)
+  floors
+}
+
 // Cuts one household's expenses in proportion, if that's needed to stay within the cap. It leaves
 // room for every member's minimum, so one person's large bill can't shut out the others.
 pub fn within_cap(expenses: [Cents], minimum: Cents, cap: Cents) -> List<Cents> {
@@ -47,17 +98,7 @@ pub fn within_cap(expenses: [Cents], minimum: Cents, cap: Cents) -> List<Cents> 
   }
 
   proof least_is_topped_up(expenses, minimum)
-  if expenses.sum(cents => max(cents, minimum)) <= cap { return expenses }
-
-  stakes = expenses.map(cents => Stake { base: 0, floor: minimum, weight: cents })
-  rate = shares.rate_for(cap, stakes)
-  limits = round_to_total(cap, stakes.map(stake => stake.share(rate)), rate.per)
-
-  // Repaying everything would pass the cap, so the rate is less than one.
-  proof if rate.cents >= rate.per { full_rate_covers(expenses, stakes, minimum, rate) }
-  prove rate.cents < rate.per
-  prove every i, limit in limits { minimum <= limit <= max(expenses[i], minimum) }
-
+  limits = floors_within_cap(expenses.map(cents => Need { expenses: cents, minimum }), cap)
   var allowed = List<Cents>()
   for i, cents in expenses {
     invariant least_for(allowed, minimum) == limits[..i].sum()
@@ -182,6 +223,12 @@ test within_cap {
   [500, 4, 0], 10, 100 => [80, 4, 0]
   [500, 20], 10, 100   => [90, 10]
   [500, 20], 50, 100   => [50, 20]
+}
+
+test "each member's own minimum is kept when the cap cuts the expenses" {
+  needs = [Need { expenses: 300, minimum: 10 }, Need { expenses: 100, minimum: 40 }]
+  expect [400, 200, 100, 50].map(cap => floors_within_cap(needs, cap))
+    == [[300, 100], [150, 50], [60, 40], [10, 40]]
 }
 
 test within_fund {

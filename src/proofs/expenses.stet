@@ -6,13 +6,16 @@ pub proof fn least_is_topped_up(expenses: [Int], minimum: Int) {
   claim top_up(expenses, minimum) >= 0
 }
 
-proof fn full_rate_covers(expenses: [Int], stakes: [Stake], minimum: Int, rate: Rate) {
-  require stakes.size == expenses.size, rate.cents >= rate.per
-  require every i, stake in stakes { stake.floor == minimum and stake.weight == expenses[i] }
-  claim all_due(stakes, rate) >= least_for(expenses, minimum) * rate.per
+proof fn full_rate_covers(needs: [Need], stakes: [Stake], rate: Rate) {
+  require stakes.size == needs.size, rate.cents >= rate.per
+  require every i, stake in stakes {
+    stake.floor == needs[i].minimum and stake.weight == needs[i].expenses
+  }
+
+  claim all_due(stakes, rate) >= all_needed(needs) * rate.per
 
   if stakes.size > 0 {
-    full_rate_covers(expenses[..stakes.size - 1], stakes[..stakes.size - 1], minimum, rate)
+    full_rate_covers(needs[..stakes.size - 1], stakes[..stakes.size - 1], rate)
   }
 }
 
