@@ -167,7 +167,7 @@ pub spec fn Distribution.tenants(self) -> [Tenant] {
   @households.flat_map(awards => awards).map(award => award.tenant)
 }
 
-data Member { tenant: Tenant, hardship: Hardship }
+pub data Member { tenant: Tenant, hardship: Hardship }
 
 spec fn owed_to(members: [Member]) -> List<Int> { members.map(member => member.tenant.owed()) }
 
@@ -297,7 +297,7 @@ pub fn terms_of(plan: Plan) -> Terms {
   Terms { fund: plan.fund.units, minimum: plan.minimum_award.units, cap: plan.household_cap.units }
 }
 
-fn period_of(plan: Plan) -> Span {
+pub fn period_of(plan: Plan) -> Span {
   claim result.from == plan.from and result.to == plan.to
 
   Span { from: plan.from, to: plan.to }
@@ -316,7 +316,7 @@ fn households_of(members: [Member]) -> List<List<Member>> {
 }
 
 // Whether the totals that `allocation` works with fit in an Int.
-fn is_countable(members: [Member], plan: Plan) -> Bool {
+pub fn is_countable(members: [Member], plan: Plan) -> Bool {
   claim result == not is_too_large(members, plan)
 
   var cents: i128 = 0, parts: i128 = 0
