@@ -3,6 +3,7 @@ pub module
 
 import json
 import ./src/case_file
+import ./src/decisions
 import ./src/hardship
 import ./src/letters
 import ./src/look_alikes
@@ -10,6 +11,7 @@ import ./src/merging
 import ./src/money
 import ./src/problems
 import ./src/report
+import ./src/rounds
 import ./src/settlement
 import ./src/shares
 
@@ -42,13 +44,24 @@ pub type Span = hardship.Span
 pub type LookAlikes = look_alikes.Group
 pub type LabelKind = look_alikes.Kind
 pub type Letter = letters.Letter
+pub type Rounds = rounds.Rounds
+pub type Round = rounds.Round
+pub type Account = rounds.Account
+pub type Decision = decisions.Decision
+pub type Outcome = decisions.Outcome
 pub type Refusal = problems.Refusal
 pub type Problem = problems.Problem
 
 pub fn parse(text: [u8]) -> Case fails json.Error { case_file.parse(text) }
 
+// Round 1 alone, whatever later rounds the case lists.
 pub fn divide(case: Case) -> Distribution fails Refusal { settlement.divide(case) }
 
 pub fn letters_for(distribution: Distribution) -> List<Letter> { letters.write_all(distribution) }
 
 pub fn report_for(distribution: Distribution) -> Text { report.text(distribution) }
+
+// Round 1 and every later round.
+pub fn divide_rounds(case: Case) -> Rounds fails Refusal { rounds.divide(case) }
+
+pub fn later_report_for(round: Round) -> Text { report.later_text(round) }

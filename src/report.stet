@@ -2,6 +2,7 @@
 import unicode
 import ./case_file { key_of }
 import ./money { Money, dollars }
+import ./rounds { Account, Round }
 import ./settlement { Award, Distribution }
 
 pub fn text(distribution: Distribution) -> Text {
@@ -87,4 +88,57 @@ fn things_to_check(distribution: Distribution, awards: [Award]) -> List<Text> {
   }
 
   lines
+}
+
+pub fn later_text(round: Round) -> Text {
+  "{round.title}\nRound {round.number}\n\n{account_table(round)}\n{later_totals(round)}"
+}
+
+fn account_table(round: Round) -> Text {
+  var rows: List<List<Text>> = [
+    ["Tenant", "Household", "Points", "Expenses", "Paid before", "Pay now", "Held back", "Notes"],
+  ]
+  for household in round.households {
+    is_at_cap = round.is_at_cap(household)
+    for account in household {
+      rows.push([
+        account.tenant.name,
+        account.tenant.household,
+        "{account.points()}",
+        dollars(account.expenses_repaid()),
+        dollars(account.paid_before),
+        dollars(account.pay_now()),
+        dollars(account.held_back()),
+        notes_on(account, is_at_cap),
+      ])
+    }
+  }
+
+  unicode.format_table(rows, [:left, :left, :right, :right, :right, :right, :right, :left])
+}
+
+fn notes_on(account: Account, is_at_cap: Bool) -> Text {
+  if account.has_dropped_out() { return "rejected" }
+
+  var notes = List<Text>()
+  if account.tenant.is_contested { notes.push("contested") }
+  if is_at_cap { notes.push("at cap") }
+  if account.expenses_repaid() < account.tenant.expenses() { notes.push("expenses cut") }
+  notes.join(", ")
+}
+
+fn later_totals(round: Round) -> Text {
+  accounts = round.accounts()
+  var rows: List<List<Text>> = [
+    ["Paid before", dollars(accounts.sum(account => account.paid_before))],
+    ["Pay now", dollars(accounts.sum(account => account.pay_now()))],
+    ["Held back", dollars(accounts.sum(account => account.held_back()))],
+  ]
+
+  if round.held_for_court > 0 {
+    rows.push(["Held for the court", dollars(round.held_for_court)])
+  }
+
+  rows.push(["Fund", dollars(round.plan.fund)])
+  unicode.format_table(rows, [:left, :right])
 }

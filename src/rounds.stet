@@ -8,7 +8,7 @@ import ./merging { Tenant }
 import ./money { Dollars, Money }
 import ./problems { Refusal }
 import ./reallocation { Position, reallocate }
-import ./settlement { Award, Distribution, Member, period_of }
+import ./settlement { Award, Distribution, Member, Points, period_of }
 
 // Where one tenant stands after a round. `tenant` has round 1's name and household, but just the
 // claims that remain, and `claim_ids` has all that they filed. `total` is for all rounds together,
@@ -30,6 +30,8 @@ pub fn Account.held_back(self) -> Money {
 pub fn Account.pay_now(self) -> Money { @total - @held_back() - @paid_before }
 
 pub fn Account.expenses_repaid(self) -> Money { min(@tenant.expenses(), @total) }
+
+pub fn Account.points(self) -> Points { settlement.points_for(@hardship) }
 
 pub fn Account.has_dropped_out(self) -> Bool { @tenant.stays.is_empty() }
 

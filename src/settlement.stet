@@ -36,10 +36,12 @@ pub fn Award.held_back(self) -> Money {
 pub type Points = Decimal(2)
 
 // Rounded for reading. The amounts come from the exact points.
-pub fn Award.points(self) -> Points {
-  Points.from_ratio(Int(@hardship.parts), hardship.parts_per_point, :half_up)
+pub fn points_for(suffered: Hardship) -> Points {
+  Points.from_ratio(Int(suffered.parts), hardship.parts_per_point, :half_up)
     else panic("a point has more than 100 parts")
 }
+
+pub fn Award.points(self) -> Points { points_for(@hardship) }
 
 // Only `divide` can make one, so no letter is ever written from figures that break these rules.
 pub type Distribution {

@@ -1,0 +1,213 @@
+// Whole reports and letters of later rounds, as a user of the library gets them.
+import /settle { Apartments, Case, Claim, Decisions, Expense, Money, Outage, Plan }
+import ./samples { contested, date, outage, severity, tenancy }
+
+const example: [u8] = embed "../examples/alder-street.json"
+
+fn alder_street(later_rounds: [Decisions]) -> Case {
+  Case { ..settle.parse(example), later_rounds }
+}
+
+fn birch_lane(
+  fund: Money,
+  minimum_award: Money,
+  household_cap: Money,
+  outages: [Outage],
+  claims: [Claim],
+  later_rounds: [Decisions],
+) -> Case {
+  plan = Plan {
+    fund,
+    minimum_award,
+    household_cap,
+    from: date("2025-01-01"),
+    to: date("2025-12-31"),
+    points_per_month: severity,
+  }
+
+  Case { title: "Tenants of 12 Birch Lane", plan, outages, claims, later_rounds }
+}
+
+fn cold_until(to: Str, apartments: Apartments) -> Outage {
+  outage(:no_heat, "2025-01-01", to, apartments)
+}
+
+// The household is the tenant's last name.
+fn filed(id: Str, tenant: Str, apartment: Str, expenses: [Expense] = []) -> Claim {
+  household = tenant.words().last() else panic("a name isn't blank")
+  Claim { id, tenant, household, tenancies: [tenancy(apartment, "2025-01-01")], expenses }
+}
+
+fn report_in(round: Int, case: Case) -> Text {
+  settle.later_report_for(settle.divide_rounds(case).later[round - 2])
+}
+
+test "a rejected roommate's holdback goes to whoever has room under the cap" {
+  expect report_in(2, alder_street([Decisions { rejected: ["C-4"] }])) == """
+    Tenants of 410 Alder Street v. Harbor Holdings
+    Round 2
+
+    Tenant         Household  Points  Expenses  Paid before    Pay now  Held back  Notes
+    Luis Alvarez   Alvarez     16.50     $0.00    $4,253.85      $0.00      $0.00  at cap
+    Maria Alvarez  Alvarez     26.50   $914.20    $7,746.15      $0.00      $0.00  at cap
+    Dana Brooks    Brooks      20.00   $120.50    $8,219.88  $2,780.12      $0.00
+    Wei Chen       Chen         0.00     $0.00        $0.00      $0.00      $0.00  rejected
+    Sam Okafor     Okafor       0.80     $0.00    $1,000.00      $0.00      $0.00
+
+    Paid before  $21,219.88
+    Pay now       $2,780.12
+    Held back         $0.00
+    Fund         $24,000.00
+
+    """
+}
+
+// Dividing this afresh would lower what Kit Moss and Dee Park were paid.
+test "a roommate's gain takes nothing back from the others" {
+  case = birch_lane(
+    10_000,
+    500,
+    4000,
+    [
+      cold_until("2025-02-28", ["1A"]),
+      cold_until("2025-01-31", ["2A", "4A"]),
+      cold_until("2025-03-31", ["3A"]),
+    ],
+    [
+      contested(filed("C-1", "Ana Ruiz", "1A")),
+      filed("C-2", "Ben Cole", "1A"),
+      filed("C-3", "Eva Ruiz", "3A"),
+      filed("C-4", "Dee Park", "2A"),
+      filed("C-5", "Kit Moss", "4A"),
+    ],
+    [Decisions { rejected: ["C-1"] }],
+  )
+  expect report_in(2, case) == """
+    Tenants of 12 Birch Lane
+    Round 2
+
+    Tenant    Household  Points  Expenses  Paid before  Pay now  Held back  Notes
+    Ben Cole  Cole        20.00     $0.00    $2,000.00  $400.00      $0.00
+    Kit Moss  Moss        10.00     $0.00    $2,000.00    $0.00      $0.00
+    Dee Park  Park        10.00     $0.00    $2,000.00    $0.00      $0.00
+    Ana Ruiz  Ruiz         0.00     $0.00        $0.00    $0.00      $0.00  rejected
+    Eva Ruiz  Ruiz        30.00     $0.00    $3,000.00  $600.00      $0.00
+
+    Paid before   $9,000.00
+    Pay now       $1,000.00
+    Held back         $0.00
+    Fund         $10,000.00
+
+    """
+}
+
+// One of Ana Ruiz's two claims is rejected, and then Ben Cole's is upheld.
+fn partly_rejected() -> Case {
+  motel = Expense { receipt: "R-1", amount: 300, description: "Motel" }
+  birch_lane(
+    8300,
+    500,
+    8300,
+    [cold_until("2025-02-28", ["1A", "2A", "3A", "4A"])],
+    [
+      Claim {
+        ..filed("C-1", "Ana Ruiz", "1A"),
+        tenancies: [tenancy("1A", "2025-01-01", "2025-01-31")],
+      },
+      contested(Claim {
+        ..filed("C-2", "Ana Ruiz", "1A", [motel]),
+        tenancies: [tenancy("1A", "2025-02-01")],
+      }),
+      contested(filed("C-3", "Ben Cole", "2A")),
+      filed("C-4", "Dee Park", "3A"),
+      contested(filed("C-5", "Kit Moss", "4A")),
+    ],
+    [Decisions { rejected: ["c-2"] }, Decisions { upheld: ["C-3"] }],
+  )
+}
+
+test "a tenant is paid on the claim that remains, and the other holdbacks grow" {
+  expect report_in(2, partly_rejected()) == """
+    Tenants of 12 Birch Lane
+    Round 2
+
+    Tenant    Household  Points  Expenses  Paid before    Pay now  Held back  Notes
+    Ben Cole  Cole        20.00     $0.00        $0.00      $0.00  $2,371.43  contested
+    Kit Moss  Moss        20.00     $0.00        $0.00      $0.00  $2,371.43  contested
+    Dee Park  Park        20.00     $0.00    $2,000.00    $371.43      $0.00
+    Ana Ruiz  Ruiz        10.00     $0.00        $0.00  $1,185.71      $0.00
+
+    Paid before  $2,000.00
+    Pay now      $1,557.14
+    Held back    $4,742.86
+    Fund         $8,300.00
+
+    """
+}
+
+fn near_the_cap(later_rounds: [Decisions]) -> Case {
+  claims = [
+    contested(filed("C-1", "Ana Ruiz", "1A")),
+    contested(filed("C-2", "Ben Cole", "2A")),
+    filed("C-3", "Dee Park", "3A"),
+  ]
+
+  birch_lane(9000, 500, 3500, [cold_until("2025-01-31", ["1A", "2A", "3A"])], claims, later_rounds)
+}
+
+test "what the caps leave over is held for the court" {
+  case = near_the_cap([Decisions { upheld: ["C-2"] }, Decisions { rejected: ["C-1"] }])
+  expect report_in(3, case) == """
+    Tenants of 12 Birch Lane
+    Round 3
+
+    Tenant    Household  Points  Expenses  Paid before  Pay now  Held back  Notes
+    Ben Cole  Cole        10.00     $0.00    $3,000.00  $500.00      $0.00  at cap
+    Dee Park  Park        10.00     $0.00    $3,000.00  $500.00      $0.00  at cap
+    Ana Ruiz  Ruiz         0.00     $0.00        $0.00    $0.00      $0.00  rejected
+
+    Paid before         $6,000.00
+    Pay now             $1,000.00
+    Held back               $0.00
+    Held for the court  $2,000.00
+    Fund                $9,000.00
+
+    """
+}
+
+test "a claim that isn't contested can't be rejected" {
+  case = near_the_cap([Decisions { upheld: ["C-2"] }, Decisions { rejected: ["C-3"] }])
+  expect settle.divide_rounds(case) fails settle.Refusal { problems: [:not_contested("C-3", 3)] }
+}
+
+fn short_fund() -> Case {
+  motel = Expense { receipt: "R-1", amount: 2000, description: "Motel" }
+  heaters = Expense { receipt: "R-2", amount: 1000, description: "Heaters" }
+  hospital = Expense { receipt: "R-3", amount: 3000, description: "Hospital bill" }
+  claims = [
+    contested(filed("C-1", "Ana Ruiz", "1A", [motel, heaters])),
+    filed("C-2", "Ben Cole", "1A", [motel]),
+    filed("C-3", "Dee Park", "2A", [hospital]),
+  ]
+
+  outages = [cold_until("2025-01-31", ["1A", "2A"])]
+  birch_lane(3000, 0, 3000, outages, claims, [Decisions { rejected: ["C-1"] }])
+}
+
+test "a short fund repays one fraction of the expenses that remain" {
+  expect report_in(2, short_fund()) == """
+    Tenants of 12 Birch Lane
+    Round 2
+
+    Tenant    Household  Points   Expenses  Paid before  Pay now  Held back  Notes
+    Ben Cole  Cole        10.00  $1,200.00      $500.00  $700.00      $0.00  expenses cut
+    Dee Park  Park        10.00  $1,800.00    $1,500.00  $300.00      $0.00  expenses cut
+    Ana Ruiz  Ruiz         0.00      $0.00        $0.00    $0.00      $0.00  rejected
+
+    Paid before  $2,000.00
+    Pay now      $1,000.00
+    Held back        $0.00
+    Fund         $3,000.00
+
+    """
+}
