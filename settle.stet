@@ -64,4 +64,6 @@ pub fn report_for(distribution: Distribution) -> Text { report.text(distribution
 // Round 1 and every later round.
 pub fn divide_rounds(case: Case) -> Rounds fails Refusal { rounds.divide(case) }
 
+pub fn later_letters_for(round: Round) -> List<Letter> { letters.write_all_later(round) }
+
 pub fn later_report_for(round: Round) -> Text { report.later_text(round) }

@@ -211,3 +211,120 @@ test "a short fund repays one fraction of the expenses that remain" {
 
     """
 }
+
+fn letters_in(round: Int, case: Case) -> List<Text> {
+  settle.later_letters_for(settle.divide_rounds(case).later[round - 2]).map(letter => letter.text)
+}
+
+test "letters go to whoever is paid or has a claim decided, and one who dropped out gets no details" {
+  [dana, wei] = letters_in(2, alder_street([Decisions { rejected: ["C-4"] }]))
+    else panic("there aren't two letters")
+  expect dana == """
+    Tenants of 410 Alder Street v. Harbor Holdings
+    Claim C-3
+
+    Dear Dana Brooks,
+
+    This is round 2 of the settlement, which follows decisions on contested claims.
+
+        Paid before   $8,219.88
+        This payment  $2,780.12
+        Held back         $0.00
+
+    Your documented expenses:
+        Space heater (receipt R-2)  $120.50
+
+    The time that we counted:
+        Apartment 2B, 2025-01-01 to 2025-08-31
+        59 days without heat
+
+    The plan gives 10 points for a month without heat, 8 for a month
+    without water, and 15 for a month with neither. You have 20.00 points.
+
+    """
+  expect wei == """
+    Tenants of 410 Alder Street v. Harbor Holdings
+    Claim C-4
+
+    Dear Wei Chen,
+
+    This is round 2 of the settlement, which follows decisions on contested claims.
+    Your claim C-4 was rejected.
+
+        Paid before   $0.00
+        This payment  $0.00
+        Held back     $0.00
+
+    """
+}
+
+test "an upheld claim's letter pays what was held back" {
+  [ben] = letters_in(3, partly_rejected()) else panic("there isn't just one letter")
+  expect ben == """
+    Tenants of 12 Birch Lane
+    Claim C-3
+
+    Dear Ben Cole,
+
+    This is round 3 of the settlement, which follows decisions on contested claims.
+    Your claim C-3 was upheld.
+
+        Paid before       $0.00
+        This payment  $2,371.43
+        Held back         $0.00
+
+    The time that we counted:
+        Apartment 2A, 2025-01-01 to 2025-12-31
+        59 days without heat
+
+    The plan gives 10 points for a month without heat, 8 for a month
+    without water, and 15 for a month with neither. You have 20.00 points.
+
+    """
+}
+
+test "a letter's heading has every claim, and its details have just those that remain" {
+  [_, ana] = letters_in(2, partly_rejected()) else panic("there aren't two letters")
+  expect ana == """
+    Tenants of 12 Birch Lane
+    Claims C-1, C-2
+
+    Dear Ana Ruiz,
+
+    This is round 2 of the settlement, which follows decisions on contested claims.
+    Your claim C-2 was rejected.
+
+        Paid before       $0.00
+        This payment  $1,185.71
+        Held back         $0.00
+
+    The time that we counted:
+        Apartment 1A, 2025-01-01 to 2025-01-31
+        31 days without heat
+
+    The plan gives 10 points for a month without heat, 8 for a month
+    without water, and 15 for a month with neither. You have 10.00 points.
+
+    """
+}
+
+test "a letter lists the round's decisions in the heading's order, even if nothing is paid yet" {
+  claims = ["C-9", "C-1", "C-5"].map(id => contested(filed(id, "Ana Ruiz", "1A")))
+  decisions = Decisions { upheld: ["c-1"], rejected: ["c-9"] }
+  case = birch_lane(100, 0, 100, [cold_until("2025-01-31", ["1A"])], claims, [decisions])
+  expect letters_in(2, case)[0].lines()[6..14] == [
+    "Your claim C-9 was rejected.",
+    "Your claim C-1 was upheld.",
+    "",
+    "    Paid before     $0.00",
+    "    This payment    $0.00",
+    "    Held back     $100.00",
+    "",
+    "We combined your claims, and counted each day and each receipt once.",
+  ]
+}
+
+test "a later letter says when expenses were cut" {
+  expect letters_in(2, short_fund())[0]
+    .contains("    Motel (receipt R-1)  $2,000.00\nThese could not be repaid in full")
+}

@@ -1,7 +1,9 @@
 // Writes each tenant's award letter. A letter names nobody else, and gives nobody else's figures.
 import unicode
+import ./case_file { Plan }
 import ./hardship { parts_per_point }
 import ./money { Dollars, dollars }
+import ./rounds { Account, Round }
 import ./settlement { Award, Distribution }
 import ./shares
 
@@ -57,22 +59,72 @@ pub proof fn others_stay_private(
 }
 
 fn write(distribution: Distribution, award: Award, is_at_cap: Bool) -> Text {
-  tenant = award.tenant
-  claims = if tenant.claim_ids.size == 1 { "Claim" } else { "Claims" }
-  var paragraphs: List<Text> = [
-    "{distribution.title}\n{claims} {tenant.claim_ids.join(", ")}\n",
-    "Dear {tenant.name},\n",
+  paragraphs: List<Text> = [
+    opening(distribution.title, award.tenant.claim_ids, award.tenant.name),
     decision(award),
     breakdown(award, distribution.is_minimum(award)),
+    what_counted(award, distribution.plan) + explanation(distribution, award, is_at_cap),
   ]
 
-  if tenant.claim_ids.size > 1 {
+  paragraphs.join("\n")
+}
+
+// Returns a letter for each tenant who is paid in this round or has a claim decided in it, in the
+// order of the report.
+pub fn write_all_later(round: Round) -> List<Letter> {
+  readers = round.accounts().filter(each => each.pay_now() > 0 or not each.decided.is_empty())
+  readers.map(account => Letter {
+    tenant: account.tenant.name,
+    text: write_later(round.title, round.number, round.plan, account),
+  })
+}
+
+fn write_later(title: Str, round: Int, plan: Plan, account: Account) -> Text {
+  var news =
+    "This is round {round} of the settlement, which follows decisions on contested claims.\n"
+  for each in account.decided {
+    news.add("Your claim {each.claim_id} was {each.outcome.name}.\n")
+  }
+
+  var paragraphs: List<Text> = [
+    opening(title, account.claim_ids, account.tenant.name),
+    news,
+    amounts([
+      ["Paid before", dollars(account.paid_before)],
+      ["This payment", dollars(account.pay_now())],
+      ["Held back", dollars(account.held_back())],
+    ]),
+  ]
+
+  if not account.has_dropped_out() {
+    award = Award {
+      tenant: account.tenant,
+      hardship: account.hardship,
+      expenses_repaid: account.expenses_repaid(),
+      amount: account.total,
+    }
+
+    paragraphs.push(what_counted(award, plan))
+  }
+
+  paragraphs.join("\n")
+}
+
+fn opening(title: Str, claim_ids: [Text], name: Str) -> Text {
+  claims = if claim_ids.size == 1 { "Claim" } else { "Claims" }
+  "{title}\n{claims} {claim_ids.join(", ")}\n\nDear {name},\n"
+}
+
+// The paragraphs on the tenant's claims, expenses, days and points.
+fn what_counted(award: Award, plan: Plan) -> Text {
+  var paragraphs = List<Text>()
+  if award.tenant.claim_ids.size > 1 {
     paragraphs.push("We combined your claims, and counted each day and each receipt once.\n")
   }
 
-  if not tenant.receipts.is_empty() { paragraphs.push(expenses(award)) }
+  if not award.tenant.receipts.is_empty() { paragraphs.push(expenses(award)) }
   paragraphs.push(days_counted(award))
-  paragraphs.push(points(distribution, award, is_at_cap))
+  paragraphs.push(points(award, plan))
   paragraphs.join("\n")
 }
 
@@ -135,22 +187,26 @@ fn days_counted(award: Award) -> Text {
   text
 }
 
-fn points(distribution: Distribution, award: Award, is_at_cap: Bool) -> Text {
-  plan = distribution.plan
+fn points(award: Award, plan: Plan) -> Text {
   monthly = plan.points_per_month
-  var text = "The plan gives {monthly.no_heat} points for a month without heat, "
+  "The plan gives {monthly.no_heat} points for a month without heat, "
     + "{monthly.no_water} for a month\nwithout water, "
     + "and {monthly.no_heat_or_water} for a month with neither. "
     + "You have {award.points()} points.\n"
-  if is_at_cap {
-    text.add("Your household's total is limited to the cap of {dollars(plan.household_cap)}.\n")
-  } else if distribution.is_minimum(award) {
-    text.add("Your total was raised to the plan's minimum of {dollars(plan.minimum_award)}.\n")
-  } else if award.hardship.parts > 0 {
-    text.add("Each point is worth about {point_value(distribution.rate)}.\n")
-  }
+}
 
-  text
+// The sentence that says what set the total in round 1.
+fn explanation(distribution: Distribution, award: Award, is_at_cap: Bool) -> Text {
+  plan = distribution.plan
+  if is_at_cap {
+    "Your household's total is limited to the cap of {dollars(plan.household_cap)}.\n"
+  } else if distribution.is_minimum(award) {
+    "Your total was raised to the plan's minimum of {dollars(plan.minimum_award)}.\n"
+  } else if award.hardship.parts > 0 {
+    "Each point is worth about {point_value(distribution.rate)}.\n"
+  } else {
+    ""
+  }
 }
 
 // This isn't a Money, since a whole point can be worth far more than the fund.
