@@ -123,3 +123,65 @@ test "the report warns of each slip that moves money in the example" with scenar
     }
   })
 }
+
+fn add_rounds(rounds: Str) {
+  write_file("case.json", example.replace(`"claims"`, `"later_rounds": ` + rounds + `, "claims"`))
+}
+
+test "both commands give the last round, or the one that --round names" with scenarios {
+  with_tool(() => {
+    add_rounds(`[{"rejected": ["C-4"]}]`)
+    report = run_command("report case.json")
+    letters = run_command("letters case.json")
+    expect report.stdout.lines()[1] == "Round 2"
+    expect letters.stdout.split('\u{c}').map(page => Text(page.lines()[3]))
+      == ["Dear Dana Brooks,", "Dear Wei Chen,"]
+
+    add_rounds(`[{"rejected": ["C-4"]}, {}]`)
+    expect run_command("report case.json").stdout.lines()[1] == "Round 3"
+    expect run_command("letters case.json") == CommandResult {}
+    expect run_command("report case.json --round 2") == report
+    expect run_command("letters case.json --round 2") == letters
+    expect run_command("report case.json --round 1").stdout == example_report.utf8_lossy()
+    expect run_command("letters case.json --round 1").stdout == example_letters.utf8_lossy()
+  })
+}
+
+test "a round that the case doesn't have exits with 2" with scenarios {
+  with_tool(() => {
+    command = each("report", "letters")
+    expect run_command("{command} case.json --round 1").exit_code == 0
+    expect run_command("{command} case.json --round 2").exit_code == 2
+
+    add_rounds(`[{"upheld": ["C-4"]}]`)
+    for number in [-1, 0, 3] {
+      expect run_command("{command} case.json --round {number}") == CommandResult {
+        exit_code: 2,
+        stderr: "settle: there's no round {number}: the last is round 2\n",
+      }
+    }
+  })
+}
+
+test "--tenant exits with 2 for a tenant who has no letter in that round" with scenarios {
+  with_tool(() => {
+    add_rounds(`[{"upheld": ["C-4"]}]`)
+    expect run_command("letters case.json --tenant 'wei chen'").stdout.contains(
+      "Your claim C-4 was upheld.\n\n    Paid before       $0.00\n    This payment  $2,780.12\n"
+    )
+    expect run_command("letters case.json --tenant 'Dana Brooks'")
+      == CommandResult { exit_code: 2, stderr: "settle: round 2 has no letter for Dana Brooks\n" }
+    expect run_command("letters case.json --tenant 'Dana Brooks' --round 1").exit_code == 0
+  })
+}
+
+test "a wrong decision refuses the case, whichever round is asked for" with scenarios {
+  with_tool(() => {
+    add_rounds(`[{"upheld": ["C-4"]}, {"rejected": ["C-3"]}]`)
+    expect run_command("{each("report", "letters")} case.json {each("", "--round 1")}")
+      == CommandResult {
+        exit_code: 1,
+        stderr: "settle: Round 3 decides claim C-3, which isn't contested.\nsettle: Nothing has been awarded.\n",
+      }
+  })
+}
