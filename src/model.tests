@@ -35,7 +35,7 @@ pub data Row {
   total: F64 = 0.0,
 }
 
-fn row_for(world: World, person: Person) -> Row {
+pub fn row_for(world: World, person: Person) -> Row {
   filed = claims_of(world, person)
   expenses = Bill.all.sum(bill => part_of_bill(world, person, bill))
   var row = Row {
@@ -84,14 +84,14 @@ pub fn part_of_bill(world: World, person: Person, bill: Bill) -> Int {
   (bill.cents - seat).ceil_div(holders.size)
 }
 
-fn add_up(rows: [Row], amount: fn(Row) -> F64) -> F64 {
+pub fn add_up(rows: [Row], amount: fn(Row) -> F64) -> F64 {
   var total = 0.0
   for row in rows { total += amount(row) }
   total
 }
 
 // The highest level, up to `most`, that costs no more than `budget`.
-fn highest(most: F64, budget: Int, cost: fn(F64) -> F64) -> F64 {
+pub fn highest(most: F64, budget: Int, cost: fn(F64) -> F64) -> F64 {
   var low = 0.0, high = most
   for _ in 0..70 {
     middle = (low + high) / 2.0

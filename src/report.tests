@@ -4,7 +4,7 @@ import ./settlement { divide }
 import ./worlds { draw_worlds }
 
 // The numbers with two places in a line, in hundredths.
-fn figures_in(line: Str) -> List<Int> {
+pub fn figures_in(line: Str) -> List<Int> {
   line.words().filter(word => word.has('.')).filter_map(word => {
     word.trim_prefix("$").replace(",", "").replace(".", "").to_int()
   })

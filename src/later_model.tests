@@ -1,0 +1,258 @@
+// Reads the figures back out of the later rounds of drawn cases, and compares them with a slow
+// model in floating point, which shares none of their logic.
+import random
+import /settle { Case, Decisions, Label, Round, Rounds }
+import ./case_file { key_of }
+import ./model { Row, add_up, highest, home_on, row_for }
+import ./report { figures_in }
+import ./worlds { Filed, Person, World, draw_worlds }
+
+// A claim that's due in a round after the last is never decided.
+data Fate { round: Int, is_upheld: Bool }
+
+// `fates` has an item for each claim, which counts only if that claim is contested.
+data History { world: World, fates: List<Fate> }
+
+const last_round = 4
+
+// Contests more of the claims, and gives some tenants another that has no day in the plan.
+fn draw_histories(seed: u64) -> List<History> {
+  var rng = random.new(seed)
+  draw_worlds(seed).map(world => {
+    var filed = copy world.filed
+    for each in world.filed {
+      if rng.below(6) == 0 { filed.push(Filed { ..each, from: 0, to: 4 }) }
+    }
+
+    for edit each in filed { each.is_contested = rng.below(2) == 0 }
+    fates = filed.map(_ => Fate { round: 2 + rng.below(last_round), is_upheld: rng.below(3) == 0 })
+    History { world: World { ..world, filed }, fates }
+  })
+}
+
+fn History.decided_in(self, round: Int) -> List<Int> {
+  List
+    .filled_by(@fates.size, i => Int(i))
+    .filter(i => @world.filed[i].is_contested and @fates[i].round == round)
+}
+
+fn History.case_until(self, last: Int) -> Case {
+  var case = @world.to_case()
+  for round in 2..=last {
+    var decisions = Decisions {}
+    for i in @decided_in(round).reversed() {
+      id = Label("c-{i}")
+      if @fates[i].is_upheld { decisions.upheld.push(id) } else { decisions.rejected.push(id) }
+    }
+
+    case.later_rounds.push(decisions)
+  }
+
+  case
+}
+
+// The world as if the rejected claims, and the tenants with no day left, had never been filed.
+fn History.world_in(self, round: Int) -> World {
+  var filed = List<Filed>()
+  for i, each in @world.filed {
+    if not each.is_contested or @fates[i].round > round {
+      filed.push(each)
+    } else if @fates[i].is_upheld {
+      filed.push(Filed { ..each, is_contested: false })
+    }
+  }
+
+  World {
+    ..@world,
+    filed: filed.filter(one => filed.any(other => other.person == one.person and other.to >= 5)),
+  }
+}
+
+// What a report says of one tenant.
+data Line { points: Int, expenses: Int, before: Int, now: Int, held: Int, notes: Text }
+
+fn Line.total(self) -> Int { @before + @now + @held }
+
+fn line_from(text: Str) -> Line {
+  notes = text.cut_last('.').1?.trim_chars(ascii_set("0123456789 ")) else panic("no figures")
+  match figures_in(text) {
+    [points, expenses, paid, held] => Line { points, expenses, before: 0, now: paid, held, notes }
+    [points, expenses, before, now, held] => Line { points, expenses, before, now, held, notes }
+    else => panic("the row lacks a figure")
+  }
+}
+
+// A level rises for everyone, and each household drops out as it reaches the cap.
+fn raise(edit rows: List<Row>, most: F64, world: World, due: fn(Row, F64) -> F64) {
+  var stops = Map<Int, F64>()
+  for household, members in rows.group_by(row => row.person.household) {
+    stops[household] = highest(most, world.cap, level => add_up(members, row => due(row, level)))
+  }
+
+  common = highest(most, world.fund, level => {
+    add_up(rows, row => due(row, min(level, stops[row.person.household])))
+  })
+
+  for edit row in rows {
+    row.total = due(row, min(common, stops[row.person.household]))
+  }
+}
+
+// `minimums` has an item for each person. Tenants who have dropped out get no row.
+fn model_rows(world: World, minimums: [F64]) -> List<Row> {
+  people = Person.all.filter(person => world.filed.any(each => each.person == person))
+  var rows = people.map(person => row_for(world, person))
+  raise(edit rows, 1.0, world, (row, part) => max(minimums[Int(row.person)], row.repaid * part))
+  if add_up(rows, row => row.total) > F64(world.fund) - 1e-3 { return rows }
+
+  for edit row in rows { row.repaid = min(row.repaid, row.total) }
+  raise(edit rows, 1e8, world, (row, rate) => {
+    max(minimums[Int(row.person)], row.repaid + row.points * rate)
+  })
+
+  rows
+}
+
+// Checks one round's report against the lines of the one before, and returns its own lines.
+fn check_report(history: History, round: Round, people: [Person], earlier: [Line]) -> List<Line> {
+  world = history.world_in(round.number)
+  text = settle.later_report_for(round).lines()
+  lines = text[4..4 + people.size].map(line => line_from(line))
+  var minimums = Person.all.map(_ => 0.0)
+  for i, person in people {
+    lost = history.decided_in(round.number).any(at => {
+      history.world.filed[at].person == person and not history.fates[at].is_upheld
+    })
+
+    minimums[Int(person)] = F64(if lost { world.minimum } else { earlier[i].total() })
+    expect lines[i].before == earlier[i].before + earlier[i].now
+    expect lost or lines[i].total() >= earlier[i].total()
+  }
+
+  rows = model_rows(world, minimums)
+  for i, line in lines {
+    row = rows.first_where(each => each.person == people[i]) else {
+      expect line == Line { points: 0, expenses: 0, before: 0, now: 0, held: 0, notes: "rejected" }
+      continue
+    }
+
+    var household = 0, notes = List<Text>()
+    for j, other in people {
+      if other.household == row.person.household { household += lines[j].total() }
+    }
+
+    if row.is_contested { notes.push("contested") }
+    if household == world.cap { notes.push("at cap") }
+    if line.total() < row.expenses { notes.push("expenses cut") }
+    expect line.notes == notes.join(", ") and household <= world.cap
+    expect (F64(line.total()) - row.total).abs() < 1.0
+    expect (F64(line.points) - row.points * 100.0).abs() < 0.5 + 1e-6
+    expect line.expenses == min(row.expenses, line.total())
+    expect (if row.is_contested { line.before + line.now } else { line.held }) == 0
+  }
+
+  court = world.fund - lines.sum(line => line.total())
+  expect (F64(court) - (F64(world.fund) - add_up(rows, row => row.total))).abs() < 1e-3
+  var totals: List<Int> = [
+    lines.sum(line => line.before),
+    lines.sum(line => line.now),
+    lines.sum(line => line.held),
+  ]
+
+  if court > 0 { totals.push(court) }
+  expect text[4 + people.size..].flat_map(line => figures_in(line)) == totals + [world.fund]
+  lines
+}
+
+fn check_letters(history: History, round: Round, people: [Person], lines: [Line]) {
+  var letters = settle.later_letters_for(round).reversed()
+  for i, person in people {
+    news = history.decided_in(round.number)
+      .filter(at => history.world.filed[at].person == person)
+      .map(
+        at => "Your claim C-{at} was {if history.fates[at].is_upheld { "upheld" } else { "rejected" }}."
+      )
+    if lines[i].now == 0 and news.is_empty() { continue }
+
+    letter = letters.pop() else panic("a letter is missing")
+    text = letter.text.lines()
+    expect text[6..6 + news.size].join("\n") == news.join("\n")
+    expect text[6 + news.size..10 + news.size].flat_map(line => figures_in(line))
+      == [lines[i].before, lines[i].now, lines[i].held]
+    expect Person.all.filter(each => key_of(letter.text).contains(key_of(each.full_name)))
+      == [person]
+    if lines[i].notes == "rejected" {
+      expect text.size == 10 + news.size
+    } else {
+      expect figures_in(text[text.size - 1].trim_suffix("points.")) == [lines[i].points]
+    }
+  }
+
+  expect letters.is_empty()
+}
+
+// None if round 1 is refused. The later rounds never are.
+fn rounds_of(history: History) -> Rounds? {
+  _ = settle.divide(history.world.to_case()) catch _ { return none }
+  settle.divide_rounds(history.case_until(last_round)) catch _ {
+    panic("a later round was refused")
+  }
+}
+
+test "every later report and letter has the model's figures" (seed: u64) {
+  for history in draw_histories(seed) {
+    all = rounds_of(history) else continue
+    people = Person.all.filter(person => history.world.filed.any(each => each.person == person))
+    var lines =
+      settle.report_for(all.first).lines()[3..3 + people.size].map(line => line_from(line))
+    for round in all.later {
+      lines = check_report(history, round, people, lines)
+      check_letters(history, round, people, lines)
+    }
+  }
+}
+
+// The report and the letters of each round.
+fn printed(all: Rounds) -> List<(Text, List<settle.Letter>)> {
+  var pages = all.later.map(each => (settle.later_report_for(each), settle.later_letters_for(each)))
+  pages.insert(0, (settle.report_for(all.first), settle.letters_for(all.first)))
+  pages
+}
+
+test "adding a round never changes an earlier one" (seed: u64) {
+  for history in draw_histories(seed).first_items(5) {
+    pages = printed(rounds_of(history) else continue)
+    for last in 1..last_round {
+      expect printed(settle.divide_rounds(history.case_until(last))) == pages[..last]
+    }
+  }
+}
+
+test "the drawn histories reach every kind of later round" {
+  var court = 0, short = 0, capped = 0, dropped = 0, lowered = 0, kept = 0
+  for seed in 0..30 {
+    for history in draw_histories(u64(seed)) {
+      all = rounds_of(history) else continue
+      var totals = all.first.awards().map(award => award.amount)
+      for round in all.later {
+        accounts = round.accounts()
+        if round.held_for_court > 0 { court += 1 }
+        for household in round.households {
+          is_cut = household.any(each => each.minimum < each.total < each.tenant.expenses())
+          if is_cut and round.is_at_cap(household) { capped += 1 } else if is_cut { short += 1 }
+        }
+
+        for i, each in accounts {
+          if each.has_dropped_out() { dropped += 1 } else if each.total < totals[i] { lowered += 1 }
+          if each.total == totals[i] > 0 and accounts.any(other => other.total > other.minimum) {
+            kept += 1
+          }
+        }
+
+        totals = accounts.map(each => each.total)
+      }
+    }
+  }
+
+  expect [court, short, capped, dropped, lowered, kept].all(count => count >= 20)
+}
