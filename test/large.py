@@ -3,6 +3,7 @@
 import collections, datetime, json, os, random, re, subprocess, time
 
 APARTMENTS = int(os.environ.get("APARTMENTS", 1000))
+LATER_ROUNDS = int(os.environ.get("LATER_ROUNDS", 3))
 TENANTS = 10 * APARTMENTS
 FUND, MINIMUM, CAP = 5000 * TENANTS, 1500, 16000
 rng = random.Random(1)
@@ -21,12 +22,12 @@ def cents(dollars):
     return int(re.sub(r"\D", "", dollars))
 
 
-def run(command):
+def run(*arguments):
     start = time.time()
     output = subprocess.run(
-        [os.environ["PROGRAM"], command, "case.json"], check=True, stdout=subprocess.PIPE
+        [os.environ["PROGRAM"], *arguments, "case.json"], check=True, stdout=subprocess.PIPE
     ).stdout
-    print(f"{command}: {time.time() - start:.1f} s")
+    print(f"{' '.join(arguments)}: {time.time() - start:.1f} s")
     return output.decode()
 
 
@@ -88,3 +89,38 @@ assert [line for line in report.splitlines() if "look alike" in line] == [
     for names in anagrams.values()
     if len(names) > 1
 ]
+
+# Every contested claim is decided in some later round, and two thirds of them are rejected.
+fates = {
+    claim["id"]: (rng.randrange(LATER_ROUNDS), rng.choice(["upheld", "rejected", "rejected"]))
+    for claim in case["claims"]
+    if claim["contested"]
+}
+case["later_rounds"] = [{"upheld": [], "rejected": []} for _ in range(LATER_ROUNDS)]
+for claim_id, (at, outcome) in fates.items():
+    case["later_rounds"][at][outcome].append(claim_id)
+with open("case.json", "w") as file:
+    json.dump(case, file)
+
+assert run("report", "--round", "1") == report
+
+lost = {claim["tenant"] for claim in case["claims"] if "rejected" in fates.get(claim["id"], ())}
+totals, payments, households = {}, {}, collections.Counter()
+for line in run("report").split("\n\n")[1].splitlines()[1:]:
+    tenant, household, _, _, before, now, held_back, *notes = line.split()
+    assert cents(held_back) == 0, line
+    totals[tenant] = cents(before) + cents(now)
+    households[household] += totals[tenant]
+    assert totals[tenant] >= amounts[tenant] or tenant in lost, line
+    if cents(now) > 0:
+        payments[tenant] = cents(now)
+
+assert list(totals) == list(amounts)
+assert sum(totals.values()) == FUND * 100
+assert max(households.values()) == CAP * 100
+
+promised = {
+    re.search(r"Dear (\w+),", letter)[1]: cents(re.search(r"This payment +(\S+)", letter)[1])
+    for letter in run("letters").split("\f")
+}
+assert {tenant: amount for tenant, amount in promised.items() if amount > 0} == payments

@@ -21,6 +21,11 @@ fn main() {
   Console.print(settle.letters_for(distribution)[0].tenant)
   Console.print("{distribution.awards().sum(award => award.held_back())}")
 
+  case.later_rounds = [settle.Decisions { rejected: ["C-4"] }]
+  round = settle.divide_rounds(case).later[0]
+  Console.print(settle.later_letters_for(round)[0].tenant)
+  Console.print("{round.accounts().sum(account => account.pay_now())}")
+
   case.plan.minimum_award = 5000
   _ = settle.divide(case) catch refusal {
     if refusal.problems is [:minimums_over_fund(needed, _)] { Console.print("{needed}") }
@@ -29,4 +34,4 @@ fn main() {
 END
 
 stet run src/main.stet > out
-printf 'Luis Alvarez\n2780.12\n23965.30\n' | diff - out
+printf 'Luis Alvarez\n2780.12\nDana Brooks\n2780.12\n23965.30\n' | diff - out
