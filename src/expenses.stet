@@ -62,7 +62,10 @@ pub spec fn are_met(amounts: [Int], needs: [Need], cap: Int) -> Bool {
 
   (every i, cents in amounts {
     needs[i].minimum <= cents <= max(needs[i].expenses, needs[i].minimum)
-  }) and any fraction: Rate { are_at_fraction(amounts, needs, fraction) }
+  })
+    and any fraction: Rate {
+      fraction.cents < fraction.per and are_at_fraction(amounts, needs, fraction)
+    }
 }
 
 // Meets the needs of one household. If they'd pass the cap, its expenses are cut in proportion
@@ -98,13 +101,20 @@ pub fn within_cap(expenses: [Cents], minimum: Cents, cap: Cents) -> List<Cents> 
   }
 
   proof least_is_topped_up(expenses, minimum)
-  limits = floors_within_cap(expenses.map(cents => Need { expenses: cents, minimum }), cap)
+  needs = expenses.map(cents => Need { expenses: cents, minimum })
+  limits = floors_within_cap(needs, cap)
   var allowed = List<Cents>()
   for i, cents in expenses {
     invariant least_for(allowed, minimum) == limits[..i].sum()
     invariant allowed.sum() + top_up(expenses[..i], minimum) == limits[..i].sum()
 
     allowed.push(min(cents, limits[i]))
+  }
+
+  prove every fraction: Rate {
+    if fraction.cents < fraction.per and are_at_fraction(limits, needs, fraction) {
+      is_cut_to_fit(allowed, expenses, fraction, minimum)
+    }
   }
 
   allowed
