@@ -1,7 +1,11 @@
 // Checks the decisions on contested claims, and works out which claims stand in each round.
-import ./case_file { Case, Claim, Decisions, key_of }
+import ./case_file { Case, Claim, Decisions, key, key_of }
 import ./hardship { Span }
+import ./merging { reaches }
 import ./problems { Problem, Refusal }
+import ./settlement { period_of }
+
+part proofs/decisions
 
 pub type Outcome = upheld | rejected
 
@@ -10,12 +14,115 @@ pub data Decision { claim_id: Text, outcome: Outcome, round: Int }
 // All of a case's decisions, by the key of the claim's id.
 pub type Docket { by_id: Map<Text, Decision> }
 
+// Whether the case has this decision, spelled just so.
+pub spec fn is_entered(decision: Decision, later_rounds: [Decisions]) -> Bool {
+  if decision.round < 2 or decision.round - 2 >= later_rounds.size { return false }
+  lists = later_rounds[decision.round - 2]
+  match decision.outcome {
+    :upheld => any id in lists.upheld { id == decision.claim_id }
+    :rejected => any id in lists.rejected { id == decision.claim_id }
+  }
+}
+
+// Whether the claim was given that outcome in one of the rounds from `first` to `last`.
+pub spec fn is_decided(filed: Claim, outcome: Outcome, first: Int, last: Int, case: Case) -> Bool {
+  any decision: Decision {
+    is_entered(decision, case.later_rounds)
+      and key(decision.claim_id) == key(filed.id)
+      and decision.outcome == outcome
+      and first <= decision.round <= last
+  }
+}
+
+pub spec fn is_still_contested(filed: Claim, round: Int, case: Case) -> Bool {
+  filed.contested
+    and not is_decided(filed, :upheld, 2, round, case)
+    and not is_decided(filed, :rejected, 2, round, case)
+}
+
+// The tenant has a claim that's still contested after that round.
+pub spec fn is_waiting(name: Text, round: Int, case: Case) -> Bool {
+  any each in case.claims {
+    key(each.tenant) == key(name) and is_still_contested(each, round, case)
+  }
+}
+
+// A claim of the tenant's is rejected in that round.
+pub spec fn loses_claim(name: Text, round: Int, case: Case) -> Bool {
+  any each in case.claims {
+    key(each.tenant) == key(name) and is_decided(each, :rejected, round, round, case)
+  }
+}
+
+pub spec fn has_day(filed: Claim, period: Span) -> Bool {
+  any each in filed.tenancies { reaches(each, period) }
+}
+
+// The tenant has a day in the plan, on a claim that hasn't been rejected by that round.
+pub spec fn takes_part(name: Text, round: Int, case: Case) -> Bool {
+  any each in case.claims {
+    key(each.tenant) == key(name)
+      and not is_decided(each, :rejected, 2, round, case)
+      and has_day(each, period_of(case.plan))
+  }
+}
+
+pub spec fn stands(filed: Claim, round: Int, case: Case) -> Bool {
+  not is_decided(filed, :rejected, 2, round, case) and takes_part(filed.tenant, round, case)
+}
+
+// The claims that the round divides the fund among.
+pub spec fn standing_in(round: Int, case: Case) -> [Claim] {
+  case.claims
+    .filter(each => stands(each, round, case))
+    .map(each => Claim { ..each, contested: is_still_contested(each, round, case) })
+}
+
+// The docket has just the case's decisions, and each is on an id that's contested.
+pub spec fn Docket.is_of(self, case: Case) -> Bool {
+  (every decision: Decision {
+    if is_entered(decision, case.later_rounds) { @by_id.get(key(decision.claim_id)) == decision }
+  })
+    and every id, decision in @by_id {
+      id == key(decision.claim_id)
+        and is_entered(decision, case.later_rounds)
+        and any each in case.claims { each.contested and key(each.id) == id }
+    }
+}
+
+// No id is listed twice, and each is that of a contested claim.
+pub spec fn are_sound(case: Case) -> Bool {
+  ids = case.later_rounds.flat_map(each => each.upheld + each.rejected)
+  ids.all_distinct(id => key(id)) and every id in ids {
+    any each in case.claims { each.contested and key(each.id) == key(id) }
+  }
+}
+
 // Refuses an id that's unknown, isn't contested or is decided twice.
 pub fn docket_of(case: Case) -> Docket fails Refusal {
+  claim succeeds == are_sound(case)
+  claim if succeeds { result.is_of(case) }
+
   var by_id = Map<Text, Decision>(), problems = List<Problem>()
   known = ids_of(case.claims)
   contested = ids_of(case.claims.filter(each => each.contested))
-  for decision in listed(case.later_rounds) {
+  prove every id: Text {
+    contested.has(id) == any each in case.claims { each.contested and key(each.id) == id }
+  }
+
+  all = listed(case.later_rounds)
+  for at, decision in all {
+    invariant every id, each in by_id {
+      id == key(each.claim_id) and all[..at].has(each) and contested.has(id)
+    }
+
+    invariant problems.is_empty()
+      == (all[..at].all_distinct(each => key(each.claim_id))
+        and every each in all[..at] { contested.has(key(each.claim_id)) })
+    invariant if problems.is_empty() {
+      every each in all[..at] { by_id.get(key(each.claim_id)) == each }
+    }
+
     id = key_of(decision.claim_id)
     if not known.has(id) {
       problems.push(:unknown_claim(decision.claim_id, decision.round))
@@ -32,11 +139,29 @@ pub fn docket_of(case: Case) -> Docket fails Refusal {
   Docket { by_id }
 }
 
-fn ids_of(claims: [Claim]) -> Set<Text> { Set.of(claims.map(each => key_of(each.id))) }
+fn ids_of(claims: [Claim]) -> Set<Text> {
+  claim every id: Text {
+    result.has(id) == any each in claims { key(each.id) == id }
+  }
+
+  Set.of(claims.map(each => key_of(each.id)))
+}
 
 fn listed(later_rounds: [Decisions]) -> List<Decision> {
+  spec ids = later_rounds.flat_map(each => each.upheld + each.rejected)
+
+  claim every decision: Decision { result.has(decision) == is_entered(decision, later_rounds) }
+  claim result.size == ids.size and every i, each in result { each.claim_id == ids[i] }
+
   var all = List<Decision>()
   for at, each in later_rounds {
+    invariant every decision: Decision {
+      all.has(decision) == is_entered(decision, later_rounds[..at])
+    }
+
+    invariant all.map(one => one.claim_id)
+      == later_rounds[..at].flat_map(one => one.upheld + one.rejected)
+
     round = at + 2
     all.append(each.upheld.map(id => Decision { claim_id: id, outcome: :upheld, round }))
     all.append(each.rejected.map(id => Decision { claim_id: id, outcome: :rejected, round }))
@@ -45,10 +170,26 @@ fn listed(later_rounds: [Decisions]) -> List<Decision> {
   all
 }
 
+pub spec fn Docket.says(self, decision: Decision) -> Bool {
+  @by_id.get(key(decision.claim_id)) is some(found)
+    and found.outcome == decision.outcome
+    and found.round == decision.round
+}
+
 // That round's decisions on these claims, in the order and the spelling of `claim_ids`.
 pub fn Docket.decided_in(self, round: Int, claim_ids: [Text]) -> List<Decision> {
+  claim every decision: Decision {
+    result.has(decision)
+      == (decision.round == round and claim_ids.has(decision.claim_id) and @says(decision))
+  }
+
   var found = List<Decision>()
-  for claim_id in claim_ids {
+  for at, claim_id in claim_ids {
+    invariant every decision: Decision {
+      found.has(decision)
+        == (decision.round == round and claim_ids[..at].has(decision.claim_id) and @says(decision))
+    }
+
     if @by_id.get(key_of(claim_id)) is some(decision) and decision.round == round {
       found.push(Decision { claim_id, outcome: decision.outcome, round })
     }
@@ -58,28 +199,56 @@ pub fn Docket.decided_in(self, round: Int, claim_ids: [Text]) -> List<Decision> 
 }
 
 // The claims that take part in that round. An upheld one is no longer contested, and a rejected one
-// is left out. So are all the claims of a tenant who has no day left in the period.
-pub fn Docket.standing(self, round: Int, claims: [Claim], period: Span) -> List<Claim> {
-  var kept = List<Claim>()
-  for each in claims {
-    match @outcome_by(round, each.id) {
-      none => kept.push(each)
-      some(:upheld) => kept.push(Claim { ..each, contested: false })
-      some(:rejected) => {}
-    }
+// is left out. So are all the claims of a tenant who has no day left in the plan.
+pub fn Docket.standing(self, round: Int, case: Case) -> List<Claim> {
+  proved require @is_of(case)
+  claim identical(result, standing_in(round, case))
+
+  period = period_of(case.plan)
+  proof outcomes_are_entered(self, round, case)
+  kept = case.claims.filter(each => @outcome_by(round, each.id) != :rejected)
+  prove identical(kept, case.claims.filter(each => not is_decided(each, :rejected, 2, round, case)))
+  staying = tenants_with_days(kept, period)
+  prove every name: Text { staying.has(key(name)) == takes_part(name, round, case) }
+  standing = kept.filter(each => staying.has(key_of(each.tenant)))
+  prove identical(standing, kept.filter(each => takes_part(each.tenant, round, case)))
+  proof filters_combine(case.claims, round, case)
+  prove identical(standing, case.claims.filter(each => stands(each, round, case)))
+  prove every each in standing {
+    is_still_contested(each, round, case)
+      == (each.contested and @ruling(round, key(each.id)) is none)
   }
 
-  staying = Set.of(kept.filter(each => has_day(each, period)).map(each => key_of(each.tenant)))
-  kept.retain(each => staying.has(key_of(each.tenant)))
-  kept
+  standing.map(each => Claim {
+    ..each,
+    contested: each.contested and @outcome_by(round, each.id) is none,
+  })
 }
 
 // How the claim was decided, if that was in this round or an earlier one.
 fn Docket.outcome_by(self, round: Int, claim_id: Str) -> Outcome? {
+  claim result == @ruling(round, key(claim_id))
+
   decision = try @by_id.get(key_of(claim_id))
   if decision.round <= round { decision.outcome } else { none }
 }
 
-fn has_day(filed: Claim, period: Span) -> Bool {
-  filed.tenancies.any(each => period.overlap(each.from, each.to else period.to) is not none)
+fn tenants_with_days(claims: [Claim], period: Span) -> Set<Text> {
+  claim every name: Text {
+    result.has(name) == any each in claims { key(each.tenant) == name and has_day(each, period) }
+  }
+
+  var names = Set<Text>()
+  for at, filed in claims {
+    invariant every name: Text {
+      names.has(name)
+        == any each in claims[..at] { key(each.tenant) == name and has_day(each, period) }
+    }
+
+    if filed.tenancies.any(each => period.overlap(each.from, each.to else period.to) is not none) {
+      names.add(key_of(filed.tenant))
+    }
+  }
+
+  names
 }

@@ -1,15 +1,13 @@
 import ./case_file { Plan }
 import ./samples { contested, date, filing, severity, tenancy }
 
-fn year() -> Span { Span { from: date("2025-01-01"), to: date("2025-12-31") } }
-
 fn case_with(claims: [Claim], later_rounds: [Decisions]) -> Case {
   plan = Plan {
     fund: 100,
     minimum_award: 0,
     household_cap: 100,
-    from: year().from,
-    to: year().to,
+    from: date("2025-01-01"),
+    to: date("2025-12-31"),
     points_per_month: severity,
   }
 
@@ -33,8 +31,8 @@ fn complaints(later_rounds: [Decisions]) -> List<Text> {
 }
 
 // The ids of the claims that stand, with a question mark on those that are still contested.
-fn standing_in(round: Int, case: Case) -> List<Text> {
-  claims = docket_of(case).standing(round, case.claims, year())
+fn ids_standing(round: Int, case: Case) -> List<Text> {
+  claims = docket_of(case).standing(round, case)
   claims.map(each => if each.contested { "{each.id}?" } else { "{each.id}" })
 }
 
@@ -59,15 +57,15 @@ test "a decision counts from its round on" {
     Decisions {},
     Decisions { rejected: ["C-2"] },
   ])
-  expect standing_in(1, case) == ["C-1?", "C-2?", "C-3"]
-  expect standing_in(each(2, 3), case) == ["C-1", "C-2?", "C-3"]
-  expect standing_in(4, case) == ["C-1", "C-3"]
+  expect ids_standing(1, case) == ["C-1?", "C-2?", "C-3"]
+  expect ids_standing(each(2, 3), case) == ["C-1", "C-2?", "C-3"]
+  expect ids_standing(4, case) == ["C-1", "C-3"]
 }
 
 test "an id means every claim entered under it, and is contested if any of them is" {
   claims = three_claims() + [filing("c-2", "Bo", "1A"), contested(filing("c-3", "Bo", "1A"))]
   case = case_with(claims, [Decisions { upheld: ["C-3"], rejected: ["C-2"] }])
-  expect standing_in(2, case) == ["C-1?", "C-3", "c-3"]
+  expect ids_standing(2, case) == ["C-1?", "C-3", "c-3"]
 }
 
 test "a tenant's other claims stand only while one of them has a day in the plan" {
@@ -83,7 +81,7 @@ test "a tenant's other claims stand only while one of them has a day in the plan
       Claim { ..filing("C-3", "ann", "1A"), tenancies: [] },
     ]
 
-    expect standing_in(2, case_with(claims, [Decisions { rejected: ["C-1"] }])).join(" ")
+    expect ids_standing(2, case_with(claims, [Decisions { rejected: ["C-1"] }])).join(" ")
       == if stays { "C-2 C-3" } else { "" }
   }
 }

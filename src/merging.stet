@@ -111,8 +111,18 @@ pub spec fn has_same_days(stays: [Stay], tenancies: [Tenancy], period: Span) -> 
   }
 }
 
+pub spec fn are_ids_of(ids: [Text], filed: [Claim]) -> Bool {
+  (every id in ids {
+    any each in filed { key(each.id) == key(id) }
+  })
+    and every each in filed {
+      any id in ids { key(each.id) == key(id) }
+    }
+}
+
 // The tenant filed something, is in the household that all their claims name, is marked just
-// when one of those is contested, and has each receipt and each day that they claimed, once.
+// when one of those is contested, and has each receipt and each day that they claimed, once. They
+// have some day, and the ids of just those claims.
 pub spec fn is_as_filed(tenant: Tenant, filed: [Claim], period: Span) -> Bool {
   filed.size > 0
     and (every each in filed { key(each.household) == key(tenant.household) })
@@ -120,6 +130,8 @@ pub spec fn is_as_filed(tenant: Tenant, filed: [Claim], period: Span) -> Bool {
     and has_each_once(tenant.documents(), expenses_in(filed))
     and has_same_days(tenant.stays, tenancies_in(filed), period)
     and are_apart(tenant.stays)
+    and tenant.stays.size > 0
+    and are_ids_of(tenant.claim_ids, filed)
 }
 
 // Everyone who filed is listed once, and nobody else is.

@@ -107,7 +107,7 @@ fn next_round(before: Round, case: Case, docket: Docket) -> Round fails Refusal 
 // The tenants who take part in that round, by the key of their name.
 fn members_in(round: Int, case: Case, docket: Docket) -> Map<Text, Member> fails Refusal {
   period = period_of(case.plan)
-  tenants = merging.merge(docket.standing(round, case.claims, period), period)
+  tenants = merging.merge(docket.standing(round, case), period)
   survey = building.survey(case.outages, tenants, period, case.plan.points_per_month)
   members =
     List.filled_by(tenants.size, i => Member { tenant: tenants[i], hardship: survey.hardships[i] })
