@@ -1,14 +1,16 @@
 // The rounds after the first, in which contested claims are decided and the fund is divided again.
 import ./building
-import ./case_file { Case, Plan, key_of }
-import ./decisions { Decision, Docket }
+import ./case_file { Case, Claim, Plan, key, key_of }
+import ./decisions { Decision, Docket, is_waiting, loses_claim, standing_in, takes_part }
 import ./expenses { Need }
-import ./hardship { Hardship }
-import ./merging { Tenant }
+import ./hardship { Hardship, Span }
+import ./merging { Stay, Tenant }
 import ./money { Dollars, Money }
 import ./problems { Refusal }
 import ./reallocation { Position, reallocate }
-import ./settlement { Award, Distribution, Member, Points, period_of }
+import ./settlement { Award, Distribution, Member, Points, building_of, period_of }
+
+part proofs/rounds
 
 // Where one tenant stands after a round. `tenant` has round 1's name and household, but just the
 // claims that remain, and `claim_ids` has all that they filed. `total` is for all rounds together,
@@ -24,10 +26,16 @@ pub data Account {
 } where paid_before <= minimum <= total
 
 pub fn Account.held_back(self) -> Money {
+  claim if @tenant.is_contested { result == @total } else { result == 0 }
+
   if @tenant.is_contested { @total } else { 0 }
 }
 
-pub fn Account.pay_now(self) -> Money { @total - @held_back() - @paid_before }
+pub fn Account.pay_now(self) -> Money {
+  claim @paid_before + result + @held_back() == @total
+
+  @total - @held_back() - @paid_before
+}
 
 pub fn Account.expenses_repaid(self) -> Money { min(@tenant.expenses(), @total) }
 
@@ -43,6 +51,8 @@ pub type Round {
   pub readonly households: List<List<Account>>,
   pub readonly held_for_court: Money,
 }
+  claim @households.sum(accounts => cents_in(accounts)) + @held_for_court.units == @plan.fund.units
+  claim every accounts in @households { cents_in(accounts) <= @plan.household_cap.units }
 
 pub fn Round.accounts(self) -> List<Account> { @households.flat_map(accounts => accounts) }
 
@@ -53,48 +63,173 @@ pub fn Round.is_at_cap(self, household: [Account]) -> Bool {
 // `later` has rounds 2, 3 and so on.
 pub data Rounds { first: Distribution, later: List<Round> }
 
+// All that one household has been paid, and has held back.
+pub spec fn cents_in(accounts: [Account]) -> Int { accounts.sum(account => account.total.units) }
+
+// What the tenant has been paid, in this round and all the earlier ones.
+pub spec fn Account.paid(self) -> Int {
+  if @tenant.is_contested { 0 } else { @total.units }
+}
+
+// A tenant with no day left gets nothing. Anyone else gets at least the plan's minimum, which is
+// held back, with nothing ever paid, for just as long as a claim of theirs is still contested.
+pub spec fn is_true_to(account: Account, round: Int, case: Case) -> Bool {
+  name = account.tenant.name
+  if not merging.are_ids_of(account.claim_ids, merging.claims_by(name, case.claims)) {
+    return false
+  }
+
+  if not takes_part(name, round, case) {
+    return account.tenant.stays.size == 0 and account.total == 0
+  }
+
+  account.tenant.stays.size > 0
+    and account.minimum >= case.plan.minimum_award
+    and account.tenant.is_contested == is_waiting(name, round, case)
+    and (account.paid_before == 0 or not is_waiting(name, round, case))
+}
+
+// It's the same tenant, with credit for just what they've been paid, and the minimum that's due.
+pub spec fn carries_on(account: Account, before: Account, round: Int, case: Case) -> Bool {
+  name = before.tenant.name
+  account.tenant.name == name
+    and account.tenant.household == before.tenant.household
+    and account.claim_ids == before.claim_ids
+    and account.paid_before.units == before.paid()
+    and account.minimum.units
+      == if not takes_part(name, round, case) {
+        0
+      } else if loses_claim(name, round, case) {
+        case.plan.minimum_award.units
+      } else {
+        before.total.units
+      }
+}
+
+// Nothing that was paid is taken back, and a total only falls when the tenant's own claim is
+// rejected.
+pub spec fn does_no_harm(account: Account, before: Account, round: Int, case: Case) -> Bool {
+  account.paid() >= before.paid()
+    and (account.total >= before.total or loses_claim(before.tenant.name, round, case))
+}
+
+pub spec fn follow(accounts: [Account], before: [Account], round: Int, case: Case) -> Bool {
+  accounts.size == before.size and every i, account in accounts {
+    is_true_to(account, round, case)
+      and carries_on(account, before[i], round, case)
+      and does_no_harm(account, before[i], round, case)
+  }
+}
+
+pub spec fn Round.follows(self, before: Round, case: Case) -> Bool {
+  @number == before.number + 1
+    and @plan == case.plan
+    and @households.size == before.households.size
+    and every h, accounts in @households { follow(accounts, before.households[h], @number, case) }
+}
+
 pub fn divide(case: Case) -> Rounds fails Refusal {
+  claim if not decisions.are_sound(case) { fails }
+  claim if succeeds { result.later.size == case.later_rounds.size }
+  claim if succeeds and result.later.size > 0 {
+    any opening: Round {
+      opening.is_first(result.first) and result.later[0].follows(opening, case)
+    }
+  }
+
+  claim if succeeds {
+    every at in 1..result.later.size { result.later[at].follows(result.later[at - 1], case) }
+  }
+
   docket = decisions.docket_of(case)
   first = settlement.divide(case)
   if case.later_rounds.is_empty() { return Rounds { first, later: [] } }
 
   var later = List<Round>()
   opening = as_round(first)
-  for _ in case.later_rounds {
+  proof first_is_true(opening, first, case)
+  for at, _ in case.later_rounds {
+    invariant later.size == at
+    invariant if at > 0 {
+      later[0].follows(opening, case) and later[at - 1].is_true_to(case)
+    }
+
+    invariant every i in 1..at { later[i].follows(later[i - 1], case) }
+
     later.push(next_round(later.last() else opening, case, docket))
   }
 
   Rounds { first, later }
 }
 
+// These are round 1's awards, with nothing paid before them.
+pub spec fn Round.is_first(self, first: Distribution) -> Bool {
+  @number == 1
+    and @plan == first.plan
+    and @households.size == first.households.size
+    and every h, accounts in @households { are_opened(accounts, first.households[h], @plan) }
+}
+
+pub spec fn are_opened(accounts: [Account], awards: [Award], plan: Plan) -> Bool {
+  accounts.size == awards.size and every i, account in accounts {
+    identical(account.tenant, awards[i].tenant)
+      and account.claim_ids == awards[i].tenant.claim_ids
+      and account.total == awards[i].amount
+      and account.minimum == plan.minimum_award
+      and account.paid_before == 0
+  }
+}
+
 fn as_round(first: Distribution) -> Round {
-  households = first.households.map(awards => awards.map(award => Account {
+  claim result.is_first(first)
+
+  households = first.households.map(awards => open_accounts(awards, first.plan))
+  prove every h, each in households { cents_in(each) == settlement.cents_in(first.households[h]) }
+  Round { number: 1, title: first.title, plan: first.plan, households, held_for_court: 0 }
+}
+
+fn open_accounts(awards: [Award], plan: Plan) -> List<Account> {
+  claim are_opened(result, awards, plan) and cents_in(result) == settlement.cents_in(awards)
+
+  awards.map(award => Account {
     tenant: award.tenant,
     hardship: award.hardship,
     claim_ids: award.tenant.claim_ids,
     decided: [],
     paid_before: 0,
-    minimum: first.plan.minimum_award,
+    minimum: plan.minimum_award,
     total: award.amount,
-  }))
-
-  Round { number: 1, title: first.title, plan: first.plan, households, held_for_court: 0 }
+  })
 }
 
 fn next_round(before: Round, case: Case, docket: Docket) -> Round fails Refusal {
+  proved require before.is_true_to(case) and docket.is_of(case) and merging.ids_agree(case.claims)
+  claim if succeeds { result.follows(before, case) and result.is_true_to(case) }
+
   number = before.number + 1
   plan = case.plan
   members = members_in(number, case, docket)
-  var households = before.households.map(accounts => accounts.map(account => {
-    carry_over(account, members, docket.decided_in(number, account.claim_ids), plan)
-  }))
-
-  positions = households.map(accounts => accounts.map(account => position_of(account)))
-  divided = reallocate(plan.fund.units, plan.household_cap.units, positions)
-  for h, totals in divided.totals {
-    for i, total in totals { households[h][i].total = Dollars.units(total) }
+  carried = before.households.map(accounts => carry_all(accounts, number, members, case, docket))
+  positions = carried.map(accounts => positions_of(accounts))
+  prove every h, each in positions {
+    reallocation.minimums_of(each) <= cents_in(before.households[h])
   }
 
+  divided = reallocate(plan.fund.units, plan.household_cap.units, positions)
+  households = List.filled_by(carried.size, h => with_totals(carried[h], divided.totals[h]))
+  prove every h, each in households { follow(each, before.households[h], number, case) } by {
+    totals_follow(
+      each,
+      carried[h],
+      before.households[h],
+      positions[h],
+      divided.totals[h],
+      number,
+      case,
+    )
+  }
+
+  prove every h, each in households { cents_in(each) == divided.totals[h].sum() }
   Round {
     number,
     title: case.title,
@@ -106,26 +241,62 @@ fn next_round(before: Round, case: Case, docket: Docket) -> Round fails Refusal 
 
 // The tenants who take part in that round, by the key of their name.
 fn members_in(round: Int, case: Case, docket: Docket) -> Map<Text, Member> fails Refusal {
+  proved require docket.is_of(case)
+  claim if succeeds { are_members(result, round, case) }
+
   period = period_of(case.plan)
   tenants = merging.merge(docket.standing(round, case), period)
   survey = building.survey(case.outages, tenants, period, case.plan.points_per_month)
   members =
     List.filled_by(tenants.size, i => Member { tenant: tenants[i], hardship: survey.hardships[i] })
   if not settlement.is_countable(members, case.plan) { fail Refusal { problems: [:too_large] } }
+  named = by_name(members)
+  proof standing_are_members(named, members, tenants, round, case)
+  named
+}
+
+fn by_name(members: [Member]) -> Map<Text, Member> {
+  claim is_index_of(result, members)
+
   Map.of(members, member => (key_of(member.tenant.name), member))
+}
+
+fn carry_all(
+  before: [Account],
+  round: Int,
+  members: Map<Text, Member>,
+  case: Case,
+  docket: Docket,
+) -> List<Account> {
+  proved require round >= 2 and docket.is_of(case) and merging.ids_agree(case.claims)
+  proved require are_members(members, round, case)
+  proved require every account in before { is_true_to(account, round - 1, case) }
+  claim result.size == before.size
+  claim every i, account in result { is_carried(account, before[i], round, case) }
+
+  before.map(account => carry_over(account, round, members, case, docket))
 }
 
 // Brings an account into the next round, with just its minimum until the fund is divided.
 fn carry_over(
   before: Account,
+  round: Int,
   members: Map<Text, Member>,
-  take decided: List<Decision>,
-  plan: Plan,
+  case: Case,
+  docket: Docket,
 ) -> Account {
+  proved require round >= 2 and docket.is_of(case) and merging.ids_agree(case.claims)
+  proved require are_members(members, round, case) and is_true_to(before, round - 1, case)
+  claim is_carried(result, before, round, case)
+
   name = before.tenant.name
+  decided = docket.decided_in(round, before.claim_ids)
+  proof one_more_round(name, round, case, docket)
   member = members.get(key_of(name)) else return dropped_out(before, decided)
   is_rejected = decided.any(decision => decision.outcome == :rejected)
-  minimum = if is_rejected { plan.minimum_award } else { before.total }
+  proof own_rejections(name, before.claim_ids, decided, round, case, docket)
+  prove is_rejected == loses_claim(name, round, case)
+  minimum = if is_rejected { case.plan.minimum_award } else { before.total }
   Account {
     tenant: Tenant { ..member.tenant, name, household: before.tenant.household },
     hardship: member.hardship,
@@ -150,9 +321,26 @@ fn dropped_out(before: Account, take decided: List<Decision>) -> Account {
   }
 }
 
-fn position_of(account: Account) -> Position {
-  Position {
+pub spec fn are_positions_of(positions: [Position], accounts: [Account]) -> Bool {
+  positions.size == accounts.size and every i, position in positions {
+    position.need.expenses == accounts[i].tenant.owed()
+      and position.need.minimum == accounts[i].minimum.units
+      and position.hardship == accounts[i].hardship.parts
+  }
+}
+
+fn positions_of(accounts: [Account]) -> List<Position> {
+  claim are_positions_of(result, accounts)
+
+  accounts.map(account => Position {
     need: Need { expenses: account.tenant.expenses().units, minimum: account.minimum.units },
     hardship: Int(account.hardship.parts),
-  }
+  })
+}
+
+fn with_totals(accounts: [Account], totals: [Int]) -> List<Account> {
+  proved require totals.size == accounts.size
+  claim have_totals(result, accounts, totals)
+
+  List.filled_by(accounts.size, i => Account { ..accounts[i], total: Dollars.units(totals[i]) })
 }
