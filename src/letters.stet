@@ -69,9 +69,21 @@ fn write(distribution: Distribution, award: Award, is_at_cap: Bool) -> Text {
   paragraphs.join("\n")
 }
 
+pub spec fn gets_letter(account: Account) -> Bool {
+  account.paid() > account.paid_before.units or account.decided.size > 0
+}
+
 // Returns a letter for each tenant who is paid in this round or has a claim decided in it, in the
 // order of the report.
 pub fn write_all_later(round: Round) -> List<Letter> {
+  spec due = round.households.flat_map(each => each).filter(each => gets_letter(each))
+
+  claim result.size == due.size
+  claim every i, letter in result {
+    letter.tenant == due[i].tenant.name
+      and letter.text == write_later(round.title, round.number, round.plan, due[i])
+  }
+
   readers = round.accounts().filter(each => each.pay_now() > 0 or not each.decided.is_empty())
   readers.map(account => Letter {
     tenant: account.tenant.name,

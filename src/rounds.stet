@@ -121,9 +121,56 @@ pub spec fn follow(accounts: [Account], before: [Account], round: Int, case: Cas
   }
 }
 
+// The totals are shared fairly by these accounts' minimums, expenses and points, and the court has
+// just what nobody may receive.
+pub spec fn Round.is_divided(self) -> Bool {
+  fund = @plan.fund.units
+  cap = @plan.household_cap.units
+  any positions: List<List<Position>> {
+    positions.size == @households.size
+      and (every h, each in positions { are_positions_of(each, @households[h]) })
+      and reallocation.is_fair(@households.map(each => totals_in(each)), positions, fund, cap)
+      and @held_for_court.units
+        == max(fund - positions.sum(each => reallocation.most_for(each, cap)), 0)
+  }
+}
+
+pub spec fn totals_in(accounts: [Account]) -> List<Int> {
+  accounts.map(account => account.total.units)
+}
+
+// Days, receipts and points are counted as in round 1, among just the claims that stand.
+pub spec fn Round.is_counted(self, case: Case) -> Bool {
+  any tenants: List<Tenant> {
+    are_standing(tenants, @number, case) and every accounts in @households {
+      every account in accounts { is_counted_among(account, tenants, case) }
+    }
+  }
+}
+
+pub spec fn are_standing(tenants: [Tenant], round: Int, case: Case) -> Bool {
+  merging.lists_everyone(tenants, standing_in(round, case), period_of(case.plan))
+    and merging.counts_receipts_once(tenants, standing_in(round, case))
+}
+
+pub spec fn is_counted_among(account: Account, tenants: [Tenant], case: Case) -> Bool {
+  account.tenant.stays.size == 0 or any tenant in tenants {
+    has_claims_of(account, tenant)
+      and account.hardship.parts == building_of(case, tenants).earned(tenant.stays)
+  }
+}
+
+pub spec fn has_claims_of(account: Account, tenant: Tenant) -> Bool {
+  key(account.tenant.name) == key(tenant.name)
+    and identical(account.tenant.stays, tenant.stays)
+    and identical(account.tenant.receipts, tenant.receipts)
+}
+
 pub spec fn Round.follows(self, before: Round, case: Case) -> Bool {
   @number == before.number + 1
     and @plan == case.plan
+    and @is_counted(case)
+    and @is_divided()
     and @households.size == before.households.size
     and every h, accounts in @households { follow(accounts, before.households[h], @number, case) }
 }
@@ -208,7 +255,10 @@ fn next_round(before: Round, case: Case, docket: Docket) -> Round fails Refusal 
 
   number = before.number + 1
   plan = case.plan
-  members = members_in(number, case, docket)
+  standing = members_in(number, case, docket)
+  members = by_name(standing)
+  spec tenants = standing.map(member => member.tenant)
+  proof standing_are_members(members, standing, tenants, number, case)
   carried = before.households.map(accounts => carry_all(accounts, number, members, case, docket))
   positions = carried.map(accounts => positions_of(accounts))
   prove every h, each in positions {
@@ -230,19 +280,37 @@ fn next_round(before: Round, case: Case, docket: Docket) -> Round fails Refusal 
   }
 
   prove every h, each in households { cents_in(each) == divided.totals[h].sum() }
-  Round {
+  prove every h, each in households {
+    totals_in(each) == divided.totals[h] and are_positions_of(positions[h], each)
+  }
+
+  prove households.map(each => totals_in(each)) == divided.totals
+  prove every h, accounts in households {
+    every i, account in accounts { is_counted_among(account, tenants, case) }
+  } by {
+    prove is_from(carried[h][i], members)
+    member_is_counted(account, members, standing, case)
+  }
+
+  round = Round {
     number,
     title: case.title,
     plan,
     households,
     held_for_court: Dollars.units(divided.left_over),
   }
+
+  prove round.is_divided()
+  prove round.is_counted(case)
+  round
 }
 
-// The tenants who take part in that round, by the key of their name.
-fn members_in(round: Int, case: Case, docket: Docket) -> Map<Text, Member> fails Refusal {
+// The tenants who take part in that round.
+fn members_in(round: Int, case: Case, docket: Docket) -> List<Member> fails Refusal {
   proved require docket.is_of(case)
-  claim if succeeds { are_members(result, round, case) }
+  claim if succeeds {
+    are_standing(result.map(member => member.tenant), round, case) and have_points(result, case)
+  }
 
   period = period_of(case.plan)
   tenants = merging.merge(docket.standing(round, case), period)
@@ -250,9 +318,8 @@ fn members_in(round: Int, case: Case, docket: Docket) -> Map<Text, Member> fails
   members =
     List.filled_by(tenants.size, i => Member { tenant: tenants[i], hardship: survey.hardships[i] })
   if not settlement.is_countable(members, case.plan) { fail Refusal { problems: [:too_large] } }
-  named = by_name(members)
-  proof standing_are_members(named, members, tenants, round, case)
-  named
+  prove identical(members.map(member => member.tenant), tenants)
+  members
 }
 
 fn by_name(members: [Member]) -> Map<Text, Member> {
@@ -272,7 +339,9 @@ fn carry_all(
   proved require are_members(members, round, case)
   proved require every account in before { is_true_to(account, round - 1, case) }
   claim result.size == before.size
-  claim every i, account in result { is_carried(account, before[i], round, case) }
+  claim every i, account in result {
+    is_carried(account, before[i], round, case) and is_from(account, members)
+  }
 
   before.map(account => carry_over(account, round, members, case, docket))
 }
@@ -287,7 +356,7 @@ fn carry_over(
 ) -> Account {
   proved require round >= 2 and docket.is_of(case) and merging.ids_agree(case.claims)
   proved require are_members(members, round, case) and is_true_to(before, round - 1, case)
-  claim is_carried(result, before, round, case)
+  claim is_carried(result, before, round, case) and is_from(result, members)
 
   name = before.tenant.name
   decided = docket.decided_in(round, before.claim_ids)

@@ -190,3 +190,32 @@ proof fn totals_follow(
   require every i, account in carried { is_carried(account, before[i], round, case) }
   claim follow(accounts, before, round, case)
 }
+
+spec fn have_points(members: [Member], case: Case) -> Bool {
+  whole = building_of(case, members.map(member => member.tenant))
+  every member in members { member.hardship.parts == whole.earned(member.tenant.stays) }
+}
+
+spec fn is_from(account: Account, members: Map<Text, Member>) -> Bool {
+  account.tenant.stays.size == 0
+    or members.get(key(account.tenant.name)) is some(member)
+      and identical(account.tenant.stays, member.tenant.stays)
+      and identical(account.tenant.receipts, member.tenant.receipts)
+      and account.hardship == member.hardship
+}
+
+proof fn member_is_counted(
+  account: Account,
+  named: Map<Text, Member>,
+  members: [Member],
+  case: Case,
+) {
+  require is_index_of(named, members), have_points(members, case), is_from(account, named)
+  claim is_counted_among(account, members.map(member => member.tenant), case)
+
+  if account.tenant.stays.size > 0
+      and named.get(key(account.tenant.name)) is some(member)
+      and members.find(member) is some(at) {
+    prove has_claims_of(account, members.map(each => each.tenant)[at])
+  }
+}
