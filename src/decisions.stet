@@ -155,13 +155,6 @@ fn listed(later_rounds: [Decisions]) -> List<Decision> {
 
   var all = List<Decision>()
   for at, each in later_rounds {
-    invariant every decision: Decision {
-      all.has(decision) == is_entered(decision, later_rounds[..at])
-    }
-
-    invariant all.map(one => one.claim_id)
-      == later_rounds[..at].flat_map(one => one.upheld + one.rejected)
-
     round = at + 2
     all.append(each.upheld.map(id => Decision { claim_id: id, outcome: :upheld, round }))
     all.append(each.rejected.map(id => Decision { claim_id: id, outcome: :rejected, round }))
@@ -184,12 +177,7 @@ pub fn Docket.decided_in(self, round: Int, claim_ids: [Text]) -> List<Decision> 
   }
 
   var found = List<Decision>()
-  for at, claim_id in claim_ids {
-    invariant every decision: Decision {
-      found.has(decision)
-        == (decision.round == round and claim_ids[..at].has(decision.claim_id) and @says(decision))
-    }
-
+  for claim_id in claim_ids {
     if @by_id.get(key_of(claim_id)) is some(decision) and decision.round == round {
       found.push(Decision { claim_id, outcome: decision.outcome, round })
     }

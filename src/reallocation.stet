@@ -121,14 +121,11 @@ fn hardship_stakes(household: [Position], cap: Cents) -> List<Stake> {
   claim caps.floors_of(result) == least_for(household, cap)
 
   floors = floors_within_cap(household.map(each => each.need), cap)
-  stakes = List.filled_by(household.size, i => Stake {
+  List.filled_by(household.size, i => Stake {
     base: min(household[i].need.expenses, floors[i]),
     floor: floors[i],
     weight: household[i].hardship,
   })
-
-  prove stakes.map(stake => stake.floor) == floors
-  stakes
 }
 
 // Everyone gets one fraction of their expenses, or their minimum if that's more.

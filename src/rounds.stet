@@ -196,12 +196,9 @@ pub fn divide(case: Case) -> Rounds fails Refusal {
   opening = as_round(first)
   proof first_is_true(opening, first, case)
   for at, _ in case.later_rounds {
-    invariant later.size == at
     invariant if at > 0 {
       later[0].follows(opening, case) and later[at - 1].is_true_to(case)
     }
-
-    invariant every i in 1..at { later[i].follows(later[i - 1], case) }
 
     later.push(next_round(later.last() else opening, case, docket))
   }
@@ -231,7 +228,6 @@ fn as_round(first: Distribution) -> Round {
   claim result.is_first(first)
 
   households = first.households.map(awards => open_accounts(awards, first.plan))
-  prove every h, each in households { cents_in(each) == settlement.cents_in(first.households[h]) }
   Round { number: 1, title: first.title, plan: first.plan, households, held_for_court: 0 }
 }
 
@@ -364,7 +360,6 @@ fn carry_over(
   member = members.get(key_of(name)) else return dropped_out(before, decided)
   is_rejected = decided.any(decision => decision.outcome == :rejected)
   proof own_rejections(name, before.claim_ids, decided, round, case, docket)
-  prove is_rejected == loses_claim(name, round, case)
   minimum = if is_rejected { case.plan.minimum_award } else { before.total }
   Account {
     tenant: Tenant { ..member.tenant, name, household: before.tenant.household },

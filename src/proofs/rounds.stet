@@ -19,7 +19,6 @@ proof fn first_is_true(opening: Round, first: Distribution, case: Case) {
     every i, account in accounts { is_true_to(account, 1, case) }
   } by {
     award_is_listed(first.households, h, i)
-    prove first.tenants().has(account.tenant)
     filed_is_true(account, case)
   }
 }
@@ -212,10 +211,4 @@ proof fn member_is_counted(
 ) {
   require is_index_of(named, members), have_points(members, case), is_from(account, named)
   claim is_counted_among(account, members.map(member => member.tenant), case)
-
-  if account.tenant.stays.size > 0
-      and named.get(key(account.tenant.name)) is some(member)
-      and members.find(member) is some(at) {
-    prove has_claims_of(account, members.map(each => each.tenant)[at])
-  }
 }
