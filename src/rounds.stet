@@ -177,6 +177,7 @@ pub spec fn Round.follows(self, before: Round, case: Case) -> Bool {
 
 pub fn divide(case: Case) -> Rounds fails Refusal {
   claim if not decisions.are_sound(case) { fails }
+  claim if succeeds { identical(result.first, settlement.divide(case)) }
   claim if succeeds { result.later.size == case.later_rounds.size }
   claim if succeeds and result.later.size > 0 {
     any opening: Round {
@@ -188,10 +189,10 @@ pub fn divide(case: Case) -> Rounds fails Refusal {
     every at in 1..result.later.size { result.later[at].follows(result.later[at - 1], case) }
   }
 
+  if case.later_rounds.is_empty() { return Rounds { first: settlement.divide(case), later: [] } }
+
   docket = decisions.docket_of(case)
   first = settlement.divide(case)
-  if case.later_rounds.is_empty() { return Rounds { first, later: [] } }
-
   var later = List<Round>()
   opening = as_round(first)
   proof first_is_true(opening, first, case)
