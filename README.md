@@ -3,10 +3,10 @@
 Divides a fixed legal settlement among tenants by the months and severity of bad conditions. It
 merges duplicate claims, splits shared days among roommates, repays expenses, and shares the rest by
 hardship points, with a minimum for each tenant and a cap for each household. It writes the award
-letters, and holds back the money for contested claims. It's a library, with a small command.
+letters, and holds back the money for contested claims, which are decided in
+[later rounds](#later-rounds). It's a library, with a small command.
 
-**Read the rules in [NOTES.md](NOTES.md) beside your plan before you send letters. Once awards are
-paid, don't run the case again as a correction,** since a new run can lower an award.
+**Read the rules in [NOTES.md](NOTES.md) beside your plan before you send letters.**
 
 ## Running it
 
@@ -19,10 +19,11 @@ paid, don't run the case again as a correction,** since a new run can lower an a
 labels, merges and unmatched apartments that a caseworker should check. Its Expenses column is part
 of the award or holdback, and not an addition to it. `letters` prints
 [the letters](examples/alder-street.letters.txt), each on its own page. Neither command writes a file.
+Both give the case's last round, or the one that `--round N` names.
 
 The exit code is 1 if the case can't be divided as entered, such as when the minimums are
-unaffordable. The reasons go to standard error, and no award is printed. It's 2 for a wrong command
-or an unreadable file, and 3 if output was lost.
+unaffordable. The reasons go to standard error, and no award is printed. It's 2 for a wrong command,
+an unreadable file, or a round or a letter that doesn't exist, and 3 if output was lost.
 
 ## The case file
 
@@ -37,6 +38,7 @@ Start from [the example](examples/alder-street.json). Amounts are in dollars, da
 | `claims` | Each has an `id`, the `tenant`'s name, a `household` and `tenancies`, and may have `expenses` and `"contested": true`. |
 | a tenancy | `apartment`, `from`, and `to` unless the tenant still lives there |
 | an expense | A `receipt` id that's unique in the case, the receipt's whole `amount`, and a `description` |
+| `later_rounds` | Rounds 2, 3 and so on, if there are any. Each has the ids of the claims that were `upheld`, those that were `rejected`, or both. |
 
 ## How the fund is divided
 
@@ -49,6 +51,53 @@ Start from [the example](examples/alder-street.json). Amounts are in dollars, da
    if that's more. A household that would pass the cap gets just the cap, and the rate rises for
    everyone else until the fund is spent.
 5. A contested tenant's total is held back. Every other total is awarded.
+
+## Later rounds
+
+The first division is round 1. When contested claims are decided, add a round to the end of
+`later_rounds`, and run `report` and `letters` again.
+
+**The rest of the case, and the earlier rounds, must stay as they were when they were paid.** Don't
+remove a rejected claim, unmark an upheld one, or add a decision to a round that's been paid. The
+program keeps no record of payments, and works them out again from the file. So after such an edit,
+"Paid before" would be wrong, and nothing would tell you.
+
+If Wei Chen's claim in the example is rejected, add this beside `claims`:
+
+    "later_rounds": [{"rejected": ["C-4"]}]
+
+Then the report is:
+
+    Tenants of 410 Alder Street v. Harbor Holdings
+    Round 2
+
+    Tenant         Household  Points  Expenses  Paid before    Pay now  Held back  Notes
+    Luis Alvarez   Alvarez     16.50     $0.00    $4,253.85      $0.00      $0.00  at cap
+    Maria Alvarez  Alvarez     26.50   $914.20    $7,746.15      $0.00      $0.00  at cap
+    Dana Brooks    Brooks      20.00   $120.50    $8,219.88  $2,780.12      $0.00
+    Wei Chen       Chen         0.00     $0.00        $0.00      $0.00      $0.00  rejected
+    Sam Okafor     Okafor       0.80     $0.00    $1,000.00      $0.00      $0.00
+
+    Paid before  $21,219.88
+    Pay now       $2,780.12
+    Held back         $0.00
+    Fund         $24,000.00
+
+An upheld claim stops being contested. A rejected one counts as never filed, so its days and
+receipts go to whoever else claimed them, and a tenant who has no day left in the plan drops out. An
+id that's unknown, isn't contested or is decided twice refuses the case.
+
+Each round divides the whole fund into new totals, as round 1 does, except:
+
+- Each tenant's minimum is their own total from the round before, paid or held. If a claim of theirs
+  is rejected in this round, it's the plan's minimum.
+- If the fund can't cover those minimums and the expenses, each tenant gets one common fraction of
+  their expenses, or their minimum if that's more. A household still stops at the cap.
+- Money that the caps leave over is held for the court, and the next round divides it again.
+
+A tenant with a claim still contested has their total held back. Everyone else is paid their total,
+less what they were paid before. Letters go only to the tenants who are paid in that round or have a
+claim decided in it, and only round 1's report has lines to check.
 
 ## Labels that look alike
 
@@ -64,8 +113,8 @@ strokes of đ, ł and ø count as accents. For tenants' names only, the order is
 "Chen, Wei" looks like "Wei Chen", and "Amy Lee" like "May Lee". Every label on a claim or an outage
 counts, whatever its dates.
 
-**If they're one thing, retype the labels the same way,** and run the report again before letters go
-out. If they aren't, there's nothing to change.
+**If they're one thing, retype the labels the same way,** and run the report again before round 1's
+letters go out. If they aren't, there's nothing to change.
 
 **A nickname, an added initial or a wrong letter isn't noticed.**
 
@@ -84,10 +133,21 @@ fn letters_from(case_json: [u8]) -> List<settle.Letter> {
 }
 ```
 
+`divide` gives just round 1, and doesn't look at `later_rounds`. `divide_rounds` gives every round:
+
+```stet
+fn latest_letters_from(case_json: [u8]) -> List<settle.Letter> {
+  rounds = settle.divide_rounds(settle.parse(case_json))
+  latest = rounds.later.last() else return settle.letters_for(rounds.first)
+  settle.later_letters_for(latest)  // for the figures, use latest.accounts()
+}
+```
+
 ## What's proved, and what's only tested
 
-The claims are on `divide` and `Distribution` in src/settlement.stet, and their lemmas are in
-src/proofs/. These are proved of every case that `divide` accepts:
+The claims are on `divide` and `Distribution` in src/settlement.stet, and on `divide` and `Round` in
+src/rounds.stet. Their lemmas are in src/proofs/. These are proved of round 1, in every case that's
+accepted:
 
 - **The fund.** Awards and holdbacks equal it to the cent.
 - **The tenants.** Everyone who filed is listed once, in the household that they entered, and nobody
@@ -108,7 +168,7 @@ src/proofs/. These are proved of every case that `divide` accepts:
   that's more, to within a cent. A household that would pass the cap at that rate gets exactly the
   cap, shared in the same way at a rate of its own.
 
-These are proved too:
+These are proved of round 1 too:
 
 - **Refusals.** Claims that contradict each other, or a tenant with no day in the plan, are always
   refused. Any other case is refused only if it's too large, its minimums don't fit the cap or the
@@ -119,6 +179,24 @@ These are proved too:
 - **Letters.** There's one for each tenant. Its text is made from that tenant's award, the title,
   the plan, the common rate and whether their household is at the cap, and from nothing else.
 - The searches for the rates come to an end.
+
+These are proved of every later round, in every case that's accepted:
+
+- **The fund and the cap.** All that's been paid, held back and held for the court equals the fund
+  to the cent, and no household's total is above the cap.
+- **Nothing is taken back.** "Paid before" is just what the earlier rounds paid, no payment is
+  negative, and a tenant's total falls only in a round that rejects a claim of their own.
+- **Contested claims.** A tenant with a claim still contested has never been paid. Everyone else has
+  been paid their whole total.
+- **The tenants.** They're round 1's, with its spellings and order. One with no day left gets
+  nothing. Every other gets at least their minimum for the round, and at least the plan's.
+- **Points and receipts** are counted as in round 1, among just the claims that stand.
+- **The totals** follow the rules under "Later rounds", to within a cent. The court holds just what
+  nobody may receive.
+- **Decisions.** A case is never accepted with an id that's unknown, isn't contested or is decided
+  twice.
+- **Letters.** There's one for each tenant who is paid, or whose account lists a decision. Its text
+  is made from that account, the title, the plan and the round's number, and from nothing else.
 
 The proofs stop here, and the rest is tested:
 
@@ -131,13 +209,16 @@ The proofs stop here, and the rest is tested:
 - **Details of the division.** Which contradiction a refusal names, and the counts of days, are
   checked on generated cases. Who gets an odd cent is tested by examples, and generated cases show
   that entering everything twice, in any order, moves no money.
+- **The rest of the later rounds.** Generated cases of four rounds show that adding a round changes
+  no earlier report or letter, and that a case with sound decisions isn't refused if round 1 isn't.
+  They also check which decisions each letter lists, and a later report's notes and Expenses column.
 - **What's printed.** The amounts, days and points in the letters and the report are read back from
   generated cases and compared with an independent model. Those cases also check that a letter names
-  nobody else. The wording, reading the file, and `--tenant` are tested by examples.
+  nobody else. The wording, reading the file, `--round` and `--tenant` are tested by examples.
 
-The generated cases that are divided have up to six tenants, who move, share receipts with odd cents,
-and file more than once. One case of 10,000 tenants over ten years is run too, and takes about a
-second.
+The generated cases that are divided have up to six tenants, who move, share receipts with odd
+cents, and file more than once. One case of 10,000 tenants over ten years is run too, and takes
+about a third of a second for each round. Every run works out all of the case's rounds.
 
 The proofs are about calls that finish, and don't rule out a crash. Arithmetic is checked for
 overflow as it runs.

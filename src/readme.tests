@@ -1,4 +1,4 @@
-// The example in README.md.
+// The examples in README.md.
 import /settle
 
 fn letters_from(case_json: [u8]) -> List<settle.Letter> {
@@ -7,7 +7,19 @@ fn letters_from(case_json: [u8]) -> List<settle.Letter> {
   settle.letters_for(distribution)    // for the figures, use distribution.awards()
 }
 
+fn latest_letters_from(case_json: [u8]) -> List<settle.Letter> {
+  rounds = settle.divide_rounds(settle.parse(case_json))
+  latest = rounds.later.last() else return settle.letters_for(rounds.first)
+  settle.later_letters_for(latest)  // for the figures, use latest.accounts()
+}
+
 const example: [u8] = embed "../examples/alder-street.json"
 
 expect letters_from(example).map(letter => letter.tenant)
   == ["Luis Alvarez", "Maria Alvarez", "Dana Brooks", "Wei Chen", "Sam Okafor"]
+
+test "the latest letters are round 1's until a round is added" {
+  decided = example.replace(`"claims"`, `"later_rounds": [{"rejected": ["C-4"]}], "claims"`)
+  expect latest_letters_from(example) == letters_from(example)
+  expect latest_letters_from(decided).map(letter => letter.tenant) == ["Dana Brooks", "Wei Chen"]
+}
