@@ -10,6 +10,10 @@ import ./worlds { Filed, Person, World, draw_worlds }
 // A claim that's due in a round after the last is never decided.
 data Fate { round: Int, is_upheld: Bool }
 
+fn Fate.verb(self) -> Str {
+  if @is_upheld { "upheld" } else { "rejected" }
+}
+
 // `fates` has an item for each claim, which counts only if that claim is contested.
 data History { world: World, fates: List<Fate> }
 
@@ -169,9 +173,7 @@ fn check_letters(history: History, round: Round, people: [Person], lines: [Line]
   for i, person in people {
     news = history.decided_in(round.number)
       .filter(at => history.world.filed[at].person == person)
-      .map(
-        at => "Your claim C-{at} was {if history.fates[at].is_upheld { "upheld" } else { "rejected" }}."
-      )
+      .map(at => "Your claim C-{at} was {history.fates[at].verb()}.")
     if lines[i].now == 0 and news.is_empty() { continue }
 
     letter = letters.pop() else panic("a letter is missing")
