@@ -32,7 +32,8 @@ None. The owner has decided the earlier ones, and they're among the rules below.
   that a household stops at the cap. That round never cuts expenses to afford the minimums: those
   are reported instead. So if that fraction leaves even one tenant below the minimum, as it does
   anyone with no expenses, nothing is awarded until the plan is changed.
-- If the caps leave money that nobody may receive in round 1, that's reported and nothing is awarded.
+- If the caps leave money that nobody may receive in round 1, that's reported and nothing is
+  awarded.
 - A household is whatever the caseworker enters on the claim. Roommates may be separate households,
   and a household may move between apartments.
 - Claims are duplicates when the tenant's name matches, so two people with one name need it told

@@ -29,16 +29,18 @@ fn uphold(id: Label) -> Decisions { Decisions { upheld: [id] } }
 
 fn reject(id: Label) -> Decisions { Decisions { rejected: [id] } }
 
+fn short(amount: Money) -> Text { "{amount.text().without_trailing_zeros()}" }
+
 // A line for each later round, with what each tenant was paid before, is paid now and has held
 // back.
 fn outcome(case: Case) -> List<Text> {
   divide(case).later.map(round => {
     accounts = round.accounts().map(each => {
       amounts = [each.paid_before, each.pay_now(), each.held_back()]
-      "{each.tenant.name} {amounts.map(amount => "{amount.text().without_trailing_zeros()}").join("/")}"
+      "{each.tenant.name} {amounts.map(amount => short(amount)).join("/")}"
     })
 
-    "{accounts.join(", ")}, court {round.held_for_court.text().without_trailing_zeros()}"
+    "{accounts.join(", ")}, court {short(round.held_for_court)}"
   })
 }
 
