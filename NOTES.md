@@ -2,7 +2,14 @@
 
 ## Open questions about the spec
 
-None. The owner has decided the earlier ones, and they're among the rules below.
+1. **May a tenant's first payment be skipped, once their claims are decided?** The ticket on small
+   payments would skip it like any other, and leave their total at $0.00. That would take away what
+   was held back for an upheld claim (rule 11), or leave the tenant under the plan's minimum
+   (rule 5). The ticket names neither rule, so they're kept: such a payment is made in full, however
+   small it is.
+2. **May a payment that repays expenses be skipped?** It is, even if others are paid for hardship in
+   that round, since the ticket has the Expenses column and "expenses cut" go by the totals after
+   skipping. So rule 6 is read as the order of the division, which comes before any skipping.
 
 ## Rules that must always hold
 
@@ -14,7 +21,8 @@ None. The owner has decided the earlier ones, and they're among the rules below.
 5. Every tenant who hasn't dropped out gets at least the minimum. If round 1 can't afford that, it's
    reported and nothing is awarded.
 6. Expenses are repaid before anything is shared by hardship points. In a later round, the totals
-   that tenants keep from the round before come ahead of both.
+   that tenants keep from the round before come ahead of both, and small payments are skipped only
+   after that division.
 7. No tenant with a claim still contested has been paid, and what they would receive is held back.
 8. Every label that looks like another is named in exactly one line of round 1's report, with all of
    those that it looks like, and no other label is.
@@ -23,6 +31,8 @@ None. The owner has decided the earlier ones, and they're among the rules below.
 11. Nothing paid is ever taken back, and a tenant's total falls only when their own claim is
     rejected.
 12. Adding a round never changes an earlier round's report or letters.
+13. Skipping one tenant's payment never changes anyone else's payment or holdback in that round.
+14. Only a round that sets a smallest payment skips any, and only those that are under it.
 
 ## Other rules that a user would notice
 
@@ -78,12 +88,15 @@ None. The owner has decided the earlier ones, and they're among the rules below.
   claims is, and rejecting it rejects them all.
 - An id that's listed twice is decided twice, even in one list. A wrong id in any round refuses the
   whole case, whichever round is asked for.
-- A round that decides nothing is accepted. It moves no money, and has no letters.
+- A round that decides nothing is accepted. It divides again what was skipped, and if nothing was,
+  it moves no money and has no letters.
+- A tenant whose payment is skipped still gets a letter if a claim of theirs is decided in that
+  round. It shows a payment of $0.00, and doesn't say that one was skipped.
 - When a tenant drops out, their other claims go too, so their part of a shared receipt goes to
   whoever else handed it in. If one of those claims is decided later, they get a letter that says
   so, and still no money.
-- A later round holds money for the court once every household with points is at the cap, which
-  includes when nobody with points is left.
+- Besides skipped payments, a later round holds money for the court once every household with points
+  would be at the cap, which includes when nobody with points is left.
 - A later letter's heading keeps the ids of rejected claims. Its receipts and apartments are spelled
   as in the claims that remain.
 - In a later round, "expenses cut" and the letter's sentence about it mean that the tenant's total
