@@ -52,8 +52,13 @@ pub data Tenancy { apartment: Label, from: Date, to: Date? = none }
 // `receipt` identifies the document throughout the case, and `amount` is its whole amount.
 pub data Expense { receipt: Label, amount: Money, description: Label }
 
-// The ids of the contested claims that are decided in one round.
-pub data Decisions { upheld: List<Label> = [], rejected: List<Label> = [] }
+// The ids of the contested claims that are decided in one round, and the least that it's worth
+// sending a tenant in that round.
+pub data Decisions {
+  upheld: List<Label> = [],
+  rejected: List<Label> = [],
+  smallest_payment: Money = 0,
+}
 
 pub Case is Json
 

@@ -19,7 +19,7 @@ test "a misspelled field is refused" {
   expect complaint(`"contested"`, `"contestd"`).contains("contestd isn't allowed here")
 }
 
-test "a later round has either list or both, and nothing else" {
+test "a later round has either list or both, and no unknown field" {
   rounds = `[{"upheld": ["A"]}, {"rejected": ["B", "C"]}, {"upheld": ["D"], "rejected": ["E"]}]`
   expect parse(example).later_rounds == []
   expect parse(example.replace(`"claims"`, `"later_rounds": ` + rounds + `, "claims"`)).later_rounds
@@ -30,6 +30,17 @@ test "a later round has either list or both, and nothing else" {
     ]
   expect complaint(`"claims"`, `"later_rounds": [{"rejectd": ["C-4"]}], "claims"`)
     .contains("rejectd isn't allowed here")
+}
+
+test "a round's smallest payment is an amount like any other, and is 0 unless it's set" {
+  with_smallest = `"later_rounds": [{"smallest_payment": 15.01}, {}], "claims"`
+  expect parse(example.replace(`"claims"`, with_smallest)).later_rounds
+      .map(each => each.smallest_payment)
+    == [15.01, 0]
+  expect complaint(`"claims"`, with_smallest.replace("15.01", "-5"))
+    == "later_rounds[0].smallest_payment can't be negative"
+  expect complaint(`"claims"`, with_smallest.replace("15.01", "15.015"))
+    .ends_with("must have at most 2 digits after the point")
 }
 
 test "an amount is a whole number of cents, and not negative" {

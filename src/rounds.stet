@@ -14,7 +14,8 @@ part proofs/rounds
 
 // Where one tenant stands after a round. `tenant` has round 1's name and household, but just the
 // claims that remain, and `claim_ids` has all that they filed. `total` is for all rounds together,
-// and `minimum` is the least that this round could make it.
+// and `minimum` is the least that this round could make it. `skipped` is a payment that was too
+// small to send in this round, and isn't part of the total.
 pub data Account {
   tenant: Tenant,
   hardship: Hardship,
@@ -23,6 +24,7 @@ pub data Account {
   paid_before: Money,
   minimum: Money,
   total: Money,
+  skipped: Money = 0,
 } where paid_before <= minimum <= total
 
 pub fn Account.held_back(self) -> Money {
@@ -263,7 +265,9 @@ fn next_round(before: Round, case: Case, docket: Docket) -> Round fails Refusal 
   }
 
   divided = reallocate(plan.fund.units, plan.household_cap.units, positions)
-  households = List.filled_by(carried.size, h => with_totals(carried[h], divided.totals[h]))
+  smallest = case.later_rounds[number - 2].smallest_payment
+  households =
+    List.filled_by(carried.size, h => with_totals(carried[h], divided.totals[h], smallest))
   prove every h, each in households { follow(each, before.households[h], number, case) } by {
     totals_follow(
       each,
@@ -289,12 +293,13 @@ fn next_round(before: Round, case: Case, docket: Docket) -> Round fails Refusal 
     member_is_counted(account, members, standing, case)
   }
 
+  skipped = households.sum(accounts => skipped_in(accounts))
   round = Round {
     number,
     title: case.title,
     plan,
     households,
-    held_for_court: Dollars.units(divided.left_over),
+    held_for_court: Dollars.units(divided.left_over + skipped),
   }
 
   prove round.is_divided()
@@ -403,9 +408,22 @@ fn positions_of(accounts: [Account]) -> List<Position> {
   })
 }
 
-fn with_totals(accounts: [Account], totals: [Int]) -> List<Account> {
+fn with_totals(accounts: [Account], totals: [Int], smallest: Money) -> List<Account> {
   proved require totals.size == accounts.size
   claim have_totals(result, accounts, totals)
 
-  List.filled_by(accounts.size, i => Account { ..accounts[i], total: Dollars.units(totals[i]) })
+  List.filled_by(accounts.size, i => {
+    skip_if_small(Account { ..accounts[i], total: Dollars.units(totals[i]) }, smallest)
+  })
 }
+
+// A payment that the tenant needs to reach their minimum is made, however small it is. Skipping it
+// would take away what was held back for them, or leave them under the plan's minimum.
+fn skip_if_small(take account: Account, smallest: Money) -> Account {
+  payment = account.pay_now()
+  is_skipped = 0 < payment < smallest and account.paid_before >= account.minimum
+  if not is_skipped { return account }
+  Account { ..account, total: account.paid_before, skipped: payment }
+}
+
+fn skipped_in(accounts: [Account]) -> Int { accounts.sum(account => account.skipped.units) }

@@ -115,6 +115,52 @@ test "if everyone drops out, the whole fund is held for the court" {
     == ["Ann 0/0/0, court 100"]
 }
 
+fn with_smallest(smallest_payment: Money, decisions: Decisions = Decisions {}) -> Decisions {
+  Decisions { ..decisions, smallest_payment }
+}
+
+// Ann's claim is contested, and Bo and Cy are paid in round 1.
+fn three_neighbors() -> List<Claim> {
+  [contested(filing("1", "Ann", "1A")), filing("2", "Bo", "2B"), filing("3", "Cy", "3C")]
+}
+
+test "a payment under the smallest is held for the court, and one of just that amount is made" {
+  expect outcome(cold_january(90, 0, 90, three_neighbors(), [with_smallest(15.01, reject("1"))]))
+    == ["Ann 0/0/0, Bo 30/0/0, Cy 30/0/0, court 30"]
+  expect outcome(cold_january(90, 0, 90, three_neighbors(), [with_smallest(15, reject("1"))]))
+    == ["Ann 0/0/0, Bo 30/15/0, Cy 30/15/0, court 0"]
+}
+
+test "skipped money joins what the caps leave over, and waits for a round that will send it" {
+  rounds = [with_smallest(25, reject("1")), with_smallest(11), Decisions {}]
+  expect outcome(cold_january(90, 0, 40, three_neighbors(), rounds)) == [
+    "Ann 0/0/0, Bo 30/0/0, Cy 30/0/0, court 30",
+    "Ann 0/0/0, Bo 30/0/0, Cy 30/0/0, court 30",
+    "Ann 0/0/0, Bo 30/10/0, Cy 30/10/0, court 10",
+  ]
+}
+
+test "a small holdback still grows, and is paid in full when the claim is upheld" {
+  var claims = three_neighbors()
+  claims[1].contested = true
+  rounds = [with_smallest(1000, reject("1")), with_smallest(1000, uphold("2"))]
+  expect outcome(cold_january(90, each(0, 10), 90, claims, rounds))
+    == ["Ann 0/0/0, Bo 0/0/45, Cy 30/0/0, court 15", "Ann 0/0/0, Bo 0/45/0, Cy 30/0/0, court 15"]
+
+  both = with_smallest(1000, Decisions { upheld: ["2"], rejected: ["1"] })
+  expect outcome(cold_january(90, each(0, 10), 90, claims, [both]))
+    == ["Ann 0/0/0, Bo 0/45/0, Cy 30/0/0, court 15"]
+}
+
+test "a tenant who loses one claim is skipped only if the plan has no minimum" {
+  claims = three_neighbors() + [filing("4", "Ann", "1A")]
+  rounds = [with_smallest(50, reject("1"))]
+  expect outcome(cold_january(90, 0.01, 90, claims, rounds))
+    == ["Ann 0/30/0, Bo 30/0/0, Cy 30/0/0, court 0"]
+  expect outcome(cold_january(90, 0, 90, claims, rounds))
+    == ["Ann 0/0/0, Bo 30/0/0, Cy 30/0/0, court 30"]
+}
+
 test "a tenant keeps round 1's spellings when the claim that gave them is rejected" {
   claims = [contested(filing("1", "Ann Lee", "1A")), filing("2", "ANN LEE", "1a")]
   account = divide(cold_january(100, 0, 100, claims, [reject("1")])).later[0].accounts()[0]
