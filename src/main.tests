@@ -175,6 +175,25 @@ test "--tenant exits with 2 for a tenant who has no letter in that round" with s
   })
 }
 
+test "--tenant exits with 2 for a tenant whose payment is skipped" with scenarios {
+  with_tool(() => {
+    add_rounds(`[{"rejected": ["C-4"], "smallest_payment": 2780.13}, {}]`)
+    expect run_command("letters case.json --tenant 'Dana Brooks' --round 2")
+      == CommandResult { exit_code: 2, stderr: "settle: round 2 has no letter for Dana Brooks\n" }
+    expect run_command("letters case.json --tenant 'Dana Brooks'").stdout
+      .contains("This payment  $2,780.12\n")
+  })
+}
+
+test "a negative smallest payment exits with 2" with scenarios {
+  with_tool(() => {
+    add_rounds(`[{"rejected": ["C-4"], "smallest_payment": -5}]`)
+    outcome = run_command("report case.json")
+    expect outcome.exit_code == 2 and outcome.stdout == ""
+    expect outcome.stderr.ends_with("\"later_rounds[0].smallest_payment\": can't be negative\n")
+  })
+}
+
 test "a wrong decision refuses the case, whichever round is asked for" with scenarios {
   with_tool(() => {
     add_rounds(`[{"upheld": ["C-4"]}, {"rejected": ["C-3"]}]`)

@@ -124,6 +124,7 @@ fn notes_on(account: Account, is_at_cap: Bool) -> Text {
   if account.tenant.is_contested { notes.push("contested") }
   if is_at_cap { notes.push("at cap") }
   if account.expenses_repaid() < account.tenant.expenses() { notes.push("expenses cut") }
+  if account.skipped > 0 { notes.push("too small") }
   notes.join(", ")
 }
 

@@ -1,0 +1,235 @@
+// Whole reports and letters of rounds that set a smallest payment.
+import /settle { Case, Claim, Decisions, Plan, Severity }
+import ./samples { contested, date, expense, outage, tenancy }
+
+// The tenant had no heat from April 1 until that day. Their household is their last name.
+fn filed(number: Int, tenant: Str, until: Str) -> Claim {
+  household = tenant.words().last() else panic("a name isn't blank")
+  Claim {
+    id: "C-{number}",
+    tenant,
+    household,
+    tenancies: [tenancy("{number}", "2025-04-01", until)],
+  }
+}
+
+fn birch_court(later_rounds: [Decisions]) -> Case {
+  Case {
+    title: "Tenants of 9 Birch Court",
+    plan: Plan {
+      fund: 7200,
+      minimum_award: 100,
+      household_cap: 7200,
+      from: date("2025-04-01"),
+      to: date("2025-04-30"),
+      points_per_month: Severity { no_heat: 30, no_water: 20, no_heat_or_water: 40 },
+    },
+    outages: [outage(:no_heat, "2025-04-01", "2025-04-30", ["1", "2", "3", "4", "5"])],
+    claims: [
+      filed(1, "Ana Abara", "2025-04-30"),
+      filed(2, "Ben Bell", "2025-04-12"),
+      filed(3, "Cy Cole", "2025-04-03"),
+      contested(filed(4, "Dee Diaz", "2025-04-02")),
+      contested(filed(5, "Eve Eng", "2025-04-03")),
+    ],
+    later_rounds,
+  }
+}
+
+fn last_round(case: Case) -> settle.Round {
+  settle.divide_rounds(case).later.last() else panic("there's no later round")
+}
+
+fn last_report(case: Case) -> Text { settle.later_report_for(last_round(case)) }
+
+fn last_letters(case: Case) -> List<Text> {
+  settle.later_letters_for(last_round(case)).map(letter => letter.text)
+}
+
+// Cy Cole's part of what this frees is $18.
+const skips_cy = Decisions { rejected: ["C-4"], smallest_payment: 25 }
+
+test "a payment that's too small is held for the court" {
+  expect last_report(birch_court([skips_cy])) == """
+    Tenants of 9 Birch Court
+    Round 2
+
+    Tenant     Household  Points  Expenses  Paid before  Pay now  Held back  Notes
+    Ana Abara  Abara       30.00     $0.00    $4,320.00  $180.00      $0.00
+    Ben Bell   Bell        12.00     $0.00    $1,728.00   $72.00      $0.00
+    Cy Cole    Cole         3.00     $0.00      $432.00    $0.00      $0.00  too small
+    Dee Diaz   Diaz         0.00     $0.00        $0.00    $0.00      $0.00  rejected
+    Eve Eng    Eng          3.00     $0.00        $0.00    $0.00    $450.00  contested
+
+    Paid before         $6,480.00
+    Pay now               $252.00
+    Held back             $450.00
+    Held for the court     $18.00
+    Fund                $7,200.00
+
+    """
+}
+
+test "a skipped payment brings no letter" {
+  [ana, ben, dee] = last_letters(birch_court([skips_cy])) else panic("there aren't three letters")
+  expect ana == """
+    Tenants of 9 Birch Court
+    Claim C-1
+
+    Dear Ana Abara,
+
+    This is round 2 of the settlement, which follows decisions on contested claims.
+
+        Paid before   $4,320.00
+        This payment    $180.00
+        Held back         $0.00
+
+    The time that we counted:
+        Apartment 1, 2025-04-01 to 2025-04-30
+        30 days without heat
+
+    The plan gives 30 points for a month without heat, 20 for a month
+    without water, and 40 for a month with neither. You have 30.00 points.
+
+    """
+  expect ben == """
+    Tenants of 9 Birch Court
+    Claim C-2
+
+    Dear Ben Bell,
+
+    This is round 2 of the settlement, which follows decisions on contested claims.
+
+        Paid before   $1,728.00
+        This payment     $72.00
+        Held back         $0.00
+
+    The time that we counted:
+        Apartment 2, 2025-04-01 to 2025-04-12
+        12 days without heat
+
+    The plan gives 30 points for a month without heat, 20 for a month
+    without water, and 40 for a month with neither. You have 12.00 points.
+
+    """
+  expect dee == """
+    Tenants of 9 Birch Court
+    Claim C-4
+
+    Dear Dee Diaz,
+
+    This is round 2 of the settlement, which follows decisions on contested claims.
+    Your claim C-4 was rejected.
+
+        Paid before   $0.00
+        This payment  $0.00
+        Held back     $0.00
+
+    """
+}
+
+test "a payment of exactly the smallest amount is made" {
+  expect last_report(birch_court([Decisions { ..skips_cy, smallest_payment: 18 }])) == """
+    Tenants of 9 Birch Court
+    Round 2
+
+    Tenant     Household  Points  Expenses  Paid before  Pay now  Held back  Notes
+    Ana Abara  Abara       30.00     $0.00    $4,320.00  $180.00      $0.00
+    Ben Bell   Bell        12.00     $0.00    $1,728.00   $72.00      $0.00
+    Cy Cole    Cole         3.00     $0.00      $432.00   $18.00      $0.00
+    Dee Diaz   Diaz         0.00     $0.00        $0.00    $0.00      $0.00  rejected
+    Eve Eng    Eng          3.00     $0.00        $0.00    $0.00    $450.00  contested
+
+    Paid before  $6,480.00
+    Pay now        $270.00
+    Held back      $450.00
+    Fund         $7,200.00
+
+    """
+}
+
+test "small amounts add up to a check" {
+  case = birch_court([skips_cy, Decisions { rejected: ["C-5"], smallest_payment: 40 }])
+  expect last_report(case) == """
+    Tenants of 9 Birch Court
+    Round 3
+
+    Tenant     Household  Points  Expenses  Paid before  Pay now  Held back  Notes
+    Ana Abara  Abara       30.00     $0.00    $4,500.00  $300.00      $0.00
+    Ben Bell   Bell        12.00     $0.00    $1,800.00  $120.00      $0.00
+    Cy Cole    Cole         3.00     $0.00      $432.00   $48.00      $0.00
+    Dee Diaz   Diaz         0.00     $0.00        $0.00    $0.00      $0.00  rejected
+    Eve Eng    Eng          0.00     $0.00        $0.00    $0.00      $0.00  rejected
+
+    Paid before  $6,732.00
+    Pay now        $468.00
+    Held back        $0.00
+    Fund         $7,200.00
+
+    """
+}
+
+test "a round that decides nothing pays out what's left" {
+  expect last_report(birch_court([skips_cy, Decisions {}])) == """
+    Tenants of 9 Birch Court
+    Round 3
+
+    Tenant     Household  Points  Expenses  Paid before  Pay now  Held back  Notes
+    Ana Abara  Abara       30.00     $0.00    $4,500.00    $0.00      $0.00
+    Ben Bell   Bell        12.00     $0.00    $1,800.00    $0.00      $0.00
+    Cy Cole    Cole         3.00     $0.00      $432.00   $18.00      $0.00
+    Dee Diaz   Diaz         0.00     $0.00        $0.00    $0.00      $0.00  rejected
+    Eve Eng    Eng          3.00     $0.00        $0.00    $0.00    $450.00  contested
+
+    Paid before  $6,732.00
+    Pay now         $18.00
+    Held back      $450.00
+    Fund         $7,200.00
+
+    """
+}
+
+test "a household isn't at the cap if it takes a skipped payment to get there" {
+  var case = birch_court([Decisions { ..skips_cy, smallest_payment: 15.01 }])
+  case.plan.household_cap = 4917
+  case.claims[2].household = "Abara"
+  expect last_report(case) == """
+    Tenants of 9 Birch Court
+    Round 2
+
+    Tenant     Household  Points  Expenses  Paid before  Pay now  Held back  Notes
+    Ana Abara  Abara       30.00     $0.00    $4,320.00  $150.00      $0.00
+    Cy Cole    Abara        3.00     $0.00      $432.00    $0.00      $0.00  too small
+    Ben Bell   Bell        12.00     $0.00    $1,728.00   $98.40      $0.00
+    Dee Diaz   Diaz         0.00     $0.00        $0.00    $0.00      $0.00  rejected
+    Eve Eng    Eng          3.00     $0.00        $0.00    $0.00    $456.60  contested
+
+    Paid before         $6,480.00
+    Pay now               $248.40
+    Held back             $456.60
+    Held for the court     $15.00
+    Fund                $7,200.00
+
+    """
+}
+
+test "expenses go by the total after skipping, and the note that it's too small comes last" {
+  var case = birch_court([Decisions { ..skips_cy, smallest_payment: 1000 }])
+  for at in [2, 3] { case.claims[at].expenses = [expense("R-1", 1200)] }
+  expect last_report(case).lines()[6]
+    == "Cy Cole    Cole         3.00   $960.00      $960.00    $0.00      $0.00  expenses cut, too small"
+}
+
+test "a skipped tenant is still told of a decision on their own claim" {
+  var case = birch_court([Decisions { rejected: ["C-5"], smallest_payment: 1000 }])
+  case.plan.minimum_award = 0
+  case.claims.push(Claim { ..case.claims[4], id: "C-6", contested: false })
+  [eve] = last_letters(case) else panic("there isn't just one letter")
+  expect eve.lines()[6..11] == [
+    "Your claim C-5 was rejected.",
+    "",
+    "    Paid before   $0.00",
+    "    This payment  $0.00",
+    "    Held back     $0.00",
+  ]
+}
