@@ -5,7 +5,7 @@ import /settle { Case, Decisions, Label, Round, Rounds }
 import ./case_file { key_of }
 import ./model { Row, add_up, highest, home_on, row_for }
 import ./report { figures_in }
-import ./worlds { Filed, Person, World, draw_worlds }
+import ./worlds { Filed, Person, World, cents, draw_worlds }
 
 // A claim that's due in a round after the last is never decided.
 data Fate { round: Int, is_upheld: Bool }
@@ -15,7 +15,8 @@ fn Fate.verb(self) -> Str {
 }
 
 // `fates` has an item for each claim, which counts only if that claim is contested.
-data History { world: World, fates: List<Fate> }
+// `smallest_payments` has the cents that rounds 2, 3 and so on set.
+data History { world: World, fates: List<Fate>, smallest_payments: List<Int> }
 
 const last_round = 4
 
@@ -30,7 +31,11 @@ fn draw_histories(seed: u64) -> List<History> {
 
     for edit each in filed { each.is_contested = rng.below(2) == 0 }
     fates = filed.map(_ => Fate { round: 2 + rng.below(last_round), is_upheld: rng.below(3) == 0 })
-    History { world: World { ..world, filed }, fates }
+    smallest_payments = List.filled_by(last_round - 1, _ => {
+      if rng.below(2) == 0 { 0 } else { rng.below(world.fund / 2 + 1) }
+    })
+
+    History { world: World { ..world, filed }, fates, smallest_payments }
   })
 }
 
@@ -40,10 +45,14 @@ fn History.decided_in(self, round: Int) -> List<Int> {
     .filter(i => @world.filed[i].is_contested and @fates[i].round == round)
 }
 
+fn History.loses_claim(self, person: Person, round: Int) -> Bool {
+  @decided_in(round).any(at => @world.filed[at].person == person and not @fates[at].is_upheld)
+}
+
 fn History.case_until(self, last: Int) -> Case {
   var case = @world.to_case()
   for round in 2..=last {
-    var decisions = Decisions {}
+    var decisions = Decisions { smallest_payment: cents(@smallest_payments[round - 2]) }
     for i in @decided_in(round).reversed() {
       id = Label("c-{i}")
       if @fates[i].is_upheld { decisions.upheld.push(id) } else { decisions.rejected.push(id) }
@@ -53,6 +62,13 @@ fn History.case_until(self, last: Int) -> Case {
   }
 
   case
+}
+
+// The round as it would be if it set no smallest payment, though the earlier ones did.
+fn History.unskipped(self, round: Int) -> Round {
+  var case = @case_until(round)
+  case.later_rounds[round - 2].smallest_payment = 0
+  settle.divide_rounds(case).later[round - 2]
 }
 
 // The world as if the rejected claims, and the tenants with no day left, had never been filed.
@@ -117,17 +133,32 @@ fn model_rows(world: World, minimums: [F64]) -> List<Row> {
   rows
 }
 
-// Checks one round's report against the lines of the one before, and returns its own lines.
+fn household_total(person: Person, people: [Person], lines: [Line]) -> Int {
+  var total = 0
+  for i, other in people {
+    if other.household == person.household { total += lines[i].total() }
+  }
+
+  total
+}
+
+fn notes_on(line: Line, row: Row, is_at_cap: Bool) -> List<Text> {
+  var notes = List<Text>()
+  if row.is_contested { notes.push("contested") }
+  if is_at_cap { notes.push("at cap") }
+  if line.total() < row.expenses { notes.push("expenses cut") }
+  notes
+}
+
+// Checks the report of a round that skips nothing against the lines of the one before, and returns
+// its own lines.
 fn check_report(history: History, round: Round, people: [Person], earlier: [Line]) -> List<Line> {
   world = history.world_in(round.number)
   text = settle.later_report_for(round).lines()
   lines = text[4..4 + people.size].map(line => line_from(line))
   var minimums = Person.all.map(_ => 0.0)
   for i, person in people {
-    lost = history.decided_in(round.number).any(at => {
-      history.world.filed[at].person == person and not history.fates[at].is_upheld
-    })
-
+    lost = history.loses_claim(person, round.number)
     minimums[Int(person)] = F64(if lost { world.minimum } else { earlier[i].total() })
     expect lines[i].before == earlier[i].before + earlier[i].now
     expect lost or lines[i].total() >= earlier[i].total()
@@ -140,15 +171,9 @@ fn check_report(history: History, round: Round, people: [Person], earlier: [Line
       continue
     }
 
-    var household = 0, notes = List<Text>()
-    for j, other in people {
-      if other.household == row.person.household { household += lines[j].total() }
-    }
-
-    if row.is_contested { notes.push("contested") }
-    if household == world.cap { notes.push("at cap") }
-    if line.total() < row.expenses { notes.push("expenses cut") }
-    expect line.notes == notes.join(", ") and household <= world.cap
+    household = household_total(row.person, people, lines)
+    expect line.notes == notes_on(line, row, household == world.cap).join(", ")
+    expect household <= world.cap
     expect (F64(line.total()) - row.total).abs() < 1.0
     expect (F64(line.points) - row.points * 100.0).abs() < 0.5 + 1e-6
     expect line.expenses == min(row.expenses, line.total())
@@ -157,6 +182,12 @@ fn check_report(history: History, round: Round, people: [Person], earlier: [Line
 
   court = world.fund - lines.sum(line => line.total())
   expect (F64(court) - (F64(world.fund) - add_up(rows, row => row.total))).abs() < 1e-3
+  check_totals(text[4 + people.size..], lines, world.fund)
+  lines
+}
+
+fn check_totals(text: [Str], lines: [Line], fund: Int) {
+  court = fund - lines.sum(line => line.total())
   var totals: List<Int> = [
     lines.sum(line => line.before),
     lines.sum(line => line.now),
@@ -164,7 +195,35 @@ fn check_report(history: History, round: Round, people: [Person], earlier: [Line
   ]
 
   if court > 0 { totals.push(court) }
-  expect text[4 + people.size..].flat_map(line => figures_in(line)) == totals + [world.fund]
+  expect text.flat_map(line => figures_in(line)) == totals + [fund]
+}
+
+// Checks that the report is just the unskipped one without its small payments, to the cent, and
+// returns its lines.
+fn check_skipping(history: History, round: Round, people: [Person], earlier: [Line]) -> List<Line> {
+  world = history.world_in(round.number)
+  unskipped = check_report(history, history.unskipped(round.number), people, earlier)
+  var lines = copy unskipped
+  for i, line in unskipped {
+    would_fall =
+      line.before < earlier[i].total() and not history.loses_claim(people[i], round.number)
+    is_small = 0 < line.now < history.smallest_payments[round.number - 2]
+    if is_small and not would_fall and line.before >= world.minimum { lines[i].now = 0 }
+  }
+
+  for i, person in people {
+    if lines[i].notes == "rejected" { continue }
+
+    row = row_for(world, person)
+    var notes = notes_on(lines[i], row, household_total(person, people, lines) == world.cap)
+    if lines[i].now < unskipped[i].now { notes.push("too small") }
+    lines[i].notes = notes.join(", ")
+    lines[i].expenses = min(row.expenses, lines[i].total())
+  }
+
+  text = settle.later_report_for(round).lines()
+  expect text[4..4 + people.size].map(line => line_from(line)) == lines
+  check_totals(text[4 + people.size..], lines, world.fund)
   lines
 }
 
@@ -208,7 +267,7 @@ test "every later report and letter has the model's figures" (seed: u64) {
     var lines =
       settle.report_for(all.first).lines()[3..3 + people.size].map(line => line_from(line))
     for round in all.later {
-      lines = check_report(history, round, people, lines)
+      lines = check_skipping(history, round, people, lines)
       check_letters(history, round, people, lines)
     }
   }
@@ -238,7 +297,7 @@ test "the drawn histories reach every kind of later round" {
       var totals = all.first.awards().map(award => award.amount)
       for round in all.later {
         accounts = round.accounts()
-        if round.held_for_court > 0 { court += 1 }
+        if round.held_for_court > accounts.sum(each => each.skipped) { court += 1 }
         for household in round.households {
           is_cut = household.any(each => each.minimum < each.total < each.tenant.expenses())
           if is_cut and round.is_at_cap(household) { capped += 1 } else if is_cut { short += 1 }
@@ -257,4 +316,28 @@ test "the drawn histories reach every kind of later round" {
   }
 
   expect [court, short, capped, dropped, lowered, kept].all(count => count >= 20)
+}
+
+test "the drawn histories reach every kind of small payment" {
+  var skipped = 0, cut = 0, told = 0, made = 0, made_later = 0
+  for seed in 0..30 {
+    for history in draw_histories(u64(seed)) {
+      all = rounds_of(history) else continue
+      for at, round in all.later {
+        for i, each in round.accounts() {
+          if each.skipped > 0 {
+            skipped += 1
+            if each.total < each.tenant.expenses() { cut += 1 }
+            if not each.decided.is_empty() { told += 1 }
+          } else if 0 < each.pay_now().units < history.smallest_payments[at] {
+            made += 1
+          } else if at > 0 and all.later[at - 1].accounts()[i].skipped > 0 and each.pay_now() > 0 {
+            made_later += 1
+          }
+        }
+      }
+    }
+  }
+
+  expect [skipped, cut, told, made, made_later].all(count => count >= 10)
 }

@@ -124,3 +124,20 @@ promised = {
     for letter in run("letters").split("\f")
 }
 assert {tenant: amount for tenant, amount in promised.items() if amount > 0} == payments
+
+# The last round now skips the smaller half of its payments, apart from anyone's first.
+smallest = sorted(payments.values())[len(payments) // 2]
+case["later_rounds"][-1]["smallest_payment"] = smallest / 100
+with open("case.json", "w") as file:
+    json.dump(case, file)
+
+skipped = {tenant for tenant, now in payments.items() if now < smallest and now < totals[tenant]}
+_, table, sums = run("report").split("\n\n")
+for line in table.splitlines()[1:]:
+    tenant, _, _, _, _, now, *_ = line.split()
+    assert cents(now) == (0 if tenant in skipped else payments.get(tenant, 0)), line
+    assert line.endswith("too small") == (tenant in skipped), line
+
+court = cents(re.search(r"Held for the court +(\S+)", sums)[1])
+assert court == sum(payments[tenant] for tenant in skipped) > 0
+assert set(re.findall(r"Dear (\w+),", run("letters"))) == set(promised) - skipped
