@@ -123,8 +123,8 @@ pub spec fn follow(accounts: [Account], before: [Account], round: Int, case: Cas
   }
 }
 
-// The totals are shared fairly by these accounts' minimums, expenses and points, and the court has
-// just what nobody may receive.
+// Before any skipping, the totals are shared fairly by these accounts' minimums, expenses and
+// points. The court has just what nobody may receive, and what was skipped.
 pub spec fn Round.is_divided(self) -> Bool {
   fund = @plan.fund.units
   cap = @plan.household_cap.units
@@ -132,13 +132,47 @@ pub spec fn Round.is_divided(self) -> Bool {
     positions.size == @households.size
       and (every h, each in positions { are_positions_of(each, @households[h]) })
       and reallocation.is_fair(@households.map(each => totals_in(each)), positions, fund, cap)
+      and are_reallocated(@households.map(each => totals_in(each)), positions, @plan)
       and @held_for_court.units
         == max(fund - positions.sum(each => reallocation.most_for(each, cap)), 0)
+          + @households.sum(each => cents_skipped(each))
   }
 }
 
+// Even the odd cents depend on nothing but the positions and the plan, so not on who is skipped.
+pub spec fn are_reallocated(totals: [List<Int>], positions: [List<Position>], plan: Plan) -> Bool {
+  reallocate(plan.fund.units, plan.household_cap.units, positions) returns _
+    and reallocate(plan.fund.units, plan.household_cap.units, positions).totals == totals
+}
+
+// The totals as the fund was divided, before any skipping.
 pub spec fn totals_in(accounts: [Account]) -> List<Int> {
-  accounts.map(account => account.total.units)
+  accounts.map(account => account.total.units + account.skipped.units)
+}
+
+pub spec fn cents_skipped(accounts: [Account]) -> Int {
+  accounts.sum(account => account.skipped.units)
+}
+
+// A payment under the smallest is skipped whole, unless the tenant needs it to reach their minimum.
+// No other payment is touched, and no holdback is.
+pub spec fn is_skipped_rightly(account: Account, smallest: Money) -> Bool {
+  due = account.paid() + account.skipped.units - account.paid_before.units
+  if not account.tenant.is_contested
+      and due < smallest.units
+      and account.minimum <= account.paid_before {
+    account.total == account.paid_before
+  } else {
+    account.skipped == 0
+  }
+}
+
+pub spec fn Round.skips_rightly(self, case: Case) -> Bool {
+  2 <= @number <= case.later_rounds.size + 1 and every accounts in @households {
+    every account in accounts {
+      is_skipped_rightly(account, case.later_rounds[@number - 2].smallest_payment)
+    }
+  }
 }
 
 // Days, receipts and points are counted as in round 1, among just the claims that stand.
@@ -173,6 +207,7 @@ pub spec fn Round.follows(self, before: Round, case: Case) -> Bool {
     and @plan == case.plan
     and @is_counted(case)
     and @is_divided()
+    and @skips_rightly(case)
     and @households.size == before.households.size
     and every h, accounts in @households { follow(accounts, before.households[h], @number, case) }
 }
@@ -200,7 +235,9 @@ pub fn divide(case: Case) -> Rounds fails Refusal {
   proof first_is_true(opening, first, case)
   for at, _ in case.later_rounds {
     invariant if at > 0 {
-      later[0].follows(opening, case) and later[at - 1].is_true_to(case)
+      later[0].follows(opening, case)
+        and later[at - 1].is_true_to(case)
+        and later[at - 1].number == at + 1
     }
 
     later.push(next_round(later.last() else opening, case, docket))
@@ -250,6 +287,7 @@ fn open_accounts(awards: [Award], plan: Plan) -> List<Account> {
 
 fn next_round(before: Round, case: Case, docket: Docket) -> Round fails Refusal {
   proved require before.is_true_to(case) and docket.is_of(case) and merging.ids_agree(case.claims)
+  proved require before.number <= case.later_rounds.size
   claim if succeeds { result.follows(before, case) and result.is_true_to(case) }
 
   number = before.number + 1
@@ -280,7 +318,10 @@ fn next_round(before: Round, case: Case, docket: Docket) -> Round fails Refusal 
     )
   }
 
-  prove every h, each in households { cents_in(each) == divided.totals[h].sum() }
+  prove every h, each in households {
+    cents_in(each) + cents_skipped(each) == divided.totals[h].sum() and cents_skipped(each) >= 0
+  }
+
   prove every h, each in households {
     totals_in(each) == divided.totals[h] and are_positions_of(positions[h], each)
   }
@@ -294,6 +335,11 @@ fn next_round(before: Round, case: Case, docket: Docket) -> Round fails Refusal 
   }
 
   skipped = households.sum(accounts => skipped_in(accounts))
+  prove skipped == households.sum(each => cents_skipped(each))
+  prove households.sum(each => cents_in(each) + cents_skipped(each))
+    == expenses.total_of(divided.totals)
+  prove households.sum(each => cents_in(each)) + skipped == expenses.total_of(divided.totals)
+  prove every each in households { cents_in(each) <= plan.household_cap.units }
   round = Round {
     number,
     title: case.title,
@@ -303,7 +349,10 @@ fn next_round(before: Round, case: Case, docket: Docket) -> Round fails Refusal 
   }
 
   prove round.is_divided()
+  prove round.skips_rightly(case)
   prove round.is_counted(case)
+  prove round.is_true_to(case)
+  prove round.follows(before, case)
   round
 }
 
@@ -410,7 +459,9 @@ fn positions_of(accounts: [Account]) -> List<Position> {
 
 fn with_totals(accounts: [Account], totals: [Int], smallest: Money) -> List<Account> {
   proved require totals.size == accounts.size
+  proved require every account in accounts { account.skipped == 0 }
   claim have_totals(result, accounts, totals)
+  claim every account in result { is_skipped_rightly(account, smallest) }
 
   List.filled_by(accounts.size, i => {
     skip_if_small(Account { ..accounts[i], total: Dollars.units(totals[i]) }, smallest)
@@ -426,4 +477,8 @@ fn skip_if_small(take account: Account, smallest: Money) -> Account {
   Account { ..account, total: account.paid_before, skipped: payment }
 }
 
-fn skipped_in(accounts: [Account]) -> Int { accounts.sum(account => account.skipped.units) }
+fn skipped_in(accounts: [Account]) -> Int {
+  claim result == cents_skipped(accounts)
+
+  accounts.sum(account => account.skipped.units)
+}

@@ -158,6 +158,7 @@ spec fn is_carried(account: Account, before: Account, round: Int, case: Case) ->
     and carries_on(account, before, round, case)
     and does_no_harm(account, before, round, case)
     and account.minimum == account.total
+    and account.skipped == 0
     and account.minimum <= before.total
     and (account.tenant.stays.size > 0
       or account.tenant.owed() == 0 and account.hardship.parts == 0)
@@ -165,7 +166,7 @@ spec fn is_carried(account: Account, before: Account, round: Int, case: Case) ->
 
 spec fn have_totals(accounts: [Account], carried: [Account], totals: [Int]) -> Bool {
   accounts.size == carried.size and accounts.size == totals.size and every i, account in accounts {
-    account.total.units == totals[i]
+    account.total.units + account.skipped.units == totals[i]
       and identical(account.tenant, carried[i].tenant)
       and account.hardship == carried[i].hardship
       and account.claim_ids == carried[i].claim_ids
