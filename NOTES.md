@@ -5,8 +5,8 @@
 1. **May a tenant's first payment be skipped, once their claims are decided?** The ticket on small
    payments would skip it like any other, and leave their total at $0.00. That would take away what
    was held back for an upheld claim (rule 11), or leave the tenant under the plan's minimum
-   (rule 5). The ticket names neither rule, so they're kept: such a payment is made in full, however
-   small it is.
+   (rule 5). The ticket names neither rule, so they're kept: a payment that they need is made in full,
+   however small it is.
 2. **May a payment that repays expenses be skipped?** It is, even if others are paid for hardship in
    that round, since the ticket has the Expenses column and "expenses cut" go by the totals after
    skipping. So rule 6 is read as the order of the division, which comes before any skipping.
@@ -88,8 +88,10 @@
   claims is, and rejecting it rejects them all.
 - An id that's listed twice is decided twice, even in one list. A wrong id in any round refuses the
   whole case, whichever round is asked for.
-- A round that decides nothing is accepted. It divides again what was skipped, and if nothing was,
-  it moves no money and has no letters.
+- A round that decides nothing is accepted. It divides again what the round before skipped, and if
+  that's nothing, it moves no money and has no letters.
+- Skipped money isn't set aside for its tenant. So even if the next round decides nothing, an odd
+  cent of it may go to someone else.
 - A tenant whose payment is skipped still gets a letter if a claim of theirs is decided in that
   round. It shows a payment of $0.00, and doesn't say that one was skipped.
 - When a tenant drops out, their other claims go too, so their part of a shared receipt goes to

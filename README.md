@@ -38,7 +38,7 @@ Start from [the example](examples/alder-street.json). Amounts are in dollars, da
 | `claims` | Each has an `id`, the `tenant`'s name, a `household` and `tenancies`, and may have `expenses` and `"contested": true`. |
 | a tenancy | `apartment`, `from`, and `to` unless the tenant still lives there |
 | an expense | A `receipt` id that's unique in the case, the receipt's whole `amount`, and a `description` |
-| `later_rounds` | Rounds 2, 3 and so on, if there are any. Each has the ids of the claims that were `upheld`, those that were `rejected`, or both. |
+| `later_rounds` | Rounds 2, 3 and so on, if there are any. Each has the ids of the claims that were `upheld`, those that were `rejected`, both or neither, and may set a [`smallest_payment`](#small-payments). |
 
 ## How the fund is divided
 
@@ -99,6 +99,29 @@ A tenant with a claim still contested has their total held back. Everyone else i
 less what they were paid before. Letters go only to the tenants who are paid in that round or have a
 claim decided in it, and only round 1's report has lines to check.
 
+### Small payments
+
+A rejected claim's money is often spread thinly. To save the checks, a later round may set a
+smallest payment, in dollars:
+
+    "later_rounds": [{"rejected": ["C-4"], "smallest_payment": 25}, {}]
+
+It applies to that round alone, and leaving it out is the same as 0. The round is worked out as
+above, and then each payment that's under that amount is skipped. One of exactly that amount is
+made, and holdbacks aren't affected.
+
+A skipped tenant's total is just what they were paid before, and the money is held for the court.
+The report gives them $0.00 under "Pay now" and the note "too small", and its Expenses column and
+other notes go by the totals after skipping. They get no letter, unless a claim of theirs is decided
+in that round.
+
+The next round divides that money again, so small amounts can add up to a check. End with `{}`, as
+above, to pay out what's left.
+
+**One kind of small payment is still made:** a tenant's first, once their contested claims are
+decided. Skipping it would take away what was held back for them, or leave them under the plan's
+minimum. It's skipped only if it does neither, which takes a plan with no minimum.
+
 ## Labels that look alike
 
 A label that's typed another way is counted as something else, so a tenant can be paid twice, a
@@ -142,6 +165,9 @@ fn latest_letters_from(case_json: [u8]) -> List<settle.Letter> {
   settle.later_letters_for(latest)  // for the figures, use latest.accounts()
 }
 ```
+
+An account's `skipped` is the payment that was too small to send. It's part of the round's
+`held_for_court`, and not of the account's `total`.
 
 ## What's proved, and what's only tested
 
@@ -191,8 +217,11 @@ These are proved of every later round, in every case that's accepted:
 - **The tenants.** They're round 1's, with its spellings and order. One with no day left gets
   nothing. Every other gets at least their minimum for the round, and at least the plan's.
 - **Points and receipts** are counted as in round 1, among just the claims that stand.
-- **The totals** follow the rules under "Later rounds", to within a cent. The court holds just what
-  nobody may receive.
+- **The totals,** before any skipping, follow the rules under "Later rounds", to within a cent. The
+  court holds just what nobody may receive, and what was skipped.
+- **Small payments.** A payment is skipped, whole, just when it's under its round's smallest and the
+  tenant doesn't need it to reach their minimum for the round. Every other payment and holdback is,
+  to the cent, what the division gave before any skipping.
 - **Decisions.** A case is never accepted with an id that's unknown, isn't contested or is decided
   twice.
 - **Letters.** There's one for each tenant who is paid, or whose account lists a decision. Its text
@@ -212,6 +241,7 @@ The proofs stop here, and the rest is tested:
 - **The rest of the later rounds.** Generated cases of four rounds show that adding a round changes
   no earlier report or letter, and that a case with sound decisions isn't refused if round 1 isn't.
   They also check which decisions each letter lists, and a later report's notes and Expenses column.
+  Each round's report is compared with the one that it would have with no smallest payment.
 - **What's printed.** The amounts, days and points in the letters and the report are read back from
   generated cases and compared with an independent model. Those cases also check that a letter names
   nobody else. The wording, reading the file, `--round` and `--tenant` are tested by examples.
