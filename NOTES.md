@@ -5,8 +5,8 @@
 1. **May a tenant's first payment be skipped, once their claims are decided?** The ticket on small
    payments would skip it like any other, and leave their total at $0.00. That would take away what
    was held back for an upheld claim (rule 11), or leave the tenant under the plan's minimum
-   (rule 5). The ticket names neither rule, so they're kept: a payment that they need is made in full,
-   however small it is.
+   (rule 5). The ticket names neither rule, so they're kept: a payment that either one needs is made
+   in full, however small it is.
 2. **May a payment that repays expenses be skipped?** It is, even if others are paid for hardship in
    that round, since the ticket has the Expenses column and "expenses cut" go by the totals after
    skipping. So rule 6 is read as the order of the division, which comes before any skipping.
