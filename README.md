@@ -116,11 +116,13 @@ other notes go by the totals after skipping. They get no letter, unless a claim 
 in that round.
 
 The next round divides that money again, so small amounts can add up to a check. End with `{}`, as
-above, to pay out what's left.
+above, to pay out what's left, as far as the caps allow. The money isn't kept for the tenant who was
+skipped, so if another claim is rejected first, it may go to someone else.
 
 **One kind of small payment is still made:** a tenant's first, once their contested claims are
-decided. Skipping it would take away what was held back for them, or leave them under the plan's
-minimum. It's skipped only if it does neither, which takes a plan with no minimum.
+decided. It's skipped only if the plan has no minimum, and either nothing was held back for them or
+a claim of theirs is rejected in that round. Then they keep none of their holdback, even if another
+claim of theirs is upheld.
 
 ## Labels that look alike
 
@@ -204,30 +206,35 @@ These are proved of round 1 too:
   refusals and letters hold whatever looks alike. Printing a line for each group is only tested.
 - **Letters.** There's one for each tenant. Its text is made from that tenant's award, the title,
   the plan, the common rate and whether their household is at the cap, and from nothing else.
-- The searches for the rates come to an end.
+- **No endless search.** Finding the rate at which money is shared always comes to an end.
 
 These are proved of every later round, in every case that's accepted:
 
 - **The fund and the cap.** All that's been paid, held back and held for the court equals the fund
   to the cent, and no household's total is above the cap.
-- **Nothing is taken back.** "Paid before" is just what the earlier rounds paid, no payment is
+- **Nothing is taken back.** "Paid before" is the sum of the earlier rounds' payments, no payment is
   negative, and a tenant's total falls only in a round that rejects a claim of their own.
 - **Contested claims.** A tenant with a claim still contested has never been paid. Everyone else has
   been paid their whole total.
 - **The tenants.** They're round 1's, with its spellings and order. One with no day left gets
-  nothing. Every other gets at least their minimum for the round, and at least the plan's.
+  nothing. Everyone else's total is at least the plan's minimum.
 - **Points and receipts** are counted as in round 1, among just the claims that stand.
 - **The totals,** before any skipping, follow the rules under "Later rounds", to within a cent. The
   court holds just what nobody may receive, and what was skipped.
-- **Small payments.** A payment is skipped, whole, just when it's under its round's smallest and the
-  tenant doesn't need it to reach their minimum for the round. Every other payment and holdback is,
-  to the cent, what the division gave before any skipping.
+- **Small payments.** Every payment under its round's smallest is skipped whole, apart from the
+  first payments described under "Small payments". Skipping changes no other payment or holdback in
+  that round, even by a cent.
 - **Decisions.** A case is never accepted with an id that's unknown, isn't contested or is decided
   twice.
-- **Letters.** There's one for each tenant who is paid, or whose account lists a decision. Its text
-  is made from that account, the title, the plan and the round's number, and from nothing else.
+- **Letters.** Each tenant who is paid in the round gets one. Its text is made from that tenant's
+  own claims and figures, the title, the plan and the round's number, and from nothing else. That
+  tenants are told of the decisions on their claims is only tested.
 
-The proofs stop here, and the rest is tested:
+The proofs take the case file as it stands, and can't tell if it was changed after a round was paid.
+They don't promise that a skipped tenant gets that money later, and [it can go to someone
+else](REVIEWS.md#for-the-owner-to-decide).
+
+The rest is only tested:
 
 - **Which labels match.** The proofs take that rule as it's written, so a misspelled name is another
   tenant to them. It's tested on every letter's capitals, on the styles of apostrophe and hyphen,
@@ -240,15 +247,17 @@ The proofs stop here, and the rest is tested:
   that entering everything twice, in any order, moves no money.
 - **The rest of the later rounds.** Generated cases of four rounds show that adding a round changes
   no earlier report or letter, and that a case with sound decisions isn't refused if round 1 isn't.
-  They also check which decisions each letter lists, and a later report's notes and Expenses column.
-  Each round's report is compared with the one that it would have with no smallest payment.
+  They also check who gets a letter and which decisions it lists, and a later report's notes and
+  Expenses column. Each round's report is compared with the one that it would have with no smallest
+  payment. That a closing `{}` pays out what was skipped is tested by examples.
 - **What's printed.** The amounts, days and points in the letters and the report are read back from
   generated cases and compared with an independent model. Those cases also check that a letter names
   nobody else. The wording, reading the file, `--round` and `--tenant` are tested by examples.
 
 The generated cases that are divided have up to six tenants, who move, share receipts with odd
 cents, and file more than once. One case of 10,000 tenants over ten years is run too, and takes
-about a third of a second for each round. Every run works out all of the case's rounds.
+about a third of a second for each round. Every run works out all of the case's rounds, and is much
+slower if long outages are entered a day at a time.
 
 The proofs are about calls that finish, and don't rule out a crash. Arithmetic is checked for
 overflow as it runs.
