@@ -204,3 +204,23 @@ test "a wrong decision refuses the case, whichever round is asked for" with scen
       }
   })
 }
+
+test "a case is refused if a rejected claim has a copy that was never contested" with scenarios {
+  with_tool(() => {
+    ending = `
+      , {
+        "id": "C-7", "tenant": "Wei Chen", "household": "Chen",
+        "tenancies": [{ "apartment": "2B", "from": "2025-02-01", "to": "2025-08-31" }],
+        "expenses": [{ "receipt": "R-2", "amount": 120.50, "description": "Space heater" }]
+      }], "later_rounds": [{"rejected": ["C-4"]}]}
+      `
+    write_file("case.json", example.replace("\n  ]\n}", ending))
+    expect run_command("{each("report", "letters")} case.json {each("", "--round 1")}")
+      == CommandResult {
+        exit_code: 1,
+        stderr: "settle: Round 2 rejects claim C-4, but the same tenant's claim C-7 has a day or a "
+          + "receipt in common with it, and was never contested. Mark C-7 contested too, and decide "
+          + "it in that round or a later one.\nsettle: Nothing has been awarded.\n",
+      }
+  })
+}
