@@ -1,4 +1,5 @@
 // Checks the decisions on contested claims, and works out which claims stand in each round.
+import time { Date }
 import ./case_file { Case, Claim, Decisions, key, key_of }
 import ./hardship { Span }
 import ./merging { reaches }
@@ -95,6 +96,42 @@ pub spec fn are_sound(case: Case) -> Bool {
   ids = case.later_rounds.flat_map(each => each.upheld + each.rejected)
   ids.all_distinct(id => key(id)) and every id in ids {
     any each in case.claims { each.contested and key(each.id) == key(id) }
+  }
+}
+
+pub spec fn is_ever_rejected(filed: Claim, case: Case) -> Bool {
+  is_decided(filed, :rejected, 2, case.later_rounds.size + 1, case)
+}
+
+pub spec fn has_contested_id(filed: Claim, case: Case) -> Bool {
+  any each in case.claims { each.contested and key(each.id) == key(filed.id) }
+}
+
+pub spec fn claims_day(filed: Claim, date: Date, period: Span) -> Bool {
+  period.has(date) and any each in filed.tenancies { merging.covers(each, date) }
+}
+
+pub spec fn claims_receipt(filed: Claim, id: Text) -> Bool {
+  any each in filed.expenses { key(each.receipt) == id }
+}
+
+// They have a day of the plan or a receipt in common.
+pub spec fn overlap(one: Claim, other: Claim, period: Span) -> Bool {
+  (any date: Date {
+    claims_day(one, date, period) and claims_day(other, date, period)
+  }) or any id: Text { claims_receipt(one, id) and claims_receipt(other, id) }
+}
+
+// A tenant's rejected days and receipts are on no claim of theirs that would stand undecided.
+pub spec fn rejections_hold(case: Case) -> Bool {
+  every lost in case.claims {
+    every other in case.claims {
+      if is_ever_rejected(lost, case)
+          and key(other.tenant) == key(lost.tenant)
+          and overlap(lost, other, period_of(case.plan)) {
+        has_contested_id(other, case)
+      }
+    }
   }
 }
 

@@ -1,11 +1,11 @@
 // Reads the figures back out of the later rounds of drawn cases, and compares them with a slow
 // model in floating point, which shares none of their logic.
 import random
-import /settle { Case, Decisions, Label, Round, Rounds }
+import /settle { Account, Case, Decisions, Label, Round, Rounds }
 import ./case_file { key_of }
 import ./model { Row, add_up, highest, home_on, row_for }
 import ./report { figures_in }
-import ./worlds { Filed, Person, World, cents, draw_worlds }
+import ./worlds { Filed, Person, World, cents, day, draw_worlds }
 
 // A claim that's due in a round after the last is never decided.
 data Fate { round: Int, is_upheld: Bool }
@@ -269,6 +269,39 @@ test "every later report and letter has the model's figures" (seed: u64) {
     for round in all.later {
       lines = check_skipping(history, round, people, lines)
       check_letters(history, round, people, lines)
+    }
+  }
+}
+
+// What the tenant is counted as having, and that claim has too.
+fn counted_from(filed: Filed, account: Account) -> List<Text> {
+  var found = List<Text>()
+  for today in filed.from..=filed.to {
+    if account.tenant.stays.any(stay => stay.span.has(day(today))) { found.push("day {today}") }
+  }
+
+  for bill in filed.bills {
+    if account.tenant.receipts.any(each => key_of(each.expense.receipt) == bill.name) {
+      found.push(bill.name)
+    }
+  }
+
+  found
+}
+
+test "nobody is paid for a rejected day or receipt, unless an upheld claim has it too" (seed: u64) {
+  for history in draw_histories(seed) {
+    all = settle.divide_rounds(history.case_until(last_round)) catch _ { continue }
+    for account in all.later[last_round - 2].accounts().filter(each => each.held_back() == 0) {
+      var upheld = Set<Text>(), rejected = Set<Text>()
+      for at in [2, 3, 4].flat_map(round => history.decided_in(round)) {
+        filed = history.world.filed[at]
+        if key_of(filed.person.full_name) != key_of(account.tenant.name) { continue }
+        edit counted = if history.fates[at].is_upheld { upheld } else { rejected }
+        counted.extend(counted_from(filed, account))
+      }
+
+      expect rejected.difference(upheld).keys() == []
     }
   }
 }

@@ -214,6 +214,7 @@ pub spec fn Round.follows(self, before: Round, case: Case) -> Bool {
 
 pub fn divide(case: Case) -> Rounds fails Refusal {
   claim if not decisions.are_sound(case) { fails }
+  claim if succeeds { decisions.rejections_hold(case) }
   claim if succeeds { identical(result.first, settlement.divide(case)) }
   claim if succeeds { result.later.size == case.later_rounds.size }
   claim if succeeds and result.later.size > 0 {
