@@ -33,6 +33,8 @@
 12. Adding a round never changes an earlier round's report or letters.
 13. Skipping one tenant's payment never changes anyone else's payment or holdback in that round.
 14. Only a round that sets a smallest payment skips any, and only those that are under it.
+15. No tenant is paid for a rejected claim's day or receipt through a claim that was never
+    contested. Marking that claim contested changes no round before the rejection.
 
 ## Other rules that a user would notice
 
@@ -88,6 +90,8 @@
   claims is, and rejecting it rejects them all.
 - An id that's listed twice is decided twice, even in one list. A wrong id in any round refuses the
   whole case, whichever round is asked for.
+- The refusal of a copy has a line for each such claim, with the first rejected claim that it
+  overlaps, in the order entered. It's refused even if its tenant would drop out.
 - A round that decides nothing is accepted. It divides again what the round before skipped, and if
   that's nothing, it moves no money and has no letters.
 - Skipped money isn't set aside for its tenant. So even if the next round decides nothing, an odd

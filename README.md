@@ -60,7 +60,8 @@ The first division is round 1. When contested claims are decided, add a round to
 **The rest of the case, and the earlier rounds, must stay as they were when they were paid.** Don't
 remove a rejected claim, unmark an upheld one, or add a decision to a round that's been paid. The
 program keeps no record of payments, and works them out again from the file. So after such an edit,
-"Paid before" would be wrong, and nothing would tell you.
+"Paid before" would be wrong, and nothing would tell you. The one safe edit is to
+[mark a copy contested](#a-copy-of-a-rejected-claim) when you're asked to.
 
 If Wei Chen's claim in the example is rejected, add this beside `claims`:
 
@@ -98,6 +99,16 @@ Each round divides the whole fund into new totals, as round 1 does, except:
 A tenant with a claim still contested has their total held back. Everyone else is paid their total,
 less what they were paid before. Letters go only to the tenants who are paid in that round or have a
 claim decided in it, and only round 1's report has lines to check.
+
+### A copy of a rejected claim
+
+A case is refused if a rejected claim has a day of the plan or a receipt in common with another
+claim of the same tenant, under an id that was never contested. Only a caseworker knows whether that
+copy should stand. The refusal names both ids.
+
+**Mark the copy `"contested": true` too, and decide it,** in the round of the rejection or a later
+one. The tenant's money is held back until then. That edit changes no earlier round, since their
+money was already being held back for the claim that's now rejected.
 
 ### Small payments
 
@@ -226,6 +237,8 @@ These are proved of every later round, in every case that's accepted:
   that round, even by a cent.
 - **Decisions.** A case is never accepted with an id that's unknown, isn't contested or is decided
   twice.
+- **Copies.** A case is never accepted if a tenant's rejected claim has a day of the plan or a
+  receipt in common with a claim of theirs that was never contested.
 - **Letters.** Each tenant who is paid in the round gets one. Its text is made from that tenant's
   own claims and figures, the title, the plan and the round's number, and from nothing else. That
   tenants are told of the decisions on their claims is only tested.
@@ -246,10 +259,12 @@ The rest is only tested:
   checked on generated cases. Who gets an odd cent is tested by examples, and generated cases show
   that entering everything twice, in any order, moves no money.
 - **The rest of the later rounds.** Generated cases of four rounds show that adding a round changes
-  no earlier report or letter, and that a case with sound decisions isn't refused if round 1 isn't.
-  They also check who gets a letter and which decisions it lists, and a later report's notes and
-  Expenses column. Each round's report is compared with the one that it would have with no smallest
-  payment. That a closing `{}` pays out what was skipped is tested by examples.
+  no earlier report or letter, and that a case with sound decisions and no copies isn't refused if
+  round 1 isn't. They check which ids the refusal of a copy names, and that its cure changes no
+  earlier round. They also check who gets a letter and which decisions it lists, and a later
+  report's notes and Expenses column. Each round's report is compared with the one that it would
+  have with no smallest payment. That a closing `{}` pays out what was skipped is tested by
+  examples.
 - **What's printed.** The amounts, days and points in the letters and the report are read back from
   generated cases and compared with an independent model. Those cases also check that a letter names
   nobody else. The wording, reading the file, `--round` and `--tenant` are tested by examples.

@@ -122,17 +122,17 @@ pub spec fn overlap(one: Claim, other: Claim, period: Span) -> Bool {
   }) or any id: Text { claims_receipt(one, id) and claims_receipt(other, id) }
 }
 
-// A tenant's rejected days and receipts are on no claim of theirs that would stand undecided.
-pub spec fn rejections_hold(case: Case) -> Bool {
-  every lost in case.claims {
-    every other in case.claims {
-      if is_ever_rejected(lost, case)
-          and key(other.tenant) == key(lost.tenant)
-          and overlap(lost, other, period_of(case.plan)) {
-        has_contested_id(other, case)
-      }
-    }
+// It would stand undecided, with a day or a receipt that its tenant had rejected.
+pub spec fn is_copy(filed: Claim, case: Case) -> Bool {
+  not has_contested_id(filed, case) and any lost in case.claims {
+    is_ever_rejected(lost, case)
+      and key(lost.tenant) == key(filed.tenant)
+      and overlap(lost, filed, period_of(case.plan))
   }
+}
+
+pub spec fn rejections_hold(case: Case) -> Bool {
+  every filed in case.claims { not is_copy(filed, case) }
 }
 
 // Refuses an id that's unknown, isn't contested or is decided twice.
@@ -142,11 +142,7 @@ pub fn docket_of(case: Case) -> Docket fails Refusal {
 
   var by_id = Map<Text, Decision>(), problems = List<Problem>()
   known = ids_of(case.claims)
-  contested = ids_of(case.claims.filter(each => each.contested))
-  prove every id: Text {
-    contested.has(id) == any each in case.claims { each.contested and key(each.id) == id }
-  }
-
+  contested = contested_ids(case.claims)
   all = listed(case.later_rounds)
   for at, decision in all {
     invariant every id, each in by_id {
@@ -184,6 +180,14 @@ fn ids_of(claims: [Claim]) -> Set<Text> {
   Set.of(claims.map(each => key_of(each.id)))
 }
 
+fn contested_ids(claims: [Claim]) -> Set<Text> {
+  claim every id: Text {
+    result.has(id) == any each in claims { each.contested and key(each.id) == id }
+  }
+
+  ids_of(claims.filter(each => each.contested))
+}
+
 fn listed(later_rounds: [Decisions]) -> List<Decision> {
   spec ids = later_rounds.flat_map(each => each.upheld + each.rejected)
 
@@ -198,6 +202,77 @@ fn listed(later_rounds: [Decisions]) -> List<Decision> {
   }
 
   all
+}
+
+// What one claim asks to be paid for: its days in the plan, and the keys of its receipts.
+data Grounds { days: List<Span>, receipts: Set<Text> }
+
+data Rejection { claim_id: Text, round: Int, grounds: Grounds }
+
+// Refuses a case in which a claim that was never contested would bring back a day or a receipt that
+// its tenant had rejected. Only a caseworker knows whether such a copy should stand.
+pub fn Docket.refuse_copies(self, case: Case) fails Refusal {
+  proved require @is_of(case)
+  claim succeeds == rejections_hold(case)
+
+  rejections = @rejections_by_tenant(case)
+  contested = contested_ids(case.claims)
+  var problems = List<Problem>()
+  for at, filed in case.claims {
+    invariant problems.is_empty() == every each in case.claims[..at] { not is_copy(each, case) }
+
+    own = rejections.get(key_of(filed.tenant)) else continue
+    if contested.has(key_of(filed.id)) { continue }
+
+    grounds = grounds_of(filed, period_of(case.plan))
+    prove every each in own {
+      every lost in case.claims {
+        if each.grounds.are_of(lost, period_of(case.plan)) {
+          each.grounds.overlap(grounds) == overlap(lost, filed, period_of(case.plan))
+        }
+      }
+    }
+
+    if own.first_where(each => each.grounds.overlaps(grounds)) is some(lost) {
+      problems.push_unique(:uncontested_copy(filed.id, lost.claim_id, lost.round))
+    }
+  }
+
+  if not problems.is_empty() { fail Refusal { problems } }
+}
+
+fn Docket.rejections_by_tenant(self, case: Case) -> Map<Text, List<Rejection>> {
+  proved require @is_of(case)
+  claim are_rejections_in(result, case.claims, case)
+
+  var found = Map<Text, List<Rejection>>()
+  for at, filed in case.claims {
+    invariant are_rejections_in(found, case.claims[..at], case)
+
+    if @by_id.get(key_of(filed.id)) is some(decision) and decision.outcome == :rejected {
+      grounds = grounds_of(filed, period_of(case.plan))
+      edit own = found.get_or_insert(key_of(filed.tenant), [])
+      own.push(Rejection { claim_id: filed.id, round: decision.round, grounds })
+    }
+  }
+
+  found
+}
+
+fn grounds_of(filed: Claim, period: Span) -> Grounds {
+  claim result.are_of(filed, period)
+
+  Grounds {
+    days: filed.tenancies.filter_map(each => period.overlap(each.from, each.to else period.to)),
+    receipts: Set.of(filed.expenses.map(each => key_of(each.receipt))),
+  }
+}
+
+fn Grounds.overlaps(self, other: Grounds) -> Bool {
+  claim result == @overlap(other)
+
+  @receipts.has_any(other.receipts)
+    or @days.any(one => other.days.any(each => one.overlap(each.from, each.to) is not none))
 }
 
 pub spec fn Docket.says(self, decision: Decision) -> Bool {

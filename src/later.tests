@@ -62,6 +62,28 @@ test "a rejected roommate's holdback goes to whoever has room under the cap" {
     """
 }
 
+test "a copy that's marked contested and rejected too leaves the money with the roommate" {
+  var case = alder_street([Decisions { rejected: ["C-4"] }, Decisions { rejected: ["C-7"] }])
+  case.claims.push(Claim { ..case.claims[3], id: "C-7" })
+  expect report_in(3, case) == """
+    Tenants of 410 Alder Street v. Harbor Holdings
+    Round 3
+
+    Tenant         Household  Points  Expenses  Paid before    Pay now  Held back  Notes
+    Luis Alvarez   Alvarez     16.50     $0.00    $4,253.85      $0.00      $0.00  at cap
+    Maria Alvarez  Alvarez     26.50   $914.20    $7,746.15      $0.00      $0.00  at cap
+    Dana Brooks    Brooks      20.00   $120.50    $8,219.88  $2,780.12      $0.00
+    Wei Chen       Chen         0.00     $0.00        $0.00      $0.00      $0.00  rejected
+    Sam Okafor     Okafor       0.80     $0.00    $1,000.00      $0.00      $0.00
+
+    Paid before  $21,219.88
+    Pay now       $2,780.12
+    Held back         $0.00
+    Fund         $24,000.00
+
+    """
+}
+
 // Dividing this afresh would lower what Kit Moss and Dee Park were paid.
 test "a roommate's gain takes nothing back from the others" {
   case = birch_lane(

@@ -21,7 +21,7 @@ data History { world: World, fates: List<Fate>, smallest_payments: List<Int> }
 const last_round = 4
 
 // Contests more of the claims, and gives some tenants another that has no day in the plan.
-fn draw_histories(seed: u64) -> List<History> {
+fn draw_as_entered(seed: u64) -> List<History> {
   var rng = random.new(seed)
   draw_worlds(seed).map(world => {
     var filed = copy world.filed
@@ -37,6 +37,37 @@ fn draw_histories(seed: u64) -> List<History> {
 
     History { world: World { ..world, filed }, fates, smallest_payments }
   })
+}
+
+fn draw_histories(seed: u64) -> List<History> { draw_as_entered(seed).map(each => each.cured()) }
+
+// Each claim that isn't contested, paired with each rejected claim of the same person that has a
+// day of the plan or a bill in common with it.
+fn History.copies(self) -> List<(Int, Int)> {
+  var found = List<(Int, Int)>()
+  for at, one in @world.filed {
+    for original, other in @world.filed {
+      fate = @fates[original]
+      is_rejected = other.is_contested and fate.round <= last_round and not fate.is_upheld
+      if one.is_contested or not is_rejected or one.person != other.person { continue }
+
+      has_day = max(max(one.from, other.from), 5) <= min(min(one.to, other.to), 50)
+      if has_day or one.bills.any(bill => other.bills.has(bill)) { found.push((at, original)) }
+    }
+  }
+
+  found
+}
+
+// Marks each copy contested, and upholds it in the round of a rejection.
+fn History.cured(self) -> History {
+  var history = copy self
+  for (at, original) in @copies() {
+    history.world.filed[at].is_contested = true
+    history.fates[at] = Fate { round: @fates[original].round, is_upheld: true }
+  }
+
+  history
 }
 
 fn History.decided_in(self, round: Int) -> List<Int> {
@@ -290,7 +321,7 @@ fn counted_from(filed: Filed, account: Account) -> List<Text> {
 }
 
 test "nobody is paid for a rejected day or receipt, unless an upheld claim has it too" (seed: u64) {
-  for history in draw_histories(seed) {
+  for history in draw_as_entered(seed) + draw_histories(seed) {
     all = settle.divide_rounds(history.case_until(last_round)) catch _ { continue }
     for account in all.later[last_round - 2].accounts().filter(each => each.held_back() == 0) {
       var upheld = Set<Text>(), rejected = Set<Text>()
@@ -319,6 +350,22 @@ test "adding a round never changes an earlier one" (seed: u64) {
     for last in 1..last_round {
       expect printed(settle.divide_rounds(history.case_until(last))) == pages[..last]
     }
+  }
+}
+
+test "every copy is refused, and the cure changes no round before the rejection" (seed: u64) {
+  for history in draw_as_entered(seed) {
+    var copies = history.copies()
+    round = copies.map(((_, original)) => history.fates[original].round).min() else continue
+    cured = printed(rounds_of(history.cured()) else continue)
+    copies.dedup_by(((at, _)) => at)
+    problems = copies.map(((at, original)) => {
+      settle.Problem.uncontested_copy("C-{at}", "C-{original}", history.fates[original].round)
+    })
+
+    expect settle.divide_rounds(history.case_until(last_round)) fails refusal
+      and refusal.problems == problems
+    expect printed(settle.divide_rounds(history.case_until(round - 1))) == cured[..round - 1]
   }
 }
 

@@ -18,6 +18,7 @@ pub type Problem =
   | unknown_claim(id: Text, round: Int)
   | not_contested(id: Text, round: Int)
   | decided_twice(id: Text, round: Int)
+  | uncontested_copy(id: Text, rejected_id: Text, round: Int)
 
 pub Problem is Shown {
   fn text(self) -> Text {
@@ -46,6 +47,10 @@ pub Problem is Shown {
       :unknown_claim(id, round) => "Round {round} decides claim {id}, but no claim has that id."
       :not_contested(id, round) => "Round {round} decides claim {id}, which isn't contested."
       :decided_twice(id, round) => "Round {round} decides claim {id}, which is already decided."
+      :uncontested_copy(id, rejected_id, round) =>
+        "Round {round} rejects claim {rejected_id}, but the same tenant's claim {id} has a day or "
+          + "a receipt in common with it, and was never contested. "
+          + "Mark {id} contested too, and decide it in that round or a later one."
     }
   }
 }

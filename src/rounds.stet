@@ -231,6 +231,7 @@ pub fn divide(case: Case) -> Rounds fails Refusal {
 
   docket = decisions.docket_of(case)
   first = settlement.divide(case)
+  docket.refuse_copies(case)
   var later = List<Round>()
   opening = as_round(first)
   proof first_is_true(opening, first, case)

@@ -77,7 +77,7 @@ test "a tenant waits for their last contested claim" {
 
 test "a tenant whose claim is rejected falls no lower than the plan's minimum" {
   claims = [
-    contested(filing("1", "Ann", "1A")),
+    contested(Claim { ..filing("1", "Ann", "1A"), tenancies: [tenancy("1A", to: "2025-05-31")] }),
     Claim { ..filing("2", "Ann", "1A"), tenancies: [tenancy("1A", "2025-06-01")] },
     filing("3", "Bo", "2B"),
   ]
@@ -153,8 +153,8 @@ test "a small holdback still grows, and is paid in full when the claim is upheld
 }
 
 test "a tenant who loses one claim is skipped only if the plan has no minimum" {
-  claims = three_neighbors() + [filing("4", "Ann", "1A")]
-  rounds = [with_smallest(50, reject("1"))]
+  claims = three_neighbors() + [contested(filing("4", "Ann", "1A"))]
+  rounds = [with_smallest(50, Decisions { upheld: ["4"], rejected: ["1"] })]
   expect outcome(cold_january(90, 0.01, 90, claims, rounds))
     == ["Ann 0/30/0, Bo 30/0/0, Cy 30/0/0, court 0"]
   expect outcome(cold_january(90, 0, 90, claims, rounds))
@@ -162,7 +162,7 @@ test "a tenant who loses one claim is skipped only if the plan has no minimum" {
 }
 
 test "a tenant keeps round 1's spellings when the claim that gave them is rejected" {
-  claims = [contested(filing("1", "Ann Lee", "1A")), filing("2", "ANN LEE", "1a")]
+  claims = [contested(filing("1", "Ann Lee", "1A")), contested(filing("2", "ANN LEE", "1a"))]
   account = divide(cold_january(100, 0, 100, claims, [reject("1")])).later[0].accounts()[0]
   expect (account.tenant.name, account.tenant.household) == ("Ann Lee", "Ann Lee")
   expect (account.claim_ids, account.tenant.claim_ids) == (["1", "2"], ["2"])

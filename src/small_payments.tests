@@ -223,7 +223,11 @@ test "expenses go by the total after skipping, and the note that it's too small 
 test "a skipped tenant is still told of a decision on their own claim" {
   var case = birch_court([Decisions { rejected: ["C-5"], smallest_payment: 1000 }])
   case.plan.minimum_award = 0
-  case.claims.push(Claim { ..case.claims[4], id: "C-6", contested: false })
+  case.claims.push(Claim {
+    ..filed(6, "Eve Eng", "2025-04-06"),
+    tenancies: [tenancy("5", "2025-04-04", "2025-04-06")],
+  })
+
   [eve] = last_letters(case) else panic("there isn't just one letter")
   expect eve.lines()[6..11] == [
     "Your claim C-5 was rejected.",
