@@ -237,3 +237,56 @@ test "a skipped tenant is still told of a decision on their own claim" {
     "    Held back     $0.00",
   ]
 }
+
+// Cy Cole's $91.75 is skipped in round 2. Then Eve Eng's rejection gives her roommate, Ben Bell,
+// more points, and her household room under the cap.
+fn with_roommate(later_rounds: [Decisions]) -> Case {
+  var case = birch_court([Decisions { rejected: ["C-4"], smallest_payment: 100 }] + later_rounds)
+  case.plan.household_cap = 4000
+  case.claims[4].household = "Abara"
+  case.claims[4].tenancies[0].apartment = "2"
+  case
+}
+
+test "a skipped payment is kept for its tenant when another claim is rejected" {
+  all = settle.divide_rounds(with_roommate([Decisions { rejected: ["C-5"] }, Decisions {}]))
+  expect all.later[2].accounts()[3].total == 711.11
+  expect settle.later_report_for(all.later[1]) == """
+    Tenants of 9 Birch Court
+    Round 3
+
+    Tenant     Household  Points  Expenses  Paid before  Pay now  Held back  Notes
+    Ana Abara  Abara       30.00     $0.00    $3,809.52  $190.48      $0.00  at cap
+    Eve Eng    Abara        0.00     $0.00        $0.00    $0.00      $0.00  rejected
+    Ben Bell   Bell        12.00     $0.00    $2,488.89    $0.00      $0.00
+    Cy Cole    Cole         3.00     $0.00      $619.36   $91.75      $0.00
+    Dee Diaz   Diaz         0.00     $0.00        $0.00    $0.00      $0.00  rejected
+
+    Paid before  $6,917.77
+    Pay now        $282.23
+    Held back        $0.00
+    Fund         $7,200.00
+
+    """
+}
+
+test "a kept payment may be skipped again" {
+  expect last_report(with_roommate([Decisions { rejected: ["C-5"], smallest_payment: 100 }])) == """
+    Tenants of 9 Birch Court
+    Round 3
+
+    Tenant     Household  Points  Expenses  Paid before  Pay now  Held back  Notes
+    Ana Abara  Abara       30.00     $0.00    $3,809.52  $190.48      $0.00  at cap
+    Eve Eng    Abara        0.00     $0.00        $0.00    $0.00      $0.00  rejected
+    Ben Bell   Bell        12.00     $0.00    $2,488.89    $0.00      $0.00
+    Cy Cole    Cole         3.00     $0.00      $619.36    $0.00      $0.00  too small
+    Dee Diaz   Diaz         0.00     $0.00        $0.00    $0.00      $0.00  rejected
+
+    Paid before         $6,917.77
+    Pay now               $190.48
+    Held back               $0.00
+    Held for the court     $91.75
+    Fund                $7,200.00
+
+    """
+}
