@@ -353,6 +353,30 @@ test "adding a round never changes an earlier one" (seed: u64) {
   }
 }
 
+// What each tenant is paid in all the rounds, and what's still held back for them.
+fn received(all: Rounds) -> List<(Int, Int)> {
+  var sums = all.first.awards().map(award => (award.paid().units, award.held_back().units))
+  for round in all.later {
+    for i, each in round.accounts() {
+      sums[i] = (sums[i].0 + each.pay_now().units, each.held_back().units)
+    }
+  }
+
+  sums
+}
+
+test "skipping changes when a tenant is paid, and never how much" (seed: u64) {
+  for history in draw_histories(seed) {
+    due = received(rounds_of(History { ..history, smallest_payments: [0, 0, 0] }) else continue)
+    fund = history.world.fund
+    for smallest_payments in [history.smallest_payments, [fund, fund, fund]] {
+      var case = History { ..history, smallest_payments }.case_until(last_round)
+      case.later_rounds.push(Decisions {})
+      expect received(settle.divide_rounds(case)) == due
+    }
+  }
+}
+
 test "every copy is refused, and the cure changes no round before the rejection" (seed: u64) {
   for history in draw_as_entered(seed) {
     var copies = history.copies()

@@ -108,10 +108,11 @@ pub spec fn carries_on(account: Account, before: Account, round: Int, case: Case
       }
 }
 
-// Nothing that was paid is taken back, and a total only falls when the tenant's own claim is
-// rejected.
+// Nothing that was paid is taken back, and what was skipped is paid now or skipped again. A total
+// only falls when the tenant's own claim is rejected.
 pub spec fn does_no_harm(account: Account, before: Account, round: Int, case: Case) -> Bool {
   account.paid() >= before.paid()
+    and account.paid() + account.skipped.units >= before.paid() + before.skipped.units
     and (account.total >= before.total or loses_claim(before.tenant.name, round, case))
 }
 
