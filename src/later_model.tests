@@ -323,7 +323,9 @@ fn counted_from(filed: Filed, account: Account) -> List<Text> {
 test "nobody is paid for a rejected day or receipt, unless an upheld claim has it too" (seed: u64) {
   for history in draw_as_entered(seed) + draw_histories(seed) {
     all = settle.divide_rounds(history.case_until(last_round)) catch _ { continue }
-    for account in all.later[last_round - 2].accounts().filter(each => each.held_back() == 0) {
+    for account in all.later[last_round - 2].accounts() {
+      if account.tenant.is_contested { continue }
+
       var upheld = Set<Text>(), rejected = Set<Text>()
       for at in [2, 3, 4].flat_map(round => history.decided_in(round)) {
         filed = history.world.filed[at]
