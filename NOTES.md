@@ -2,14 +2,10 @@
 
 ## Open questions about the spec
 
-1. **May a tenant's first payment be skipped, once their claims are decided?** The ticket on small
-   payments would skip it like any other, and leave their total at $0.00. That would take away what
-   was held back for an upheld claim (rule 11), or leave the tenant under the plan's minimum
-   (rule 5). The ticket names neither rule, so they're kept: a payment that either one needs is made
-   in full, however small it is.
-2. **May a payment that repays expenses be skipped?** It is, even if others are paid for hardship in
-   that round, since the ticket has the Expenses column and "expenses cut" go by the totals after
-   skipping. So rule 6 is read as the order of the division, which comes before any skipping.
+1. **Has any case already paid a round that came after a skipped payment, with a version that didn't
+   keep it for its tenant?** Every round is worked out again from the file, by today's rules. So
+   such a case's "Paid before" may differ from the checks that were sent, and nothing would say so.
+   It's taken that there's none.
 
 ## Rules that must always hold
 
@@ -21,8 +17,8 @@
 5. Every tenant who hasn't dropped out gets at least the minimum. If round 1 can't afford that, it's
    reported and nothing is awarded.
 6. Expenses are repaid before anything is shared by hardship points. In a later round, the totals
-   that tenants keep from the round before come ahead of both, and small payments are skipped only
-   after that division.
+   that tenants keep from the round before, with any skipped payments, come ahead of both. Small
+   payments are skipped only after that division.
 7. No tenant with a claim still contested has been paid, and what they would receive is held back.
 8. Every label that looks like another is named in exactly one line of round 1's report, with all of
    those that it looks like, and no other label is.
@@ -31,10 +27,11 @@
 11. Nothing paid is ever taken back, and a tenant's total falls only when their own claim is
     rejected.
 12. Adding a round never changes an earlier round's report or letters.
-13. Skipping one tenant's payment never changes anyone else's payment or holdback in that round.
+13. Skipping one tenant's payment never changes anyone else's payment or holdback.
 14. Only a round that sets a smallest payment skips any, and only those that are under it.
 15. No tenant is paid for a rejected claim's day or receipt through a claim that was never
     contested. Marking that claim contested changes no round before the rejection.
+16. Skipping changes when a tenant is paid, never how much.
 
 ## Other rules that a user would notice
 
@@ -92,10 +89,13 @@
   whole case, whichever round is asked for.
 - The refusal of a copy has a line for each such claim, with the first rejected claim that it
   overlaps, in the order entered. It's refused even if its tenant would drop out.
-- A round that decides nothing is accepted. It divides again what the round before skipped, and if
-  that's nothing, it moves no money and has no letters.
-- Skipped money isn't set aside for its tenant. So even if the next round decides nothing, an odd
-  cent of it may go to someone else.
+- A round that decides nothing is accepted. It pays what the round before skipped, unless it skips
+  that again. If nothing was skipped, it moves no money and has no letters.
+- A tenant's first payment, once their claims are decided, is made in full, however small it is, if
+  skipping it would take away their holdback (rule 11) or leave them under the plan's minimum
+  (rule 5). A first payment that was rightly skipped may be skipped again.
+- A payment that repays expenses is skipped like any other, even if others are paid for hardship in
+  that round.
 - A tenant whose payment is skipped still gets a letter if a claim of theirs is decided in that
   round. It shows a payment of $0.00, and doesn't say that one was skipped.
 - When a tenant drops out, their other claims go too, so their part of a shared receipt goes to

@@ -90,8 +90,9 @@ id that's unknown, isn't contested or is decided twice refuses the case.
 
 Each round divides the whole fund into new totals, as round 1 does, except:
 
-- Each tenant's minimum is their own total from the round before, paid or held. If a claim of theirs
-  is rejected in this round, it's the plan's minimum.
+- Each tenant's minimum is their own total from the round before, whether it was paid, held or
+  [skipped](#small-payments). If a claim of theirs is rejected in this round, it's the plan's
+  minimum.
 - If the fund can't cover those minimums and the expenses, each tenant gets one common fraction of
   their expenses, or their minimum if that's more. A household still stops at the cap.
 - Money that the caps leave over is held for the court, and the next round divides it again.
@@ -115,7 +116,7 @@ money was already being held back for the claim that's now rejected.
 A rejected claim's money is often spread thinly. To save the checks, a later round may set a
 smallest payment, in dollars:
 
-    "later_rounds": [{"rejected": ["C-4"], "smallest_payment": 25}, {}]
+    "later_rounds": [{"rejected": ["C-4"], "smallest_payment": 25}]
 
 It applies to that round alone, and leaving it out is the same as 0. The round is worked out as
 above, and then each payment that's under that amount is skipped. One of exactly that amount is
@@ -126,13 +127,14 @@ The report gives them $0.00 under "Pay now" and the note "too small", and its Ex
 other notes go by the totals after skipping. They get no letter, unless a claim of theirs is decided
 in that round.
 
-The next round divides that money again, so small amounts can add up to a check. End with `{}`, as
-above, to pay out what's left, as far as the caps allow. The money isn't kept for the tenant who was
-skipped, so if another claim is rejected first, it may go to someone else.
+A skipped payment is kept for its tenant, since each round works from the totals that the one before
+had before skipping. It joins their next payment, so small amounts can add up to a check, or be
+skipped again. **Skipping changes when a tenant is paid, never how much.** Once the last decisions
+have been paid, add the round `{}` to send all that's still kept.
 
 **One kind of small payment is still made:** a tenant's first, once their contested claims are
 decided. It's skipped only if the plan has no minimum, and either nothing was held back for them or
-a claim of theirs is rejected in that round. Then they keep none of their holdback, even if another
+a claim of theirs is rejected in that round. Then it's kept for them like any other, even if another
 claim of theirs is upheld.
 
 ## Labels that look alike
@@ -180,7 +182,7 @@ fn latest_letters_from(case_json: [u8]) -> List<settle.Letter> {
 ```
 
 An account's `skipped` is the payment that was too small to send. It's part of the round's
-`held_for_court`, and not of the account's `total`.
+`held_for_court`, and not of the account's `total`. The next round has it as `skipped_before`.
 
 ## What's proved, and what's only tested
 
@@ -234,7 +236,8 @@ These are proved of every later round, in every case that's accepted:
   court holds just what nobody may receive, and what was skipped.
 - **Small payments.** Every payment under its round's smallest is skipped whole, apart from the
   first payments described under "Small payments". Skipping changes no other payment or holdback in
-  that round, even by a cent.
+  that round, even by a cent. A skipped payment is kept: in the next round, its tenant is paid at
+  least that much, or has at least that much skipped again. The cap always has room for it.
 - **Decisions.** A case is never accepted with an id that's unknown, isn't contested or is decided
   twice.
 - **Copies.** A case is never accepted if a tenant's rejected claim has a day of the plan or a
@@ -244,8 +247,6 @@ These are proved of every later round, in every case that's accepted:
   tenants are told of the decisions on their claims is only tested.
 
 The proofs take the case file as it stands, and can't tell if it was changed after a round was paid.
-They don't promise that a skipped tenant gets that money later, and [it can go to someone
-else](REVIEWS.md#for-the-owner-to-decide).
 
 The rest is only tested:
 
@@ -263,8 +264,8 @@ The rest is only tested:
   round 1 isn't. They check which ids the refusal of a copy names, and that its cure changes no
   earlier round. They also check who gets a letter and which decisions it lists, and a later
   report's notes and Expenses column. Each round's report is compared with the one that it would
-  have with no smallest payment. That a closing `{}` pays out what was skipped is tested by
-  examples.
+  have with no smallest payment. So is each whole case, closed with `{}`, to show that skipping
+  changes nobody's final amount, even by a cent.
 - **What's printed.** The amounts, days and points in the letters and the report are read back from
   generated cases and compared with an independent model. Those cases also check that a letter names
   nobody else. The wording, reading the file, `--round` and `--tenant` are tested by examples.

@@ -119,8 +119,16 @@ fn History.world_in(self, round: Int) -> World {
   }
 }
 
-// What a report says of one tenant.
-data Line { points: Int, expenses: Int, before: Int, now: Int, held: Int, notes: Text }
+// What a report says of one tenant. It doesn't give the amount that's `skipped`.
+data Line {
+  points: Int,
+  expenses: Int,
+  before: Int,
+  now: Int,
+  held: Int,
+  notes: Text,
+  skipped: Int = 0,
+}
 
 fn Line.total(self) -> Int { @before + @now + @held }
 
@@ -190,9 +198,10 @@ fn check_report(history: History, round: Round, people: [Person], earlier: [Line
   var minimums = Person.all.map(_ => 0.0)
   for i, person in people {
     lost = history.loses_claim(person, round.number)
-    minimums[Int(person)] = F64(if lost { world.minimum } else { earlier[i].total() })
+    kept = earlier[i].total() + earlier[i].skipped
+    minimums[Int(person)] = F64(if lost { world.minimum } else { kept })
     expect lines[i].before == earlier[i].before + earlier[i].now
-    expect lost or lines[i].total() >= earlier[i].total()
+    expect lost or lines[i].total() >= kept
   }
 
   rows = model_rows(world, minimums)
@@ -255,6 +264,7 @@ fn check_skipping(history: History, round: Round, people: [Person], earlier: [Li
   text = settle.later_report_for(round).lines()
   expect text[4..4 + people.size].map(line => line_from(line)) == lines
   check_totals(text[4 + people.size..], lines, world.fund)
+  for i, line in unskipped { lines[i].skipped = line.now - lines[i].now }
   lines
 }
 
@@ -425,7 +435,7 @@ test "the drawn histories reach every kind of later round" {
 }
 
 test "the drawn histories reach every kind of small payment" {
-  var skipped = 0, cut = 0, told = 0, made = 0, made_later = 0
+  var skipped = 0, cut = 0, told = 0, made = 0, made_later = 0, again = 0
   for seed in 0..30 {
     for history in draw_histories(u64(seed)) {
       all = rounds_of(history) else continue
@@ -435,6 +445,7 @@ test "the drawn histories reach every kind of small payment" {
             skipped += 1
             if each.total < each.tenant.expenses() { cut += 1 }
             if not each.decided.is_empty() { told += 1 }
+            if each.skipped_before > 0 { again += 1 }
           } else if 0 < each.pay_now().units < history.smallest_payments[at] {
             made += 1
           } else if at > 0 and all.later[at - 1].accounts()[i].skipped > 0 and each.pay_now() > 0 {
@@ -445,5 +456,5 @@ test "the drawn histories reach every kind of small payment" {
     }
   }
 
-  expect [skipped, cut, told, made, made_later].all(count => count >= 10)
+  expect [skipped, cut, told, made, made_later, again].all(count => count >= 10)
 }

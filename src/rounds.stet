@@ -15,7 +15,8 @@ part proofs/rounds
 // Where one tenant stands after a round. `tenant` has round 1's name and household, but just the
 // claims that remain, and `claim_ids` has all that they filed. `total` is for all rounds together,
 // and `minimum` is the least that this round could make it. `skipped` is a payment that was too
-// small to send in this round, and isn't part of the total.
+// small to send in this round, and isn't part of the total. It's kept for the tenant, so the next
+// round has it as `skipped_before`, and owes it on top of the minimum.
 pub data Account {
   tenant: Tenant,
   hardship: Hardship,
@@ -25,7 +26,8 @@ pub data Account {
   minimum: Money,
   total: Money,
   skipped: Money = 0,
-} where paid_before <= minimum <= total
+  skipped_before: Money = 0,
+} where paid_before <= minimum <= total and minimum + skipped_before <= total + skipped
 
 pub fn Account.held_back(self) -> Money {
   claim if @tenant.is_contested { result == @total } else { result == 0 }
@@ -56,6 +58,12 @@ pub type Round {
   claim @households.sum(accounts => cents_in(accounts)) + @held_for_court.units == @plan.fund.units
   claim every accounts in @households { cents_in(accounts) <= @plan.household_cap.units }
 
+  // The court has every skipped payment, and the cap has room for it.
+  claim @households.sum(accounts => cents_skipped(accounts)) <= @held_for_court.units
+  claim every accounts in @households {
+    cents_in(accounts) + cents_skipped(accounts) <= @plan.household_cap.units
+  }
+
 pub fn Round.accounts(self) -> List<Account> { @households.flat_map(accounts => accounts) }
 
 pub fn Round.is_at_cap(self, household: [Account]) -> Bool {
@@ -82,13 +90,13 @@ pub spec fn is_true_to(account: Account, round: Int, case: Case) -> Bool {
   }
 
   if not takes_part(name, round, case) {
-    return account.tenant.stays.size == 0 and account.total == 0
+    return account.tenant.stays.size == 0 and account.total == 0 and account.skipped == 0
   }
 
   account.tenant.stays.size > 0
     and account.minimum >= case.plan.minimum_award
     and account.tenant.is_contested == is_waiting(name, round, case)
-    and (account.paid_before == 0 or not is_waiting(name, round, case))
+    and (account.paid_before == 0 and account.skipped == 0 or not is_waiting(name, round, case))
 }
 
 // It's the same tenant, with credit for just what they've been paid, and the minimum that's due.
@@ -98,6 +106,7 @@ pub spec fn carries_on(account: Account, before: Account, round: Int, case: Case
     and account.tenant.household == before.tenant.household
     and account.claim_ids == before.claim_ids
     and account.paid_before.units == before.paid()
+    and account.skipped_before == before.skipped
     and account.minimum.units
       == if not takes_part(name, round, case) {
         0
@@ -132,6 +141,8 @@ pub spec fn Round.is_divided(self) -> Bool {
   any positions: List<List<Position>> {
     positions.size == @households.size
       and (every h, each in positions { are_positions_of(each, @households[h]) })
+      and (every each in positions { reallocation.minimums_of(each) <= cap })
+      and positions.sum(each => reallocation.minimums_of(each)) <= fund
       and reallocation.is_fair(@households.map(each => totals_in(each)), positions, fund, cap)
       and are_reallocated(@households.map(each => totals_in(each)), positions, @plan)
       and @held_for_court.units
@@ -264,6 +275,7 @@ pub spec fn are_opened(accounts: [Account], awards: [Award], plan: Plan) -> Bool
       and account.total == awards[i].amount
       and account.minimum == plan.minimum_award
       and account.paid_before == 0
+      and account.skipped == 0
   }
 }
 
@@ -276,6 +288,7 @@ fn as_round(first: Distribution) -> Round {
 
 fn open_accounts(awards: [Award], plan: Plan) -> List<Account> {
   claim are_opened(result, awards, plan) and cents_in(result) == settlement.cents_in(awards)
+  claim cents_skipped(result) == 0
 
   awards.map(award => Account {
     tenant: award.tenant,
@@ -302,8 +315,12 @@ fn next_round(before: Round, case: Case, docket: Docket) -> Round fails Refusal 
   carried = before.households.map(accounts => carry_all(accounts, number, members, case, docket))
   positions = carried.map(accounts => positions_of(accounts))
   prove every h, each in positions {
-    reallocation.minimums_of(each) <= cents_in(before.households[h])
+    reallocation.minimums_of(each)
+      <= cents_in(before.households[h]) + cents_skipped(before.households[h])
   }
+
+  prove positions.sum(each => reallocation.minimums_of(each))
+    <= before.households.sum(each => cents_in(each) + cents_skipped(each))
 
   divided = reallocate(plan.fund.units, plan.household_cap.units, positions)
   smallest = case.later_rounds[number - 2].smallest_payment
@@ -316,6 +333,7 @@ fn next_round(before: Round, case: Case, docket: Docket) -> Round fails Refusal 
       before.households[h],
       positions[h],
       divided.totals[h],
+      smallest,
       number,
       case,
     )
@@ -342,7 +360,10 @@ fn next_round(before: Round, case: Case, docket: Docket) -> Round fails Refusal 
   prove households.sum(each => cents_in(each) + cents_skipped(each))
     == expenses.total_of(divided.totals)
   prove households.sum(each => cents_in(each)) + skipped == expenses.total_of(divided.totals)
-  prove every each in households { cents_in(each) <= plan.household_cap.units }
+  prove every each in households {
+    cents_in(each) <= cents_in(each) + cents_skipped(each) <= plan.household_cap.units
+  }
+
   round = Round {
     number,
     title: case.title,
@@ -400,7 +421,8 @@ fn carry_all(
   before.map(account => carry_over(account, round, members, case, docket))
 }
 
-// Brings an account into the next round, with just its minimum until the fund is divided.
+// Brings an account into the next round, with just its minimum and any payment that's kept for it,
+// until the fund is divided.
 fn carry_over(
   before: Account,
   round: Int,
@@ -427,6 +449,8 @@ fn carry_over(
     paid_before: before.paid_before + before.pay_now(),
     minimum,
     total: minimum,
+    skipped: before.skipped,
+    skipped_before: before.skipped,
   }
 }
 
@@ -446,7 +470,7 @@ fn dropped_out(before: Account, take decided: List<Decision>) -> Account {
 pub spec fn are_positions_of(positions: [Position], accounts: [Account]) -> Bool {
   positions.size == accounts.size and every i, position in positions {
     position.need.expenses == accounts[i].tenant.owed()
-      and position.need.minimum == accounts[i].minimum.units
+      and position.need.minimum == accounts[i].minimum.units + accounts[i].skipped_before.units
       and position.hardship == accounts[i].hardship.parts
   }
 }
@@ -455,19 +479,21 @@ fn positions_of(accounts: [Account]) -> List<Position> {
   claim are_positions_of(result, accounts)
 
   accounts.map(account => Position {
-    need: Need { expenses: account.tenant.expenses().units, minimum: account.minimum.units },
+    need: Need {
+      expenses: account.tenant.expenses().units,
+      minimum: (account.minimum + account.skipped_before).units,
+    },
     hardship: Int(account.hardship.parts),
   })
 }
 
 fn with_totals(accounts: [Account], totals: [Int], smallest: Money) -> List<Account> {
   proved require totals.size == accounts.size
-  proved require every account in accounts { account.skipped == 0 }
   claim have_totals(result, accounts, totals)
   claim every account in result { is_skipped_rightly(account, smallest) }
 
   List.filled_by(accounts.size, i => {
-    skip_if_small(Account { ..accounts[i], total: Dollars.units(totals[i]) }, smallest)
+    skip_if_small(Account { ..accounts[i], total: Dollars.units(totals[i]), skipped: 0 }, smallest)
   })
 }
 

@@ -161,6 +161,16 @@ test "a tenant who loses one claim is skipped only if the plan has no minimum" {
     == ["Ann 0/0/0, Bo 30/0/0, Cy 30/0/0, court 30"]
 }
 
+test "a first payment that was skipped is kept, and may be skipped again" {
+  claims = three_neighbors() + [contested(filing("4", "Ann", "1A"))]
+  first = with_smallest(50, Decisions { upheld: ["4"], rejected: ["1"] })
+  expect outcome(cold_january(90, 0, 90, claims, [first, with_smallest(50), Decisions {}])) == [
+    "Ann 0/0/0, Bo 30/0/0, Cy 30/0/0, court 30",
+    "Ann 0/0/0, Bo 30/0/0, Cy 30/0/0, court 30",
+    "Ann 0/30/0, Bo 30/0/0, Cy 30/0/0, court 0",
+  ]
+}
+
 test "a tenant keeps round 1's spellings when the claim that gave them is rejected" {
   claims = [contested(filing("1", "Ann Lee", "1A")), contested(filing("2", "ANN LEE", "1a"))]
   account = divide(cold_january(100, 0, 100, claims, [reject("1")])).later[0].accounts()[0]

@@ -37,7 +37,7 @@ proof fn filed_is_true(account: Account, case: Case) {
 
   require merging.is_as_filed(account.tenant, filed, period)
   require account.claim_ids == account.tenant.claim_ids
-  require account.paid_before == 0, account.minimum == case.plan.minimum_award
+  require account.paid_before == 0, account.skipped == 0, account.minimum == case.plan.minimum_award
 
   claim is_true_to(account, 1, case)
 
@@ -158,7 +158,6 @@ spec fn is_carried(account: Account, before: Account, round: Int, case: Case) ->
     and carries_on(account, before, round, case)
     and does_no_harm(account, before, round, case)
     and account.minimum == account.total
-    and account.skipped == 0
     and account.minimum <= before.total
     and (account.tenant.stays.size > 0
       or account.tenant.owed() == 0 and account.hardship.parts == 0)
@@ -172,6 +171,7 @@ spec fn have_totals(accounts: [Account], carried: [Account], totals: [Int]) -> B
       and account.claim_ids == carried[i].claim_ids
       and account.paid_before == carried[i].paid_before
       and account.minimum == carried[i].minimum
+      and account.skipped_before == carried[i].skipped_before
   }
 }
 
@@ -181,11 +181,13 @@ proof fn totals_follow(
   before: [Account],
   positions: [Position],
   totals: [Int],
+  smallest: Money,
   round: Int,
   case: Case,
 ) {
   require have_totals(accounts, carried, totals), are_positions_of(positions, carried)
   require reallocation.keeps_terms(totals, positions, case.plan.household_cap.units)
+  require every account in accounts { is_skipped_rightly(account, smallest) }
   require carried.size == before.size
   require every i, account in carried { is_carried(account, before[i], round, case) }
   claim follow(accounts, before, round, case)
