@@ -1,5 +1,7 @@
 // The report's lines on entries that may be slips, as a user of the library gets them.
 import /settle { Case, divide, report_for }
+import ./model { home_on }
+import ./worlds { Person, World, draw_worlds }
 
 const example: [u8] = embed "../examples/alder-street.json"
 
@@ -27,4 +29,34 @@ test "two families that were entered as one household are pointed out" {
     - Household Alvarez shares one cap, but is in different apartments on the same day.
 
     """
+}
+
+// Goes through each household's days, one at a time.
+fn household_lines(world: World) -> List<Text> {
+  var lines = List<Text>()
+  for number, members in Person.all.group_by(person => person.household) {
+    var is_split = false
+    for today in 5..=50 {
+      homes = Set.of(members.filter_map(person => home_on(world, person, today)))
+      if homes.size > 1 { is_split = true }
+    }
+
+    if not is_split { continue }
+
+    first = members.flat_map(person => world.filed.filter(each => each.person == person))[0]
+    name = first.spelling.spell("Home {number}")
+    lines.push("- Household {name} shares one cap, but is in different apartments on the same day.")
+  }
+
+  lines
+}
+
+test "just the households that are in two apartments on some day get a line" (seed: u64) {
+  for world in draw_worlds(seed) {
+    report = report_for(divide(world.to_case()) catch _ { continue })
+    lines = report.lines().map(line => Text(line))
+    expected = household_lines(world)
+    expect lines.filter(line => line.starts_with("- Household")) == expected
+    expect lines.ends_with(expected)
+  }
 }
