@@ -32,6 +32,8 @@
 15. No tenant is paid for a rejected claim's day or receipt through a claim that was never
     contested. Marking that claim contested changes no round before the rejection.
 16. Skipping changes when a tenant is paid, never how much.
+17. The lines on likely slips move no money, and a case of 10,000 tenants takes about as long with
+    them as it did without.
 
 ## Other rules that a user would notice
 
@@ -62,6 +64,8 @@
 - In looking alike, letters and digits of every script count, and a styled one, such as a full-width
   Ａ, is the plain one. Signs such as ½, ² and ʿ are ignored, and so are the vowel marks of scripts
   such as Arabic and Hindi. Labels with no letter or digit at all look like each other.
+- The lines on households in different apartments follow the report's other lines to check, in the
+  table's order. Each is spelled as in the household's first row. Contested members count.
 - If one of a tenant's claims is contested, all of that tenant's money is held back, expenses too.
 - A contested tenant takes part as if upheld: they share days and receipts with roommates, and count
   toward their household's cap.

@@ -16,10 +16,10 @@ letters, and holds back the money for contested claims, which are decided in
     tmp/main letters examples/alder-street.json --tenant "Wei Chen"
 
 `report` prints [every tenant's figures](examples/alder-street.report.txt), and the look-alike
-labels, merges and unmatched apartments that a caseworker should check. Its Expenses column is part
-of the award or holdback, and not an addition to it. `letters` prints
-[the letters](examples/alder-street.letters.txt), each on its own page. Neither command writes a file.
-Both give the case's last round, or the one that `--round N` names.
+labels, merges, unmatched apartments and [likely slips](#likely-slips) that a caseworker should
+check. Its Expenses column is part of the award or holdback, and not an addition to it. `letters`
+prints [the letters](examples/alder-street.letters.txt), each on its own page. Neither command
+writes a file. Both give the case's last round, or the one that `--round N` names.
 
 The exit code is 1 if the case can't be divided as entered, such as when the minimums are
 unaffordable. The reasons go to standard error, and no award is printed. It's 2 for a wrong command,
@@ -156,6 +156,19 @@ letters go out. If they aren't, there's nothing to change.
 
 **A nickname, an added initial or a wrong letter isn't noticed.**
 
+## Likely slips
+
+Round 1's report ends with the entries that are often mistakes. The money is divided as entered, so
+correct any that are, and run the report again before the letters go out.
+
+Two families with one surname are easily entered as one household, and then share a cap. So there's
+a line for each household whose members are in different apartments on one day of the plan:
+
+    - Household Alvarez shares one cap, but is in different apartments on the same day.
+
+If they're two families, give each a household name of its own. Two that share an apartment, or
+never lived in the building at the same time, aren't noticed.
+
 ## Using the library
 
 Add it to your project with `stet add DIR office/settle`, where DIR is this folder.
@@ -217,6 +230,8 @@ These are proved of round 1 too:
 - **Look-alikes.** In a case that's accepted, every label that looks like another is in exactly one
   group, with all of those that it looks like, and no other label is. The rules for the money,
   refusals and letters hold whatever looks alike. Printing a line for each group is only tested.
+- **Split households.** The check on a household's stays finds a day in two apartments just when
+  there is one. Giving it each household's stays, and printing its line, are only tested.
 - **Letters.** There's one for each tenant. Its text is made from that tenant's award, the title,
   the plan, the common rate and whether their household is at the cap, and from nothing else.
 - **No endless search.** Finding the rate at which money is shared always comes to an end.

@@ -96,6 +96,14 @@ pub spec fn lived_in(stays: [Stay], place: Text, date: Date) -> Bool {
   any stay in stays { key(stay.apartment) == place and stay.span.has(date) }
 }
 
+pub spec fn is_in_two_places(stays: [Stay], date: Date) -> Bool {
+  any one in stays {
+    any other in stays {
+      one.span.has(date) and other.span.has(date) and key(one.apartment) != key(other.apartment)
+    }
+  }
+}
+
 pub spec fn are_apart(stays: [Stay]) -> Bool {
   every j in 0..stays.size {
     every i in 0..j { stays[i].span.to < stays[j].span.from }
@@ -393,6 +401,34 @@ fn join_stays(
 
   proof one_place(stays, tenancies, period)
   stays
+}
+
+// Whether some day is spent in two different apartments.
+pub fn are_in_two_places(stays: [Stay]) -> Bool {
+  claim result == any date: Date { is_in_two_places(stays, date) }
+
+  var joined = List<Stay>()
+  sorted = stays.sorted_by(stay => stay.span.from)
+  for at, stay in sorted {
+    invariant are_apart(joined)
+    invariant every one in joined {
+      every each in sorted[at..] { one.span.from <= each.span.from }
+    }
+
+    invariant every place: Text {
+      every date: Date {
+        lived_in(joined, place, date) == lived_in(sorted[..at], place, date)
+      }
+    }
+
+    if add_stay(edit joined, stay) is not none {
+      prove is_in_two_places(stays, stay.span.from)
+      return true
+    }
+  }
+
+  proof never_in_two_places(stays, joined)
+  false
 }
 
 // Joins `next` to the last stay if they touch. If that was elsewhere, and hadn't ended when `next`

@@ -1,6 +1,7 @@
 // The office's own view of a distribution: every tenant's figures, and the entries to check.
 import unicode
 import ./case_file { key_of }
+import ./merging
 import ./money { Money, dollars }
 import ./rounds { Account, Round }
 import ./settlement { Award, Distribution }
@@ -55,7 +56,8 @@ fn totals(awards: [Award], fund: Money) -> Text {
   unicode.format_table(rows, [:left, :right])
 }
 
-// What was decided from matching labels, or from labels that found no match.
+// What was decided from matching labels, or from labels that found no match, and then the entries
+// that may be slips.
 fn things_to_check(distribution: Distribution, awards: [Award]) -> List<Text> {
   var lines = List<Text>(), sharers = Map<Text, (Text, List<Text>)>()
   for group in distribution.look_alikes {
@@ -85,6 +87,13 @@ fn things_to_check(distribution: Distribution, awards: [Award]) -> List<Text> {
 
   for name in distribution.apartments_without_outages {
     lines.push("Apartment {name} has tenants, but no outages between the plan's dates.")
+  }
+
+  for household in distribution.households {
+    if merging.are_in_two_places(household.flat_map(award => award.tenant.stays)) {
+      name = household[0].tenant.household
+      lines.push("Household {name} shares one cap, but is in different apartments on the same day.")
+    }
   }
 
   lines

@@ -1,6 +1,7 @@
 // The report's lines on entries that may be slips, as a user of the library gets them.
-import /settle { Case, divide, report_for }
+import /settle { Case, Claim, divide, report_for }
 import ./model { home_on }
+import ./samples { filing, tenancy }
 import ./worlds { Person, World, draw_worlds }
 
 const example: [u8] = embed "../examples/alder-street.json"
@@ -29,6 +30,21 @@ test "two families that were entered as one household are pointed out" {
     - Household Alvarez shares one cap, but is in different apartments on the same day.
 
     """
+}
+
+// The Alvarezes are in 1A all year, and Dana Brooks is in 2B until August 31.
+test "a household is pointed out for a single day of the plan, and not for a move" {
+  for (household, tenancies, is_named) in [
+    ("brooks", [tenancy("3C", "2025-09-01")], false),
+    ("brooks", [tenancy("3C", "2025-08-31")], true),
+    ("brooks", [tenancy("2b", "2025-01-01")], false),
+    ("alvarez", [tenancy("3C", "2025-12-31")], true),
+  ] {
+    var case = settle.parse(example)
+    case.claims.push(Claim { ..filing("C-7", "Zoe", "3C"), household, tenancies })
+    case.claims[6].tenancies.push(tenancy("3C", "2024-01-01", "2024-12-31"))
+    expect report_for(divide(case)).contains("shares one cap") == is_named
+  }
 }
 
 // Goes through each household's days, one at a time.

@@ -170,3 +170,20 @@ proof fn one_place(stays: [Stay], tenancies: [Tenancy], period: Span) {
     }
   }
 }
+
+proof fn never_in_two_places(stays: [Stay], joined: [Stay]) {
+  require are_apart(joined)
+  require every place: Text {
+    every date: Date {
+      lived_in(joined, place, date) == lived_in(stays, place, date)
+    }
+  }
+
+  claim every date: Date { not is_in_two_places(stays, date) }
+
+  prove every date: Date {
+    every one in stays {
+      if one.span.has(date) { lived_in(joined, key(one.apartment), date) }
+    }
+  }
+}
