@@ -1,7 +1,7 @@
 // The report's lines on entries that may be slips, as a user of the library gets them.
 import /settle { Case, Claim, divide, report_for }
 import ./model { home_on }
-import ./samples { filing, tenancy }
+import ./samples { filing, outage, tenancy }
 import ./worlds { Person, World, draw_worlds }
 
 const example: [u8] = embed "../examples/alder-street.json"
@@ -75,4 +75,41 @@ test "just the households that are in two apartments on some day get a line" (se
     expect lines.filter(line => line.starts_with("- Household")) == expected
     expect lines.ends_with(expected)
   }
+}
+
+test "outages and tenancies in the wrong year are pointed out, unless a day is left in the plan" {
+  var case = settle.parse(example)
+  case.outages[2] = outage(:no_water, "2024-03-01", "2024-04-30")
+  case.outages.push(outage(:no_heat, "2024-12-01", "2025-01-01", ["2B"]))
+  case.claims[5].tenancies = [tenancy("1a", "2024-01-01", "2024-06-30")]
+  case.claims.push(Claim {
+    id: "C-7",
+    tenant: "Lee Brooks",
+    household: "Brooks",
+    tenancies: [tenancy("3C", "2025-09-01"), tenancy("3C", "2024-05-01", "2024-12-31")],
+  })
+
+  expect report_for(divide(case)) == """
+    Tenants of 410 Alder Street v. Harbor Holdings
+
+    Tenant         Household  Points  Expenses      Award  Held back  Notes
+    Luis Alvarez   Alvarez     10.00     $0.00  $3,695.27      $0.00  at cap
+    Maria Alvarez  Alvarez     20.00   $914.20  $8,304.73      $0.00  at cap
+    Dana Brooks    Brooks      15.00    $60.25  $7,469.88      $0.00
+    Lee Brooks     Brooks       0.40     $0.00  $1,000.00      $0.00  minimum
+    Wei Chen       Chen         5.00    $60.25      $0.00  $2,530.12  contested
+    Sam Okafor     Okafor       0.40     $0.00  $1,000.00      $0.00  minimum
+
+    Awards     $21,469.88
+    Held back   $2,530.12
+    Fund       $24,000.00
+
+    To check before letters go out:
+    - Claims C-1, C-6 were merged as one tenant, Maria Alvarez.
+    - Receipt R-2 was split among Dana Brooks, Wei Chen.
+    - The outage from 2024-03-01 has no day between the plan's dates.
+    - The tenancy from 2024-01-01 on claim C-6 has no day between the plan's dates.
+    - The tenancy from 2024-05-01 on claim C-7 has no day between the plan's dates.
+
+    """
 }
