@@ -1,8 +1,9 @@
 // The report's lines on entries that may be slips, as a user of the library gets them.
+import time { Date }
 import /settle { Case, Claim, divide, report_for }
 import ./model { home_on }
 import ./samples { filing, outage, tenancy }
-import ./worlds { Person, World, draw_worlds }
+import ./worlds { Person, World, day, draw_world, draw_worlds }
 
 const example: [u8] = embed "../examples/alder-street.json"
 
@@ -47,36 +48,6 @@ test "a household is pointed out for a single day of the plan, and not for a mov
   }
 }
 
-// Goes through each household's days, one at a time.
-fn household_lines(world: World) -> List<Text> {
-  var lines = List<Text>()
-  for number, members in Person.all.group_by(person => person.household) {
-    var is_split = false
-    for today in 5..=50 {
-      homes = Set.of(members.filter_map(person => home_on(world, person, today)))
-      if homes.size > 1 { is_split = true }
-    }
-
-    if not is_split { continue }
-
-    first = members.flat_map(person => world.filed.filter(each => each.person == person))[0]
-    name = first.spelling.spell("Home {number}")
-    lines.push("- Household {name} shares one cap, but is in different apartments on the same day.")
-  }
-
-  lines
-}
-
-test "just the households that are in two apartments on some day get a line" (seed: u64) {
-  for world in draw_worlds(seed) {
-    report = report_for(divide(world.to_case()) catch _ { continue })
-    lines = report.lines().map(line => Text(line))
-    expected = household_lines(world)
-    expect lines.filter(line => line.starts_with("- Household")) == expected
-    expect lines.ends_with(expected)
-  }
-}
-
 test "outages and tenancies in the wrong year are pointed out, unless a day is left in the plan" {
   var case = settle.parse(example)
   case.outages[2] = outage(:no_water, "2024-03-01", "2024-04-30")
@@ -112,4 +83,67 @@ test "outages and tenancies in the wrong year are pointed out, unless a day is l
     - The tenancy from 2024-05-01 on claim C-7 has no day between the plan's dates.
 
     """
+}
+
+// Goes through each household's days, one at a time.
+fn household_lines(world: World) -> List<Text> {
+  var lines = List<Text>()
+  for number, members in Person.all.group_by(person => person.household) {
+    var is_split = false
+    for today in 5..=50 {
+      homes = Set.of(members.filter_map(person => home_on(world, person, today)))
+      if homes.size > 1 { is_split = true }
+    }
+
+    if not is_split { continue }
+
+    first = members.flat_map(person => world.filed.filter(each => each.person == person))[0]
+    name = first.spelling.spell("Home {number}")
+    lines.push("- Household {name} shares one cap, but is in different apartments on the same day.")
+  }
+
+  lines
+}
+
+// Whether any of the plan's days, tried one at a time, is between those dates.
+fn has_plan_day(from: Date, to: Date?) -> Bool {
+  day(5).through(day(50)).any(date => from <= date and date <= (to else date))
+}
+
+fn outside_lines(case: Case) -> List<Text> {
+  var entries = List<Text>()
+  for each in case.outages {
+    if not has_plan_day(each.from, each.to) { entries.push("outage from {each.from}") }
+  }
+
+  for filed in case.claims {
+    for each in filed.tenancies {
+      if not has_plan_day(each.from, each.to) {
+        entries.push("tenancy from {each.from} on claim {filed.id}")
+      }
+    }
+  }
+
+  entries.map(entry => "- The {entry} has no day between the plan's dates.")
+}
+
+// Checks that the report ends with just those lines, and returns how many there are of each kind.
+fn check_report(world: World) -> List<Int> {
+  case = world.to_case()
+  report = report_for(divide(case) catch _ { return [0, 0, 0] })
+  lines = report.lines().map(line => Text(line))
+  expected = household_lines(world) + outside_lines(case)
+  starts = ["- Household ", "- The outage ", "- The tenancy "]
+  expect lines.filter(line => starts.any(start => line.starts_with(start))) == expected
+  expect lines.ends_with(expected)
+  starts.map(start => Int(lines.count(line => line.starts_with(start))))
+}
+
+test "just the split households and the entries that count for no day get a line" (seed: u64) {
+  for world in draw_worlds(seed) { _ = check_report(world) }
+}
+
+test "the drawn worlds have every kind of slip" {
+  counts = List.filled_by(400, seed => check_report(draw_world(u64(seed))))
+  expect [0, 1, 2].all(kind => counts.count(each => each[kind] > 0) >= 10)
 }
