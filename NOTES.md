@@ -66,6 +66,8 @@
   such as Arabic and Hindi. Labels with no letter or digit at all look like each other.
 - The lines on households in different apartments follow the report's other lines to check, in the
   table's order. Each is spelled as in the household's first row. Contested members count.
+- The lines on outages and then tenancies outside the plan come last, in the order entered, with the
+  id as typed on that claim. An entry that's repeated gets a line each time.
 - If one of a tenant's claims is contested, all of that tenant's money is held back, expenses too.
 - A contested tenant takes part as if upheld: they share days and receipts with roommates, and count
   toward their household's cap.

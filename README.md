@@ -169,6 +169,14 @@ a line for each household whose members are in different apartments on one day o
 If they're two families, give each a household name of its own. Two that share an apartment, or
 never lived in the building at the same time, aren't noticed.
 
+An outage or a tenancy that's wholly outside the plan counts for nothing, and may have the wrong
+year. So there's a line for each such outage, and then for each such tenancy:
+
+    - The outage from 2024-03-01 has no day between the plan's dates.
+    - The tenancy from 2024-01-01 on claim C-6 has no day between the plan's dates.
+
+**A wrong date that leaves a day in the plan isn't noticed.**
+
 ## Using the library
 
 Add it to your project with `stet add DIR office/settle`, where DIR is this folder.
@@ -271,6 +279,8 @@ The rest is only tested:
 - **Which labels look alike.** The proofs take that rule as it's written too. It's tested by
   examples, and on the accented Latin letters. The groups, with their order and spelling, are
   compared with an independent model on generated labels.
+- **Likely slips.** The lines on households, outages and tenancies, with their order and spelling,
+  are compared on generated cases with a model that tries each day of the plan.
 - **Details of the division.** Which contradiction a refusal names, and the counts of days, are
   checked on generated cases. Who gets an odd cent is tested by examples, and generated cases show
   that entering everything twice, in any order, moves no money.

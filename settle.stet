@@ -14,6 +14,7 @@ import ./src/report
 import ./src/rounds
 import ./src/settlement
 import ./src/shares
+import ./src/strays
 
 pub type Decisions = case_file.Decisions
 
@@ -43,6 +44,7 @@ pub type Hardship = hardship.Hardship
 pub type Span = hardship.Span
 pub type LookAlikes = look_alikes.Group
 pub type LabelKind = look_alikes.Kind
+pub type Stray = strays.Stray
 pub type Letter = letters.Letter
 pub type Rounds = rounds.Rounds
 pub type Round = rounds.Round

@@ -96,6 +96,15 @@ fn things_to_check(distribution: Distribution, awards: [Award]) -> List<Text> {
     }
   }
 
+  for stray in distribution.strays {
+    entry = match stray {
+      :outage(outage) => "outage from {outage.from}"
+      :tenancy(tenancy, claim_id) => "tenancy from {tenancy.from} on claim {claim_id}"
+    }
+
+    lines.push("The {entry} has no day between the plan's dates.")
+  }
+
   lines
 }
 

@@ -14,6 +14,7 @@ import ./money { Dollars, Money }
 import ./problems { Problem, Refusal }
 import ./rounding { is_rounded }
 import ./shares { Rate, Stake }
+import ./strays
 
 part proofs/settlement
 
@@ -54,6 +55,7 @@ pub type Distribution {
   pub readonly apartments_without_claims: List<Text>,
   pub readonly apartments_without_outages: List<Text>,
   pub readonly look_alikes: List<look_alikes.Group>,
+  pub readonly strays: List<strays.Stray>,
 }
   claim @households.sum(awards => cents_in(awards)) == @plan.fund.units
   claim every awards in @households { keeps_plan(awards, @plan) }
@@ -289,6 +291,7 @@ pub fn divide(case: Case) -> Distribution fails Refusal {
     apartments_without_claims: survey.apartments_without_claims,
     apartments_without_outages: survey.apartments_without_outages,
     look_alikes: look_alikes.find(case),
+    strays: strays.find(case, period),
   }
 }
 

@@ -85,6 +85,14 @@ test "outages and tenancies in the wrong year are pointed out, unless a day is l
     """
 }
 
+test "each tenancy outside the plan has its line, with the id as it's typed on that claim" {
+  var case = settle.parse(example)
+  late = Claim { ..case.claims[0], id: "c-1", tenancies: [tenancy("1A", "2026-01-01")] }
+  case.claims.append([late, late])
+  line = "- The tenancy from 2026-01-01 on claim c-1 has no day between the plan's dates.\n"
+  expect report_for(divide(case)).ends_with(line + line)
+}
+
 // Goes through each household's days, one at a time.
 fn household_lines(world: World) -> List<Text> {
   var lines = List<Text>()

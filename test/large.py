@@ -90,6 +90,21 @@ assert [line for line in report.splitlines() if "look alike" in line] == [
     if len(names) > 1
 ]
 
+
+# A household's three tenants are in two apartments if their numbers cross a multiple of ten.
+def is_split(members):
+    stays = [claim["tenancies"][0] for claim in members]
+    return any(
+        one["apartment"] != other["apartment"]
+        and max(one["from"], other["from"]) <= min(one["to"], other["to"])
+        for one in stays
+        for other in stays
+    )
+
+
+split = {claims[n]["household"] for n in range(0, TENANTS, 3) if is_split(claims[n : n + 3])}
+assert re.findall(r"Household (\w+) shares one cap", report) == sorted(split) != []
+
 # Every contested claim is decided in some later round, and two thirds of them are rejected.
 fates = {
     claim["id"]: (rng.randrange(LATER_ROUNDS), rng.choice(["upheld", "rejected", "rejected"]))
