@@ -1,5 +1,5 @@
 // Whole reports and letters of rounds that set a smallest payment.
-import /settle { Case, Claim, Decisions, Plan, Severity }
+import /settle { Case, Claim, Decisions, Expense, Plan, Severity }
 import ./samples { contested, date, expense, outage, tenancy }
 
 // The tenant had no heat from April 1 until that day. Their household is their last name.
@@ -287,6 +287,65 @@ test "a kept payment may be skipped again" {
     Held back               $0.00
     Held for the court     $91.75
     Fund                $7,200.00
+
+    """
+}
+
+test "a skipped tenant's letter says so, and doesn't blame the fund or the cap" {
+  var case = birch_court([Decisions { upheld: ["C-5"], rejected: ["C-6"], smallest_payment: 500 }])
+  case.plan.minimum_award = 0
+  case.claims[4].expenses = [Expense { receipt: "R-1", amount: 20, description: "Blanket" }]
+  case.claims.push(Claim { ..case.claims[4], id: "C-6" })
+  [eve] = last_letters(case) else panic("there isn't just one letter")
+  expect eve == """
+    Tenants of 9 Birch Court
+    Claims C-5, C-6
+
+    Dear Eve Eng,
+
+    This is round 2 of the settlement, which follows decisions on contested claims.
+    Your claim C-5 was upheld.
+    Your claim C-6 was rejected.
+    Your payment of $450.80 is too small to send now, and is being kept for you.
+
+        Paid before   $0.00
+        This payment  $0.00
+        Held back     $0.00
+
+    Your documented expenses:
+        Blanket (receipt R-1)  $20.00
+
+    The time that we counted:
+        Apartment 5, 2025-04-01 to 2025-04-03
+        3 days without heat
+
+    The plan gives 30 points for a month without heat, 20 for a month
+    without water, and 40 for a month with neither. You have 3.00 points.
+
+    """
+}
+
+test "a round that decides nothing doesn't say that it follows decisions" {
+  [cy] =
+    last_letters(birch_court([skips_cy, Decisions {}])) else panic("there isn't just one letter")
+  expect cy == """
+    Tenants of 9 Birch Court
+    Claim C-3
+
+    Dear Cy Cole,
+
+    This is round 3 of the settlement.
+
+        Paid before   $432.00
+        This payment   $18.00
+        Held back       $0.00
+
+    The time that we counted:
+        Apartment 3, 2025-04-01 to 2025-04-03
+        3 days without heat
+
+    The plan gives 30 points for a month without heat, 20 for a month
+    without water, and 40 for a month with neither. You have 3.00 points.
 
     """
 }
