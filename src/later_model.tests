@@ -4,6 +4,7 @@ import random
 import /settle { Account, Case, Decisions, Label, Round, Rounds }
 import ./case_file { key_of }
 import ./model { Row, add_up, highest, home_on, row_for }
+import ./money { dollars }
 import ./report { figures_in }
 import ./worlds { Filed, Person, World, cents, day, draw_worlds }
 
@@ -270,15 +271,23 @@ fn check_skipping(history: History, round: Round, people: [Person], earlier: [Li
 
 fn check_letters(history: History, round: Round, people: [Person], lines: [Line]) {
   var letters = settle.later_letters_for(round).reversed()
+  decided = history.decided_in(round.number)
+  occasion = if decided.is_empty() { "" } else { ", which follows decisions on contested claims" }
   for i, person in people {
-    news = history.decided_in(round.number)
+    var news = decided
       .filter(at => history.world.filed[at].person == person)
       .map(at => "Your claim C-{at} was {history.fates[at].verb()}.")
     if lines[i].now == 0 and news.is_empty() { continue }
 
+    if lines[i].skipped > 0 {
+      kept = dollars(cents(lines[i].skipped))
+      news.push("Your payment of {kept} is too small to send now, and is being kept for you.")
+    }
+
     letter = letters.pop() else panic("a letter is missing")
     text = letter.text.lines()
-    expect text[6..6 + news.size].join("\n") == news.join("\n")
+    expect text[5] == "This is round {round.number} of the settlement{occasion}."
+    expect text[6..7 + news.size].join("\n") == (news + [""]).join("\n")
     expect text[6 + news.size..10 + news.size].flat_map(line => figures_in(line))
       == [lines[i].before, lines[i].now, lines[i].held]
     expect Person.all.filter(each => key_of(letter.text).contains(key_of(each.full_name)))
@@ -287,6 +296,11 @@ fn check_letters(history: History, round: Round, people: [Person], lines: [Line]
       expect text.size == 10 + news.size
     } else {
       expect figures_in(text[text.size - 1].trim_suffix("points.")) == [lines[i].points]
+      world = history.world_in(round.number)
+      expect letter.text.contains("could not be repaid in full")
+        == (lines[i].total() + lines[i].skipped < row_for(world, person).expenses)
+      expect letter.text.contains("We combined your claims")
+        == (world.filed.count(each => each.person == person) > 1)
     }
   }
 
