@@ -103,7 +103,9 @@
 - A payment that repays expenses is skipped like any other, even if others are paid for hardship in
   that round.
 - A tenant whose payment is skipped still gets a letter if a claim of theirs is decided in that
-  round. It shows a payment of $0.00, and doesn't say that one was skipped.
+  round. It shows a payment of $0.00, and says after the decisions how much is being kept for them.
+- A letter says that its round follows decisions on contested claims only if that round decides
+  some claim, whoever's it is.
 - When a tenant drops out, their other claims go too, so their part of a shared receipt goes to
   whoever else handed it in. If one of those claims is decided later, they get a letter that says
   so, and still no money.
@@ -111,5 +113,5 @@
   would be at the cap, which includes when nobody with points is left.
 - A later letter's heading keeps the ids of rejected claims. Its receipts and apartments are spelled
   as in the claims that remain.
-- In a later round, "expenses cut" and the letter's sentence about it mean that the tenant's total
-  is less than their expenses.
+- In a later round, "expenses cut" means that the tenant's total after skipping is less than their
+  expenses. The letter's sentence about it goes by the total before skipping.

@@ -125,7 +125,7 @@ made, and holdbacks aren't affected.
 A skipped tenant's total is just what they were paid before, and the money is held for the court.
 The report gives them $0.00 under "Pay now" and the note "too small", and its Expenses column and
 other notes go by the totals after skipping. They get no letter, unless a claim of theirs is decided
-in that round.
+in that round. Then it gives the amount, and says that it's being kept for them.
 
 A skipped payment is kept for its tenant, since each round works from the totals that the one before
 had before skipping. It joins their next payment, so small amounts can add up to a check, or be
@@ -266,8 +266,9 @@ These are proved of every later round, in every case that's accepted:
 - **Copies.** A case is never accepted if a tenant's rejected claim has a day of the plan or a
   receipt in common with a claim of theirs that was never contested.
 - **Letters.** Each tenant who is paid in the round gets one. Its text is made from that tenant's
-  own claims and figures, the title, the plan and the round's number, and from nothing else. That
-  tenants are told of the decisions on their claims is only tested.
+  own claims and figures, the title, the plan, the round's number and whether it decides any claim,
+  and from nothing else. That tenants are told of the decisions on their claims, and of a payment
+  that's kept, is only tested.
 
 The proofs take the case file as it stands, and can't tell if it was changed after a round was paid.
 
@@ -287,7 +288,7 @@ The rest is only tested:
 - **The rest of the later rounds.** Generated cases of four rounds show that adding a round changes
   no earlier report or letter, and that a case with sound decisions and no copies isn't refused if
   round 1 isn't. They check which ids the refusal of a copy names, and that its cure changes no
-  earlier round. They also check who gets a letter and which decisions it lists, and a later
+  earlier round. They also check who gets a letter and which sentences it has, and a later
   report's notes and Expenses column. Each round's report is compared with the one that it would
   have with no smallest payment. So is each whole case, closed with `{}`, to show that skipping
   changes nobody's final amount, even by a cent.

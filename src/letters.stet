@@ -81,21 +81,28 @@ pub fn write_all_later(round: Round) -> List<Letter> {
   claim result.size == due.size
   claim every i, letter in result {
     letter.tenant == due[i].tenant.name
-      and letter.text == write_later(round.title, round.number, round.plan, due[i])
+      and letter.text
+        == write_later(round.title, round.number, round.has_decisions(), round.plan, due[i])
   }
 
+  has_decisions = round.has_decisions()
   readers = round.accounts().filter(each => each.pay_now() > 0 or not each.decided.is_empty())
   readers.map(account => Letter {
     tenant: account.tenant.name,
-    text: write_later(round.title, round.number, round.plan, account),
+    text: write_later(round.title, round.number, has_decisions, round.plan, account),
   })
 }
 
-fn write_later(title: Str, round: Int, plan: Plan, account: Account) -> Text {
-  var news =
-    "This is round {round} of the settlement, which follows decisions on contested claims.\n"
+fn write_later(title: Str, round: Int, has_decisions: Bool, plan: Plan, account: Account) -> Text {
+  occasion = if has_decisions { ", which follows decisions on contested claims" } else { "" }
+  var news = "This is round {round} of the settlement{occasion}.\n"
   for each in account.decided {
     news.add("Your claim {each.claim_id} was {each.outcome.name}.\n")
+  }
+
+  if account.skipped > 0 {
+    kept = dollars(account.skipped)
+    news.add("Your payment of {kept} is too small to send now, and is being kept for you.\n")
   }
 
   var paragraphs: List<Text> = [
@@ -109,11 +116,14 @@ fn write_later(title: Str, round: Int, plan: Plan, account: Account) -> Text {
   ]
 
   if not account.has_dropped_out() {
+    // The letter blames the fund and the cap for any cut, so this goes by the total before
+    // skipping.
+    amount = account.total + account.skipped
     award = Award {
       tenant: account.tenant,
       hardship: account.hardship,
-      expenses_repaid: account.expenses_repaid(),
-      amount: account.total,
+      expenses_repaid: min(account.tenant.expenses(), amount),
+      amount,
     }
 
     paragraphs.push(what_counted(award, plan))

@@ -70,6 +70,10 @@ pub fn Round.is_at_cap(self, household: [Account]) -> Bool {
   household.sum(account => account.total) == @plan.household_cap
 }
 
+pub fn Round.has_decisions(self) -> Bool {
+  @households.any(accounts => accounts.any(account => not account.decided.is_empty()))
+}
+
 // `later` has rounds 2, 3 and so on.
 pub data Rounds { first: Distribution, later: List<Round> }
 

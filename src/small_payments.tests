@@ -229,8 +229,9 @@ test "a skipped tenant is still told of a decision on their own claim" {
   })
 
   [eve] = last_letters(case) else panic("there isn't just one letter")
-  expect eve.lines()[6..11] == [
+  expect eve.lines()[6..12] == [
     "Your claim C-5 was rejected.",
+    "Your payment of $432.00 is too small to send now, and is being kept for you.",
     "",
     "    Paid before   $0.00",
     "    This payment  $0.00",
