@@ -410,7 +410,7 @@ pub fn are_in_two_places(stays: [Stay]) -> Bool {
   var joined = List<Stay>()
   sorted = stays.sorted_by(stay => stay.span.from)
   for at, stay in sorted {
-    invariant are_apart(joined)
+    invariant are_apart(joined)  // So far, no day is in two apartments.
     invariant every one in joined {
       every each in sorted[at..] { one.span.from <= each.span.from }
     }
