@@ -105,7 +105,7 @@
 - A tenant whose payment is skipped still gets a letter if a claim of theirs is decided in that
   round. It shows a payment of $0.00, and says after the decisions how much is being kept for them.
 - A letter says that its round follows decisions on contested claims only if that round decides
-  some claim, whoever's it is.
+  a claim, which needn't be the reader's.
 - When a tenant drops out, their other claims go too, so their part of a shared receipt goes to
   whoever else handed it in. If one of those claims is decided later, they get a letter that says
   so, and still no money.

@@ -264,7 +264,7 @@ These are proved of every later round, in every case that's accepted:
 - **Decisions.** A case is never accepted with an id that's unknown, isn't contested or is decided
   twice.
 - **Copies.** A case is never accepted if a tenant's rejected claim has a day of the plan or a
-  receipt in common with a claim of theirs that was never contested.
+  receipt in common with a claim of theirs under an id that was never contested.
 - **Letters.** Each tenant who is paid in the round gets one. Its text is made from that tenant's
   own claims and figures, the title, the plan, the round's number and whether it decides any claim,
   and from nothing else. That tenants are told of the decisions on their claims, and of a payment
