@@ -1,12 +1,5 @@
 # Notes
 
-## Open questions about the spec
-
-1. **Has any case already paid a round that came after a skipped payment, with a version that didn't
-   keep it for its tenant?** Every round is worked out again from the file, by today's rules. So
-   such a case's "Paid before" may differ from the checks that were sent, and nothing would say so.
-   It's taken that there's none.
-
 ## Rules that must always hold
 
 1. After every round, all that's been paid and held, for tenants or for the court, equals the fund
@@ -20,20 +13,16 @@
    that tenants keep from the round before, with any skipped payments, come ahead of both. Small
    payments are skipped only after that division.
 7. No tenant with a claim still contested has been paid, and what they would receive is held back.
-8. Every label that looks like another is named in exactly one line of round 1's report, with all of
-   those that it looks like, and no other label is.
-9. That warning moves no money, refuses no case and changes no letter.
-10. A case of 10,000 tenants takes about as long with the warning as it did without.
-11. Nothing paid is ever taken back, and a tenant's total falls only when their own claim is
-    rejected.
-12. Adding a round never changes an earlier round's report or letters.
-13. Skipping one tenant's payment never changes anyone else's payment or holdback.
-14. Only a round that sets a smallest payment skips any, and only those that are under it.
-15. No tenant is paid for a rejected claim's day or receipt through a claim that was never
+8. Nothing paid is ever taken back, and a tenant's total falls only when their own claim is
+   rejected.
+9. Adding a round never changes an earlier round's report or letters.
+10. No tenant is paid for a rejected claim's day or receipt through a claim that was never
     contested. Marking that claim contested changes no round before the rejection.
-16. Skipping changes when a tenant is paid, never how much.
-17. The lines on likely slips move no money, and a case of 10,000 tenants takes about as long with
-    them as it did without.
+11. Skipping changes when a tenant is paid, never how much, and never anyone else's payment or
+    holdback. Only a payment that's under its own round's smallest payment is skipped.
+12. The lines to check move no money, refuse no case and change no letter. Every label that looks
+    like another is named in exactly one look-alike line, with all of those that it looks like, and
+    no other label is.
 
 ## Other rules that a user would notice
 
@@ -98,7 +87,7 @@
 - A round that decides nothing is accepted. It pays what the round before skipped, unless it skips
   that again. If nothing was skipped, it moves no money and has no letters.
 - A tenant's first payment, once their claims are decided, is made in full, however small it is, if
-  skipping it would take away their holdback (rule 11) or leave them under the plan's minimum
+  skipping it would take away their holdback (rule 8) or leave them under the plan's minimum
   (rule 5). A first payment that was rightly skipped may be skipped again.
 - A payment that repays expenses is skipped like any other, even if others are paid for hardship in
   that round.
