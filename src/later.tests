@@ -1,6 +1,8 @@
 // Whole reports and letters of later rounds, as a user of the library gets them.
 import /settle { Apartments, Case, Claim, Decisions, Expense, Money, Outage, Plan }
-import ./samples { contested, date, outage, severity, tenancy }
+import ./samples {
+  april_plan, cedar_row, contested, date, expense, filing, outage, severity, tenancy,
+}
 
 const example: [u8] = embed "../examples/alder-street.json"
 
@@ -200,6 +202,19 @@ test "what the caps leave over is held for the court" {
 test "a claim that isn't contested can't be rejected" {
   case = near_the_cap([Decisions { upheld: ["C-2"] }, Decisions { rejected: ["C-3"] }])
   expect settle.divide_rounds(case) fails settle.Refusal { problems: [:not_contested("C-3", 3)] }
+}
+
+test "a copy that has only a receipt in common refuses the case, though it was entered first" {
+  claims = [
+    filing("C-1", "Ana Abara", "1", [expense("R-1", 600), expense("r-2", 600)], to: "2025-04-10"),
+    contested(filing("C-2", "Ana Abara", "1", [expense("R-2", 600)], from: "2025-04-11")),
+    filing("C-3", "Ben Bell", "2", [expense("R-3", 1200)]),
+  ]
+
+  case = cedar_row(april_plan(1200, 0, 1200), ["1", "2"], claims, [Decisions { rejected: ["C-2"] }])
+  expect settle.divide_rounds(case) fails settle.Refusal {
+    problems: [:uncontested_copy("C-1", "C-2", 2)],
+  }
 }
 
 fn short_fund() -> Case {

@@ -174,7 +174,7 @@ test "a first payment that was skipped is kept, and may be skipped again" {
 test "a tenant keeps round 1's spellings when the claim that gave them is rejected" {
   claims = [contested(filing("1", "Ann Lee", "1A")), contested(filing("2", "ANN LEE", "1a"))]
   account = divide(cold_january(100, 0, 100, claims, [reject("1")])).later[0].accounts()[0]
-  expect (account.tenant.name, account.tenant.household) == ("Ann Lee", "Ann Lee")
+  expect (account.tenant.name, account.tenant.household) == ("Ann Lee", "Lee")
   expect (account.claim_ids, account.tenant.claim_ids) == (["1", "2"], ["2"])
 }
 

@@ -1,6 +1,8 @@
 // Short ways to write a case in a test.
 import time { Date }
-import ./case_file { Apartments, Claim, Condition, Expense, Outage, Severity, Tenancy }
+import ./case_file {
+  Apartments, Case, Claim, Condition, Decisions, Expense, Outage, Plan, Severity, Tenancy,
+}
 import ./money { Money }
 
 pub const severity = Severity { no_heat: 10, no_water: 8, no_heat_or_water: 15 }
@@ -19,9 +21,43 @@ pub fn expense(receipt: Str, amount: Money) -> Expense {
   Expense { receipt, amount, description: "Space heater" }
 }
 
-// A claim by someone who is a household of one, and has always lived in that apartment.
-pub fn filing(id: Str, tenant: Str, apartment: Str, expenses: [Expense] = []) -> Claim {
-  Claim { id, tenant, household: tenant, tenancies: [tenancy(apartment)], expenses }
+// Unless the call says otherwise, the tenant has always lived in that apartment, and their
+// household is their last name.
+pub fn filing(
+  id: Str,
+  tenant: Str,
+  apartment: Str,
+  expenses: [Expense] = [],
+  household: Str? = none,
+  from: Str = "2020-01-01",
+  to: Str? = none,
+) -> Claim {
+  last_name = tenant.words().last() else panic("a name isn't blank")
+  tenancies = [tenancy(apartment, from, to)]
+  Claim { id, tenant, household: household else last_name, tenancies, expenses }
 }
 
 pub fn contested(filed: Claim) -> Claim { Claim { ..filed, contested: true } }
+
+// A plan for April 2025, in which each day without heat is a point.
+pub fn april_plan(fund: Money, minimum_award: Money, household_cap: Money) -> Plan {
+  Plan {
+    fund,
+    minimum_award,
+    household_cap,
+    from: date("2025-04-01"),
+    to: date("2025-04-30"),
+    points_per_month: Severity { no_heat: 30, no_water: 20, no_heat_or_water: 40 },
+  }
+}
+
+// Those apartments had no heat in April.
+pub fn cedar_row(
+  plan: Plan,
+  cold: Apartments,
+  claims: [Claim],
+  later_rounds: [Decisions] = [],
+) -> Case {
+  outages = [outage(:no_heat, "2025-04-01", "2025-04-30", cold)]
+  Case { title: "Tenants of 5 Cedar Row", plan, outages, claims, later_rounds }
+}

@@ -1,6 +1,6 @@
 // Whole reports and letters of rounds that set a smallest payment.
 import /settle { Case, Claim, Decisions, Expense, Plan, Severity }
-import ./samples { contested, date, expense, outage, tenancy }
+import ./samples { april_plan, cedar_row, contested, date, expense, filing, outage, tenancy }
 
 // The tenant had no heat from April 1 until that day. Their household is their last name.
 fn filed(number: Int, tenant: Str, until: Str) -> Claim {
@@ -347,6 +347,73 @@ test "a round that decides nothing doesn't say that it follows decisions" {
 
     The plan gives 30 points for a month without heat, 20 for a month
     without water, and 40 for a month with neither. You have 3.00 points.
+
+    """
+}
+
+test "an upheld tenant's first payment is made, though it's under the smallest" {
+  decisions = Decisions { upheld: ["C-4"], rejected: ["C-5"], smallest_payment: 350 }
+  expect last_report(birch_court([decisions])) == """
+    Tenants of 9 Birch Court
+    Round 2
+
+    Tenant     Household  Points  Expenses  Paid before  Pay now  Held back  Notes
+    Ana Abara  Abara       30.00     $0.00    $4,320.00    $0.00      $0.00  too small
+    Ben Bell   Bell        12.00     $0.00    $1,728.00    $0.00      $0.00  too small
+    Cy Cole    Cole         3.00     $0.00      $432.00    $0.00      $0.00  too small
+    Dee Diaz   Diaz         2.00     $0.00        $0.00  $306.38      $0.00
+    Eve Eng    Eng          0.00     $0.00        $0.00    $0.00      $0.00  rejected
+
+    Paid before         $6,480.00
+    Pay now               $306.38
+    Held back               $0.00
+    Held for the court    $413.62
+    Fund                $7,200.00
+
+    """
+}
+
+// Ana Abara has two contested claims, for different days and receipts. The fund covers half of all
+// the expenses.
+fn two_receipts(decisions: Decisions) -> Case {
+  motel = Expense { receipt: "R-1", amount: 600, description: "Motel" }
+  claims = [
+    contested(filing("C-1", "Ana Abara", "1", [motel], to: "2025-04-10")),
+    contested(filing("C-2", "Ana Abara", "1", [expense("R-2", 600)], from: "2025-04-11")),
+    filing("C-3", "Ben Bell", "2", [expense("R-3", 1200)]),
+  ]
+
+  cedar_row(april_plan(1200, 0, 1200), ["1", "2"], claims, [decisions])
+}
+
+test "a skipped tenant's letter blames the fund if the total before skipping is short too" {
+  case = two_receipts(Decisions { upheld: ["C-1"], rejected: ["C-2"], smallest_payment: 500 })
+  [ana] = last_letters(case) else panic("there isn't just one letter")
+  expect ana == """
+    Tenants of 5 Cedar Row
+    Claims C-1, C-2
+
+    Dear Ana Abara,
+
+    This is round 2 of the settlement, which follows decisions on contested claims.
+    Your claim C-1 was upheld.
+    Your claim C-2 was rejected.
+    Your payment of $400.00 is too small to send now, and is being kept for you.
+
+        Paid before   $0.00
+        This payment  $0.00
+        Held back     $0.00
+
+    Your documented expenses:
+        Motel (receipt R-1)  $600.00
+    These could not be repaid in full within the fund and the household cap.
+
+    The time that we counted:
+        Apartment 1, 2025-04-01 to 2025-04-10
+        10 days without heat
+
+    The plan gives 30 points for a month without heat, 20 for a month
+    without water, and 40 for a month with neither. You have 10.00 points.
 
     """
 }

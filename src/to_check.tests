@@ -2,10 +2,48 @@
 import time { Date }
 import /settle { Case, Claim, divide, report_for }
 import ./model { home_on }
-import ./samples { filing, outage, tenancy }
+import ./samples { april_plan, cedar_row, expense, filing, outage, tenancy }
 import ./worlds { Person, World, day, draw_world, draw_worlds }
 
 const example: [u8] = embed "../examples/alder-street.json"
+
+test "every kind of line has its place in the report" {
+  var case = cedar_row(
+    april_plan(1000, 100, 1000),
+    ["1", "2"],
+    [
+      filing("C-1", "Ana Abara", "1", [expense("R-1", 100)]),
+      filing("C-2", "Abara, Ana", "3", household: "Abara"),
+      filing("C-3", "Ben Bell", "2", [expense("R-1", 100)]),
+      filing("C-4", "BEN BELL", "2", from: "2024-04-01", to: "2024-04-30"),
+    ],
+  )
+  case.outages.push(outage(:no_heat, "2025-04-01", "2025-04-30", ["9"]))
+  case.outages.push(outage(:no_heat, "2024-04-01", "2024-04-30", ["1"]))
+  expect report_for(divide(case)) == """
+    Tenants of 5 Cedar Row
+
+    Tenant      Household  Points  Expenses    Award  Held back  Notes
+    Abara, Ana  Abara        0.00     $0.00  $100.00      $0.00  minimum
+    Ana Abara   Abara       30.00    $50.00  $450.00      $0.00
+    Ben Bell    Bell        30.00    $50.00  $450.00      $0.00
+
+    Awards     $1,000.00
+    Held back      $0.00
+    Fund       $1,000.00
+
+    To check before letters go out:
+    - These tenants look alike, but were counted separately: "Ana Abara", "Abara, Ana".
+    - Claims C-3, C-4 were merged as one tenant, Ben Bell.
+    - Receipt R-1 was split among Ana Abara, Ben Bell.
+    - Apartment 9 has outages, but nobody claims to have lived there.
+    - Apartment 3 has tenants, but no outages between the plan's dates.
+    - Household Abara shares one cap, but is in different apartments on the same day.
+    - The outage from 2024-04-01 has no day between the plan's dates.
+    - The tenancy from 2024-04-01 on claim C-4 has no day between the plan's dates.
+
+    """
+}
 
 test "two families that were entered as one household are pointed out" {
   var case = settle.parse(example)
