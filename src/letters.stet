@@ -118,7 +118,7 @@ fn write_later(title: Str, round: Int, has_decisions: Bool, plan: Plan, account:
   if not account.has_dropped_out() {
     // The letter blames the fund and the cap for any cut, so this goes by the total before
     // skipping.
-    amount = account.total + account.skipped
+    amount = account.total_before_skipping()
     award = Award {
       tenant: account.tenant,
       hardship: account.hardship,

@@ -41,6 +41,15 @@ pub fn Account.pay_now(self) -> Money {
   @total - @held_back() - @paid_before
 }
 
+pub spec fn Account.cents_before_skipping(self) -> Int { @total.units + @skipped.units }
+
+// The total as the fund was divided, whether or not this round's payment was sent.
+pub fn Account.total_before_skipping(self) -> Money {
+  claim result.units == @cents_before_skipping()
+
+  @total + @skipped
+}
+
 pub fn Account.expenses_repaid(self) -> Money { min(@tenant.expenses(), @total) }
 
 pub fn Account.points(self) -> Points { settlement.points_for(@hardship) }
@@ -56,9 +65,8 @@ pub type Round {
   pub readonly held_for_court: Money,
 }
   claim @households.sum(accounts => cents_in(accounts)) + @held_for_court.units == @plan.fund.units
-  claim every accounts in @households { cents_in(accounts) <= @plan.household_cap.units }
 
-  // The court has every skipped payment, and the cap has room for it.
+  // The court has every skipped payment, and no household passes the cap even with those.
   claim @households.sum(accounts => cents_skipped(accounts)) <= @held_for_court.units
   claim every accounts in @households {
     cents_in(accounts) + cents_skipped(accounts) <= @plan.household_cap.units
@@ -155,6 +163,14 @@ pub spec fn Round.is_divided(self) -> Bool {
   }
 }
 
+pub spec fn are_positions_of(positions: [Position], accounts: [Account]) -> Bool {
+  positions.size == accounts.size and every i, position in positions {
+    position.need.expenses == accounts[i].tenant.owed()
+      and position.need.minimum == accounts[i].minimum.units + accounts[i].skipped_before.units
+      and position.hardship == accounts[i].hardship.parts
+  }
+}
+
 // Even the odd cents depend on nothing but the positions and the plan, so not on who is skipped.
 pub spec fn are_reallocated(totals: [List<Int>], positions: [List<Position>], plan: Plan) -> Bool {
   reallocate(plan.fund.units, plan.household_cap.units, positions) returns _
@@ -163,7 +179,7 @@ pub spec fn are_reallocated(totals: [List<Int>], positions: [List<Position>], pl
 
 // The totals as the fund was divided, before any skipping.
 pub spec fn totals_in(accounts: [Account]) -> List<Int> {
-  accounts.map(account => account.total.units + account.skipped.units)
+  accounts.map(account => account.cents_before_skipping())
 }
 
 pub spec fn cents_skipped(accounts: [Account]) -> Int {
@@ -305,82 +321,32 @@ fn open_accounts(awards: [Award], plan: Plan) -> List<Account> {
   })
 }
 
+// What a tenant brings into a round, before the fund is divided. The fields mean what they do in
+// the `Account` that the round makes of it.
+data Carryover {
+  tenant: Tenant,
+  hardship: Hardship,
+  claim_ids: List<Text>,
+  decided: List<Decision>,
+  paid_before: Money,
+  minimum: Money,
+  skipped_before: Money,
+} where paid_before <= minimum
+
 fn next_round(before: Round, case: Case, docket: Docket) -> Round fails Refusal {
   proved require before.is_true_to(case) and docket.is_of(case) and merging.ids_agree(case.claims)
   proved require before.number <= case.later_rounds.size
   claim if succeeds { result.follows(before, case) and result.is_true_to(case) }
 
   number = before.number + 1
-  plan = case.plan
   standing = members_in(number, case, docket)
   members = by_name(standing)
-  spec tenants = standing.map(member => member.tenant)
-  proof standing_are_members(members, standing, tenants, number, case)
+  proof standing_are_members(members, standing, number, case)
   carried = before.households.map(accounts => carry_all(accounts, number, members, case, docket))
-  positions = carried.map(accounts => positions_of(accounts))
-  prove every h, each in positions {
-    reallocation.minimums_of(each)
-      <= cents_in(before.households[h]) + cents_skipped(before.households[h])
-  }
-
-  prove positions.sum(each => reallocation.minimums_of(each))
-    <= before.households.sum(each => cents_in(each) + cents_skipped(each))
-
-  divided = reallocate(plan.fund.units, plan.household_cap.units, positions)
-  smallest = case.later_rounds[number - 2].smallest_payment
-  households =
-    List.filled_by(carried.size, h => with_totals(carried[h], divided.totals[h], smallest))
-  prove every h, each in households { follow(each, before.households[h], number, case) } by {
-    totals_follow(
-      each,
-      carried[h],
-      before.households[h],
-      positions[h],
-      divided.totals[h],
-      smallest,
-      number,
-      case,
-    )
-  }
-
-  prove every h, each in households {
-    cents_in(each) + cents_skipped(each) == divided.totals[h].sum() and cents_skipped(each) >= 0
-  }
-
-  prove every h, each in households {
-    totals_in(each) == divided.totals[h] and are_positions_of(positions[h], each)
-  }
-
-  prove households.map(each => totals_in(each)) == divided.totals
-  prove every h, accounts in households {
-    every i, account in accounts { is_counted_among(account, tenants, case) }
-  } by {
-    prove is_from(carried[h][i], members)
-    member_is_counted(account, members, standing, case)
-  }
-
-  skipped = households.sum(accounts => skipped_in(accounts))
-  prove skipped == households.sum(each => cents_skipped(each))
-  prove households.sum(each => cents_in(each) + cents_skipped(each))
-    == expenses.total_of(divided.totals)
-  prove households.sum(each => cents_in(each)) + skipped == expenses.total_of(divided.totals)
-  prove every each in households {
-    cents_in(each) <= cents_in(each) + cents_skipped(each) <= plan.household_cap.units
-  }
-
-  round = Round {
-    number,
-    title: case.title,
-    plan,
-    households,
-    held_for_court: Dollars.units(divided.left_over + skipped),
-  }
-
-  prove round.is_divided()
-  prove round.skips_rightly(case)
-  prove round.is_counted(case)
-  prove round.is_true_to(case)
-  prove round.follows(before, case)
+  proof minimums_fit(carried, before, case)
+  round = divide_among(carried, number, case)
+  proof round_follows(round, carried, before, case)
+  proof round_is_counted(round, carried, members, standing, case)
   round
 }
 
@@ -413,27 +379,23 @@ fn carry_all(
   members: Map<Text, Member>,
   case: Case,
   docket: Docket,
-) -> List<Account> {
+) -> List<Carryover> {
   proved require round >= 2 and docket.is_of(case) and merging.ids_agree(case.claims)
   proved require are_members(members, round, case)
   proved require every account in before { is_true_to(account, round - 1, case) }
-  claim result.size == before.size
-  claim every i, account in result {
-    is_carried(account, before[i], round, case) and is_from(account, members)
-  }
+  claim are_carried(result, before, round, case)
+  claim every each in result { is_from(each, members) }
 
   before.map(account => carry_over(account, round, members, case, docket))
 }
 
-// Brings an account into the next round, with just its minimum and any payment that's kept for it,
-// until the fund is divided.
 fn carry_over(
   before: Account,
   round: Int,
   members: Map<Text, Member>,
   case: Case,
   docket: Docket,
-) -> Account {
+) -> Carryover {
   proved require round >= 2 and docket.is_of(case) and merging.ids_agree(case.claims)
   proved require are_members(members, round, case) and is_true_to(before, round - 1, case)
   claim is_carried(result, before, round, case) and is_from(result, members)
@@ -444,61 +406,83 @@ fn carry_over(
   member = members.get(key_of(name)) else return dropped_out(before, decided)
   is_rejected = decided.any(decision => decision.outcome == :rejected)
   proof own_rejections(name, before.claim_ids, decided, round, case, docket)
-  minimum = if is_rejected { case.plan.minimum_award } else { before.total }
-  Account {
+  Carryover {
     tenant: Tenant { ..member.tenant, name, household: before.tenant.household },
     hardship: member.hardship,
     claim_ids: before.claim_ids,
     decided,
     paid_before: before.paid_before + before.pay_now(),
-    minimum,
-    total: minimum,
-    skipped: before.skipped,
+    minimum: if is_rejected { case.plan.minimum_award } else { before.total },
     skipped_before: before.skipped,
   }
 }
 
 // A tenant only drops out when a contested claim of theirs is rejected, so they were never paid.
-fn dropped_out(before: Account, take decided: List<Decision>) -> Account {
-  Account {
+fn dropped_out(before: Account, take decided: List<Decision>) -> Carryover {
+  Carryover {
     tenant: Tenant { ..before.tenant, claim_ids: [], is_contested: false, stays: [], receipts: [] },
     hardship: Hardship {},
     claim_ids: before.claim_ids,
     decided,
     paid_before: 0,
     minimum: 0,
-    total: 0,
+    skipped_before: 0,
   }
 }
 
-pub spec fn are_positions_of(positions: [Position], accounts: [Account]) -> Bool {
-  positions.size == accounts.size and every i, position in positions {
-    position.need.expenses == accounts[i].tenant.owed()
-      and position.need.minimum == accounts[i].minimum.units + accounts[i].skipped_before.units
-      and position.hardship == accounts[i].hardship.parts
-  }
+// Divides the whole fund again, and then skips the payments that are too small to send.
+fn divide_among(carried: [List<Carryover>], number: Int, case: Case) -> Round {
+  proved require 2 <= number <= case.later_rounds.size + 1 and are_affordable(carried, case.plan)
+  claim result.number == number and result.plan == case.plan
+  claim result.is_divided() and result.skips_rightly(case) and result.is_made_from(carried)
+
+  plan = case.plan
+  smallest = case.later_rounds[number - 2].smallest_payment
+  positions = carried.map(each => positions_of(each))
+  divided = reallocate(plan.fund.units, plan.household_cap.units, positions)
+  households =
+    List.filled_by(carried.size, h => accounts_for(carried[h], divided.totals[h], smallest))
+  proof accounts_add_up(households, carried, positions, divided.totals, plan)
+  skipped = households.sum(accounts => skipped_in(accounts))
+  held_for_court = Dollars.units(divided.left_over + skipped)
+  Round { number, title: case.title, plan, households, held_for_court }
 }
 
-fn positions_of(accounts: [Account]) -> List<Position> {
-  claim are_positions_of(result, accounts)
+fn positions_of(carried: [Carryover]) -> List<Position> {
+  claim are_positions_for(result, carried)
+  claim reallocation.minimums_of(result) == cents_promised(carried)
 
-  accounts.map(account => Position {
+  carried.map(each => Position {
     need: Need {
-      expenses: account.tenant.expenses().units,
-      minimum: (account.minimum + account.skipped_before).units,
+      expenses: each.tenant.expenses().units,
+      minimum: (each.minimum + each.skipped_before).units,
     },
-    hardship: Int(account.hardship.parts),
+    hardship: Int(each.hardship.parts),
   })
 }
 
-fn with_totals(accounts: [Account], totals: [Int], smallest: Money) -> List<Account> {
-  proved require totals.size == accounts.size
-  claim have_totals(result, accounts, totals)
+fn accounts_for(carried: [Carryover], totals: [Int], smallest: Money) -> List<Account> {
+  proved require totals.size == carried.size
+  claim are_accounts_for(result, carried) and totals_in(result) == totals
   claim every account in result { is_skipped_rightly(account, smallest) }
 
-  List.filled_by(accounts.size, i => {
-    skip_if_small(Account { ..accounts[i], total: Dollars.units(totals[i]), skipped: 0 }, smallest)
-  })
+  List.filled_by(
+    carried.size,
+    i => skip_if_small(carried[i].with_total(Dollars.units(totals[i])), smallest),
+  )
+}
+
+fn Carryover.with_total(self, total: Money) -> Account {
+  Account {
+    tenant: @tenant,
+    hardship: @hardship,
+    claim_ids: @claim_ids,
+    decided: @decided,
+    paid_before: @paid_before,
+    minimum: @minimum,
+    total,
+    skipped_before: @skipped_before,
+  }
 }
 
 // A payment that the tenant needs to reach their minimum is made, however small it is. Skipping it

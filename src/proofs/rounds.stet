@@ -116,18 +116,11 @@ spec fn are_members(members: Map<Text, Member>, round: Int, case: Case) -> Bool 
   }
 }
 
-proof fn standing_are_members(
-  named: Map<Text, Member>,
-  members: [Member],
-  tenants: [Tenant],
-  round: Int,
-  case: Case,
-) {
-  spec standing = standing_in(round, case)
+proof fn standing_are_members(named: Map<Text, Member>, members: [Member], round: Int, case: Case) {
+  spec tenants = members.map(member => member.tenant)
 
-  require is_index_of(named, members), members.size == tenants.size
-  require every i, member in members { identical(member.tenant, tenants[i]) }
-  require merging.lists_everyone(tenants, standing, period_of(case.plan))
+  require is_index_of(named, members)
+  require merging.lists_everyone(tenants, standing_in(round, case), period_of(case.plan))
 
   claim are_members(named, round, case)
 
@@ -152,21 +145,78 @@ proof fn who_stands(name: Text, round: Int, case: Case) {
     == any each in standing { key(each.tenant) == key(name) and each.contested }
 }
 
-// The account is ready for the fund to be divided, and its minimum is no more than it had before.
-spec fn is_carried(account: Account, before: Account, round: Int, case: Case) -> Bool {
-  is_true_to(account, round, case)
-    and carries_on(account, before, round, case)
-    and does_no_harm(account, before, round, case)
-    and account.minimum == account.total
-    and account.minimum <= before.total
-    and (account.tenant.stays.size > 0
-      or account.tenant.owed() == 0 and account.hardship.parts == 0)
+// It's the same tenant, with the claims that stand and the minimum that's due. That's no more than
+// their total before.
+spec fn is_carried(carried: Carryover, before: Account, round: Int, case: Case) -> Bool {
+  name = before.tenant.name
+  tenant = carried.tenant
+  is_same = tenant.name == name
+    and tenant.household == before.tenant.household
+    and carried.claim_ids == before.claim_ids
+    and merging.are_ids_of(carried.claim_ids, merging.claims_by(name, case.claims))
+    and carried.paid_before.units == before.paid()
+    and carried.skipped_before == before.skipped
+    and carried.minimum <= before.total
+    and (carried.minimum == before.total or loses_claim(name, round, case))
+  if not takes_part(name, round, case) {
+    return is_same and tenant.stays.size == 0 and carried.has_nothing()
+  }
+
+  is_same
+    and tenant.stays.size > 0
+    and carried.minimum >= case.plan.minimum_award
+    and (carried.minimum == case.plan.minimum_award or not loses_claim(name, round, case))
+    and tenant.is_contested == is_waiting(name, round, case)
+    and (carried.paid_before == 0 and carried.skipped_before == 0 or not tenant.is_contested)
 }
 
-spec fn have_totals(accounts: [Account], carried: [Account], totals: [Int]) -> Bool {
-  accounts.size == carried.size and accounts.size == totals.size and every i, account in accounts {
-    account.total.units + account.skipped.units == totals[i]
-      and identical(account.tenant, carried[i].tenant)
+spec fn are_carried(carried: [Carryover], before: [Account], round: Int, case: Case) -> Bool {
+  carried.size == before.size
+    and every i, each in carried { is_carried(each, before[i], round, case) }
+}
+
+spec fn Carryover.has_nothing(self) -> Bool {
+  @minimum == 0 and @skipped_before == 0 and @tenant.owed() == 0 and @hardship.parts == 0
+}
+
+// The least that the round has to give this household.
+spec fn cents_promised(carried: [Carryover]) -> Int {
+  carried.sum(each => each.minimum.units + each.skipped_before.units)
+}
+
+spec fn are_affordable(carried: [List<Carryover>], plan: Plan) -> Bool {
+  carried.sum(each => cents_promised(each)) <= plan.fund.units
+    and every each in carried { cents_promised(each) <= plan.household_cap.units }
+}
+
+// Nobody is promised more than the round before divided to them.
+proof fn minimums_fit(carried: [List<Carryover>], before: Round, case: Case) {
+  require before.plan == case.plan, carried.size == before.households.size
+  require every h, each in carried {
+    are_carried(each, before.households[h], before.number + 1, case)
+  }
+
+  claim are_affordable(carried, case.plan)
+
+  prove every h, each in carried {
+    cents_promised(each) <= cents_in(before.households[h]) + cents_skipped(before.households[h])
+  }
+
+  prove carried.sum(each => cents_promised(each))
+    <= before.households.sum(each => cents_in(each) + cents_skipped(each))
+}
+
+spec fn are_positions_for(positions: [Position], carried: [Carryover]) -> Bool {
+  positions.size == carried.size and every i, position in positions {
+    position.need.expenses == carried[i].tenant.owed()
+      and position.need.minimum == carried[i].minimum.units + carried[i].skipped_before.units
+      and position.hardship == carried[i].hardship.parts
+  }
+}
+
+spec fn are_accounts_for(accounts: [Account], carried: [Carryover]) -> Bool {
+  accounts.size == carried.size and every i, account in accounts {
+    identical(account.tenant, carried[i].tenant)
       and account.hardship == carried[i].hardship
       and account.claim_ids == carried[i].claim_ids
       and account.paid_before == carried[i].paid_before
@@ -175,21 +225,81 @@ spec fn have_totals(accounts: [Account], carried: [Account], totals: [Int]) -> B
   }
 }
 
-proof fn totals_follow(
+// Whoever brings nothing into the round gets nothing from it.
+spec fn gives_nothing_for_nothing(accounts: [Account], carried: [Carryover]) -> Bool {
+  accounts.size == carried.size and every i, account in accounts {
+    account.cents_before_skipping() == 0 or not carried[i].has_nothing()
+  }
+}
+
+spec fn Round.is_made_from(self, carried: [List<Carryover>]) -> Bool {
+  @households.size == carried.size and every h, accounts in @households {
+    are_accounts_for(accounts, carried[h]) and gives_nothing_for_nothing(accounts, carried[h])
+  }
+}
+
+// Skipping only moves money from the tenants' totals to the court.
+proof fn accounts_add_up(
+  households: [List<Account>],
+  carried: [List<Carryover>],
+  positions: [List<Position>],
+  totals: [List<Int>],
+  plan: Plan,
+) {
+  spec cap = plan.household_cap.units
+
+  require carried.size == households.size,
+    positions.size == households.size,
+    totals.size == households.size
+  require every h, accounts in households {
+    are_accounts_for(accounts, carried[h])
+      and totals_in(accounts) == totals[h]
+      and are_positions_for(positions[h], carried[h])
+      and reallocation.keeps_terms(totals[h], positions[h], cap)
+  }
+
+  claim households.map(each => totals_in(each)) == totals
+  claim every h, each in households {
+    are_positions_of(positions[h], each) and gives_nothing_for_nothing(each, carried[h])
+  }
+
+  claim every each in households {
+    cents_in(each) + cents_skipped(each) <= cap and cents_skipped(each) >= 0
+  }
+
+  claim households.sum(each => cents_in(each)) + households.sum(each => cents_skipped(each))
+    == expenses.total_of(totals)
+
+  prove every h, each in households { cents_in(each) + cents_skipped(each) == totals[h].sum() }
+  prove households.sum(each => cents_in(each) + cents_skipped(each)) == expenses.total_of(totals)
+}
+
+proof fn round_follows(round: Round, carried: [List<Carryover>], before: Round, case: Case) {
+  require round.plan == case.plan, round.skips_rightly(case), round.is_made_from(carried)
+  require carried.size == before.households.size
+  require every h, each in carried { are_carried(each, before.households[h], round.number, case) }
+  claim round.is_true_to(case)
+  claim every h, each in round.households { follow(each, before.households[h], round.number, case) }
+
+  smallest = case.later_rounds[round.number - 2].smallest_payment
+  prove every h, each in round.households {
+    follow(each, before.households[h], round.number, case)
+  } by {
+    accounts_follow(each, carried[h], before.households[h], smallest, round.number, case)
+  }
+}
+
+proof fn accounts_follow(
   accounts: [Account],
-  carried: [Account],
+  carried: [Carryover],
   before: [Account],
-  positions: [Position],
-  totals: [Int],
   smallest: Money,
   round: Int,
   case: Case,
 ) {
-  require have_totals(accounts, carried, totals), are_positions_of(positions, carried)
-  require reallocation.keeps_terms(totals, positions, case.plan.household_cap.units)
+  require are_accounts_for(accounts, carried), gives_nothing_for_nothing(accounts, carried)
   require every account in accounts { is_skipped_rightly(account, smallest) }
-  require carried.size == before.size
-  require every i, account in carried { is_carried(account, before[i], round, case) }
+  require are_carried(carried, before, round, case)
   claim follow(accounts, before, round, case)
 }
 
@@ -198,20 +308,46 @@ spec fn have_points(members: [Member], case: Case) -> Bool {
   every member in members { member.hardship.parts == whole.earned(member.tenant.stays) }
 }
 
-spec fn is_from(account: Account, members: Map<Text, Member>) -> Bool {
-  account.tenant.stays.size == 0
-    or members.get(key(account.tenant.name)) is some(member)
-      and identical(account.tenant.stays, member.tenant.stays)
-      and identical(account.tenant.receipts, member.tenant.receipts)
-      and account.hardship == member.hardship
+spec fn is_from(carried: Carryover, members: Map<Text, Member>) -> Bool {
+  carried.tenant.stays.size == 0
+    or members.get(key(carried.tenant.name)) is some(member)
+      and identical(carried.tenant.stays, member.tenant.stays)
+      and identical(carried.tenant.receipts, member.tenant.receipts)
+      and carried.hardship == member.hardship
 }
 
-proof fn member_is_counted(
-  account: Account,
+proof fn round_is_counted(
+  round: Round,
+  carried: [List<Carryover>],
   named: Map<Text, Member>,
   members: [Member],
   case: Case,
 ) {
-  require is_index_of(named, members), have_points(members, case), is_from(account, named)
+  spec tenants = members.map(member => member.tenant)
+
+  require is_index_of(named, members), have_points(members, case)
+  require are_standing(tenants, round.number, case), round.is_made_from(carried)
+  require every household in carried {
+    every each in household { is_from(each, named) }
+  }
+
+  claim round.is_counted(case)
+
+  prove every h, accounts in round.households {
+    every i, account in accounts { is_counted_among(account, tenants, case) }
+  } by {
+    member_is_counted(account, carried[h][i], named, members, case)
+  }
+}
+
+proof fn member_is_counted(
+  account: Account,
+  carried: Carryover,
+  named: Map<Text, Member>,
+  members: [Member],
+  case: Case,
+) {
+  require is_index_of(named, members), have_points(members, case), is_from(carried, named)
+  require identical(account.tenant, carried.tenant), account.hardship == carried.hardship
   claim is_counted_among(account, members.map(member => member.tenant), case)
 }
