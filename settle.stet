@@ -6,7 +6,7 @@ import ./src/case_file
 import ./src/decisions
 import ./src/hardship
 import ./src/letters
-import ./src/look_alikes
+import ./src/to_check/look_alikes
 import ./src/merging
 import ./src/money
 import ./src/problems
@@ -14,7 +14,7 @@ import ./src/report
 import ./src/rounds
 import ./src/settlement
 import ./src/shares
-import ./src/strays
+import ./src/to_check/strays
 
 pub type Decisions = case_file.Decisions
 

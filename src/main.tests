@@ -97,7 +97,7 @@ test "a file that can't be read, or a wrong command, exits with 2" with scenario
   })
 }
 
-test "the report warns of each slip that moves money in the example" with scenarios {
+test "the report points out each look-alike that moves money in the example" with scenarios {
   with_tool(() => {
     for (before, after, kind, labels) in [
       ("MARIA ALVAREZ", "María Alvarez", "tenants", `"Maria Alvarez", "María Alvarez"`),

@@ -296,30 +296,30 @@ test "the drawn worlds have moves, odd cents to split, and names spelled two way
 }
 
 // The ways to get a copy of the first claim wrong.
-type Slip = other_name | other_household | other_apartment | other_amount | other_year
+type Mistake = other_name | other_household | other_apartment | other_amount | other_year
 
-test "one slip in a sound case is refused, and is the only reason given" (seed: u64) {
+test "one mistake in a sound case is refused, and is the only reason given" (seed: u64) {
   world = draw_world(seed)
   var case = world.to_case()
   case.claims[0].expenses.push(expense("Taxi", 10))
   first = case.claims[0]
-  var slipped = Claim { ..first, id: "Slip" }
-  slip = each(Slip.all)
-  match slip {
-    :other_name => slipped = Claim { ..first, id: " c-0", tenant: "Pat" }
-    :other_household => slipped.household = "Elsewhere"
-    :other_apartment => slipped.tenancies = [tenancy("Attic")]
-    :other_amount => slipped.expenses = [expense("TAXI", 10.01)]
-    :other_year => slipped = Claim {
-      ..slipped,
+  var wrong = Claim { ..first, id: "Copy" }
+  mistake = each(Mistake.all)
+  match mistake {
+    :other_name => wrong = Claim { ..first, id: " c-0", tenant: "Pat" }
+    :other_household => wrong.household = "Elsewhere"
+    :other_apartment => wrong.tenancies = [tenancy("Attic")]
+    :other_amount => wrong.expenses = [expense("TAXI", 10.01)]
+    :other_year => wrong = Claim {
+      ..wrong,
       tenant: "Pat",
       tenancies: [tenancy("Attic", "2025-01-01")],
     }
   }
 
-  case.claims.push(slipped)
+  case.claims.push(wrong)
   found = problems_of(case)
-  match slip {
+  match mistake {
     :other_name => expect found == [:claim_id_reused("C-0")]
     :other_household =>
       expect found == [:two_households(first.tenant, first.household, "Elsewhere")]

@@ -1,19 +1,18 @@
-// The office's own view of a distribution: every tenant's figures, and the entries to check.
+// The office's own view of a distribution: every tenant's figures, and the lines to check.
 import unicode
-import ./case_file { key_of }
-import ./merging
 import ./money { Money, dollars }
 import ./rounds { Account, Round }
 import ./settlement { Award, Distribution }
+import ./to_check
 
 pub fn text(distribution: Distribution) -> Text {
   awards = distribution.awards()
   var report =
     "{distribution.title}\n\n{tenant_table(distribution)}\n{totals(awards, distribution.plan.fund)}"
-  checks = things_to_check(distribution, awards)
-  if not checks.is_empty() {
+  lines = to_check.lines(distribution)
+  if not lines.is_empty() {
     report.add("\nTo check before letters go out:\n")
-    for line in checks { report.add("- {line}\n") }
+    for line in lines { report.add("- {line}\n") }
   }
 
   report
@@ -54,58 +53,6 @@ fn totals(awards: [Award], fund: Money) -> Text {
   ]
 
   unicode.format_table(rows, [:left, :right])
-}
-
-// What was decided from matching labels, or from labels that found no match, and then the entries
-// that may be slips.
-fn things_to_check(distribution: Distribution, awards: [Award]) -> List<Text> {
-  var lines = List<Text>(), sharers = Map<Text, (Text, List<Text>)>()
-  for group in distribution.look_alikes {
-    labels = group.labels.map(label => "\"{label}\"").join(", ")
-    lines.push("These {group.kind.name} look alike, but were counted separately: {labels}.")
-  }
-
-  for award in awards {
-    tenant = award.tenant
-    if tenant.claim_ids.size > 1 {
-      lines.push("Claims {tenant.claim_ids.join(", ")} were merged as one tenant, {tenant.name}.")
-    }
-
-    for receipt in tenant.receipts.filter(receipt => receipt.claimants > 1) {
-      id = receipt.expense.receipt
-      sharers.get_or_insert(key_of(id), (id, [])).1.push(tenant.name)
-    }
-  }
-
-  for _, (id, names) in sharers {
-    lines.push("Receipt {id} was split among {names.join(", ")}.")
-  }
-
-  for name in distribution.apartments_without_claims {
-    lines.push("Apartment {name} has outages, but nobody claims to have lived there.")
-  }
-
-  for name in distribution.apartments_without_outages {
-    lines.push("Apartment {name} has tenants, but no outages between the plan's dates.")
-  }
-
-  for household in distribution.households {
-    if merging.are_in_two_places(household.flat_map(award => award.tenant.stays)) {
-      name = household[0].tenant.household
-      lines.push("Household {name} shares one cap, but is in different apartments on the same day.")
-    }
-  }
-
-  for stray in distribution.strays {
-    entry = match stray {
-      :outage(outage) => "outage from {outage.from}"
-      :tenancy(tenancy, claim_id) => "tenancy from {tenancy.from} on claim {claim_id}"
-    }
-
-    lines.push("The {entry} has no day between the plan's dates.")
-  }
-
-  lines
 }
 
 pub fn later_text(round: Round) -> Text {

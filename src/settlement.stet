@@ -8,13 +8,13 @@ import ./caps
 import ./case_file { Case, Plan, key, key_of }
 import ./expenses
 import ./hardship { Hardship, Span }
-import ./look_alikes
+import ./to_check/look_alikes
 import ./merging { Tenant }
 import ./money { Dollars, Money }
 import ./problems { Problem, Refusal }
 import ./rounding { is_rounded }
 import ./shares { Rate, Stake }
-import ./strays
+import ./to_check/strays
 
 part proofs/settlement
 

@@ -1,4 +1,4 @@
-// The report's lines on entries that may be slips, as a user of the library gets them.
+// The report's lines to check, as a user of the library gets them.
 import time { Date }
 import /settle { Case, Claim, divide, report_for }
 import ./model { home_on }
@@ -189,7 +189,7 @@ test "just the split households and the entries that count for no day get a line
   for world in draw_worlds(seed) { _ = check_report(world) }
 }
 
-test "the drawn worlds have every kind of slip" {
+test "the drawn worlds have split households, and both kinds of stray" {
   counts = List.filled_by(400, seed => check_report(draw_world(u64(seed))))
   expect [0, 1, 2].all(kind => counts.count(each => each[kind] > 0) >= 10)
 }

@@ -1,6 +1,6 @@
 // Whole reports of cases with labels that look alike, as a user of the library gets them.
 import /settle { Case, Claim, Money, Plan, Apartments, Severity, divide, letters_for, report_for }
-import ./samples { date, expense, outage, tenancy }
+import ../samples { date, expense, outage, tenancy }
 
 fn elm_street(cold: Apartments, claims: [Claim], household_cap: Money = 6000) -> Case {
   Case {

@@ -1,8 +1,8 @@
 // Finds labels that don't match, but may be one thing typed in two ways. Only a caseworker can
 // tell, so they're pointed out and never merged.
 import unicode
-import ./case_file { Case, key, key_of }
-import ./merging { without_repeats }
+import ../case_file { Case, key, key_of }
+import ../merging { without_repeats }
 
 part proofs/look_alikes
 

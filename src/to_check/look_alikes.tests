@@ -1,8 +1,8 @@
 import random { Rng }
 import unicode
-import ./case_file { Case, Claim, key_of }
-import ./samples { expense, outage, tenancy }
-import ./worlds { draw_world }
+import ../case_file { Case, Claim, key_of }
+import ../samples { expense, outage, tenancy }
+import ../worlds { draw_world }
 
 fn look_alike(kind: Kind, one: Str, other: Str) -> Bool {
   key_of(one) != key_of(other)

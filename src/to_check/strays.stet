@@ -1,7 +1,7 @@
 // Finds the entries that have no day between the plan's dates. They count for nothing, which may be
 // right, but it's also how a mistyped year shows up.
-import ./case_file { Case, Outage, Tenancy }
-import ./hardship { Span }
+import ../case_file { Case, Outage, Tenancy }
+import ../hardship { Span }
 
 pub type Stray = outage(Outage) | tenancy(Tenancy, claim_id: Text)
 
