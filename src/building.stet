@@ -6,14 +6,6 @@ import ./merging { Stay, Tenant, are_apart, lived_in }
 
 part proofs/building
 
-// `hardships` has an item for each tenant. The other two lists may be right, but they're also how a
-// mistyped apartment shows up.
-pub data Survey {
-  hardships: List<Hardship>,
-  apartments_without_claims: List<Text>,
-  apartments_without_outages: List<Text>,
-}
-
 // `residents` is keyed by the tenant's position.
 data Apartment { name: Text, outages: List<Outage> = [], residents: Map<Size, List<Span>> = Map() }
 
@@ -74,12 +66,18 @@ pub spec fn Building.all_counted(self, places: [Text]) -> Int {
   places.sum(place => days_of(@period).sum(day => @counted(place, date_of(day))))
 }
 
-pub fn survey(outages: [Outage], tenants: [Tenant], period: Span, severity: Severity) -> Survey {
+// Returns each tenant's hardship.
+pub fn survey(
+  outages: [Outage],
+  tenants: [Tenant],
+  period: Span,
+  severity: Severity,
+) -> List<Hardship> {
   spec building = Building { outages, tenants, period, severity }
 
   proved require every tenant in tenants { are_apart(tenant.stays) }
-  claim result.hardships.size == tenants.size
-  claim every t, each in result.hardships { each.parts == building.earned(tenants[t].stays) }
+  claim result.size == tenants.size
+  claim every t, each in result { each.parts == building.earned(tenants[t].stays) }
 
   apartments = apartments_of(outages, tenants, period)
   spec places = apartments.map(each => key(each.name))
@@ -104,15 +102,7 @@ pub fn survey(outages: [Outage], tenants: [Tenant], period: Span, severity: Seve
     earned_by_place(places, tenants[t].stays, building)
   }
 
-  Survey {
-    hardships,
-    apartments_without_claims: apartments
-      .filter(each => each.residents.is_empty())
-      .map(each => each.name),
-    apartments_without_outages: apartments
-      .filter(each => each.outages.is_empty())
-      .map(each => each.name),
-  }
+  hardships
 }
 
 fn residents_hardships(apartment: Apartment, period: Span, severity: Severity) -> List<Hardship> {

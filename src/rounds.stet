@@ -359,9 +359,8 @@ fn members_in(round: Int, case: Case, docket: Docket) -> List<Member> fails Refu
 
   period = period_of(case.plan)
   tenants = merging.merge(docket.standing(round, case), period)
-  survey = building.survey(case.outages, tenants, period, case.plan.points_per_month)
-  members =
-    List.filled_by(tenants.size, i => Member { tenant: tenants[i], hardship: survey.hardships[i] })
+  hardships = building.survey(case.outages, tenants, period, case.plan.points_per_month)
+  members = List.filled_by(tenants.size, i => Member { tenant: tenants[i], hardship: hardships[i] })
   if not settlement.is_countable(members, case.plan) { fail Refusal { problems: [:too_large] } }
   prove identical(members.map(member => member.tenant), tenants)
   members

@@ -8,12 +8,13 @@ import ./caps
 import ./case_file { Case, Plan, key, key_of }
 import ./expenses
 import ./hardship { Hardship, Span }
-import ./to_check/look_alikes
 import ./merging { Tenant }
 import ./money { Dollars, Money }
 import ./problems { Problem, Refusal }
 import ./rounding { is_rounded }
 import ./shares { Rate, Stake }
+import ./to_check/apartments
+import ./to_check/look_alikes
 import ./to_check/strays
 
 part proofs/settlement
@@ -52,6 +53,8 @@ pub type Distribution {
 
   // The cents that a part of a point earns in a household that's under the cap.
   pub readonly rate: Rate,
+
+  // These are for the lines to check, and have no part in the division.
   pub readonly apartments_without_claims: List<Text>,
   pub readonly apartments_without_outages: List<Text>,
   pub readonly look_alikes: List<look_alikes.Group>,
@@ -272,9 +275,8 @@ pub fn divide(case: Case) -> Distribution fails Refusal {
   plan = case.plan
   period = period_of(plan)
   tenants = merging.merge(case.claims, period)
-  survey = building.survey(case.outages, tenants, period, plan.points_per_month)
-  members =
-    List.filled_by(tenants.size, i => Member { tenant: tenants[i], hardship: survey.hardships[i] })
+  hardships = building.survey(case.outages, tenants, period, plan.points_per_month)
+  members = List.filled_by(tenants.size, i => Member { tenant: tenants[i], hardship: hardships[i] })
   prove identical(members.map(member => member.tenant), tenants)
   households = households_of(members)
   prove are_members_of(households, case)
@@ -283,13 +285,14 @@ pub fn divide(case: Case) -> Distribution fails Refusal {
   allocated = allocate(households, plan)
   awards = all_awards(households, allocated, plan)
   proof points_add_up(awards.flat_map(each => each), building_of(case, tenants))
+  unmatched = apartments.unmatched(case.outages, tenants.flat_map(tenant => tenant.stays), period)
   Distribution {
     title: case.title,
     plan,
     households: awards,
     rate: allocated.rate,
-    apartments_without_claims: survey.apartments_without_claims,
-    apartments_without_outages: survey.apartments_without_outages,
+    apartments_without_claims: unmatched.without_claims,
+    apartments_without_outages: unmatched.without_outages,
     look_alikes: look_alikes.find(case),
     strays: strays.find(case, period),
   }
