@@ -1,10 +1,9 @@
 // Checks the decisions on contested claims, and works out which claims stand in each round.
 import time { Date }
 import ./case_file { Case, Claim, Decisions, key, key_of }
-import ./hardship { Span }
+import ./hardship { Span, period_of }
 import ./merging { reaches }
 import ./problems { Problem, Refusal }
-import ./settlement { period_of }
 
 part proofs/decisions
 
@@ -263,7 +262,7 @@ fn grounds_of(filed: Claim, period: Span) -> Grounds {
   claim result.are_of(filed, period)
 
   Grounds {
-    days: filed.tenancies.filter_map(each => period.overlap(each.from, each.to else period.to)),
+    days: filed.tenancies.filter_map(each => period.during(each)),
     receipts: Set.of(filed.expenses.map(each => key_of(each.receipt))),
   }
 }
@@ -345,7 +344,7 @@ fn tenants_with_days(claims: [Claim], period: Span) -> Set<Text> {
         == any each in claims[..at] { key(each.tenant) == name and has_day(each, period) }
     }
 
-    if filed.tenancies.any(each => period.overlap(each.from, each.to else period.to) is not none) {
+    if filed.tenancies.any(each => period.during(each) is not none) {
       names.add(key_of(filed.tenant))
     }
   }

@@ -1,6 +1,6 @@
 // Turns one apartment's outages into hardship points for the people who lived there.
 import time { Date }
-import ./case_file { Condition, Outage, Severity }
+import ./case_file { Condition, Outage, Plan, Severity, Tenancy }
 
 // Points are counted in whole parts. 377,580 divides by the length of any month, and 2,520 by any
 // number of roommates up to ten, so those shares are exact.
@@ -8,6 +8,12 @@ pub const parts_per_point = 377_580 * 2520
 
 // Both ends are included.
 pub data Span { from: Date, to: Date } where from <= to
+
+pub fn period_of(plan: Plan) -> Span {
+  claim result.from == plan.from and result.to == plan.to
+
+  Span { from: plan.from, to: plan.to }
+}
 
 pub fn Span.has(self, date: Date) -> Bool {
   claim result == not (date < @from or @to < date)
@@ -20,6 +26,9 @@ pub fn Span.overlap(self, from: Date, to: Date) -> Span? {
   last = if to < @to { to } else { @to }
   if first <= last { Span { from: first, to: last } } else { none }
 }
+
+// The days of this span that the tenancy covers, if there are any.
+pub fn Span.during(self, tenancy: Tenancy) -> Span? { @overlap(tenancy.from, tenancy.to else @to) }
 
 pub type Lack = heat | water | both
 

@@ -388,7 +388,7 @@ fn join_stays(
     }
 
     proof one_more_tenancy(sorted, at)
-    span = period.overlap(tenancy.from, tenancy.to else period.to) else continue
+    span = period.during(tenancy) else continue
     prove every date: Date {
       span.has(date) == (period.has(date) and covers(tenancy, date))
     }

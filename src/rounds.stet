@@ -3,12 +3,12 @@ import ./building
 import ./case_file { Case, Claim, Plan, key, key_of }
 import ./decisions { Decision, Docket, is_waiting, loses_claim, standing_in, takes_part }
 import ./expenses { Need }
-import ./hardship { Hardship, Span }
+import ./hardship { Hardship, Span, period_of }
 import ./merging { Stay, Tenant }
 import ./money { Dollars, Money }
 import ./problems { Refusal }
 import ./reallocation { Position, reallocate }
-import ./settlement { Award, Distribution, Member, Points, building_of, period_of }
+import ./settlement { Award, Distribution, Member, Points, building_of }
 
 part proofs/rounds
 

@@ -7,7 +7,7 @@ import ./building { Building }
 import ./caps
 import ./case_file { Case, Plan, key, key_of }
 import ./expenses
-import ./hardship { Hardship, Span }
+import ./hardship { Hardship, Span, period_of }
 import ./merging { Tenant }
 import ./money { Dollars, Money }
 import ./problems { Problem, Refusal }
@@ -303,12 +303,6 @@ pub fn terms_of(plan: Plan) -> Terms {
   claim result.minimum == plan.minimum_award.units
 
   Terms { fund: plan.fund.units, minimum: plan.minimum_award.units, cap: plan.household_cap.units }
-}
-
-pub fn period_of(plan: Plan) -> Span {
-  claim result.from == plan.from and result.to == plan.to
-
-  Span { from: plan.from, to: plan.to }
 }
 
 // `merge` has put each household's tenants together.

@@ -14,9 +14,7 @@ pub fn find(case: Case, period: Span) -> List<Stray> {
 
   for filed in case.claims {
     for each in filed.tenancies {
-      if period.overlap(each.from, each.to else period.to) is none {
-        found.push(:tenancy(each, filed.id))
-      }
+      if period.during(each) is none { found.push(:tenancy(each, filed.id)) }
     }
   }
 
