@@ -1,5 +1,4 @@
 // Checks the decisions on contested claims, and works out which claims stand in each round.
-import time { Date }
 import ./case_file { Case, Claim, Decisions, key, key_of }
 import ./hardship { Span, period_of }
 import ./merging { reaches }
@@ -98,42 +97,6 @@ pub spec fn are_sound(case: Case) -> Bool {
   }
 }
 
-pub spec fn is_ever_rejected(filed: Claim, case: Case) -> Bool {
-  is_decided(filed, :rejected, 2, case.later_rounds.size + 1, case)
-}
-
-pub spec fn has_contested_id(filed: Claim, case: Case) -> Bool {
-  any each in case.claims { each.contested and key(each.id) == key(filed.id) }
-}
-
-pub spec fn claims_day(filed: Claim, date: Date, period: Span) -> Bool {
-  period.has(date) and any each in filed.tenancies { merging.covers(each, date) }
-}
-
-pub spec fn claims_receipt(filed: Claim, id: Text) -> Bool {
-  any each in filed.expenses { key(each.receipt) == id }
-}
-
-// They have a day of the plan or a receipt in common.
-pub spec fn overlap(one: Claim, other: Claim, period: Span) -> Bool {
-  (any date: Date {
-    claims_day(one, date, period) and claims_day(other, date, period)
-  }) or any id: Text { claims_receipt(one, id) and claims_receipt(other, id) }
-}
-
-// It would stand undecided, with a day or a receipt that its tenant had rejected.
-pub spec fn is_copy(filed: Claim, case: Case) -> Bool {
-  not has_contested_id(filed, case) and any lost in case.claims {
-    is_ever_rejected(lost, case)
-      and key(lost.tenant) == key(filed.tenant)
-      and overlap(lost, filed, period_of(case.plan))
-  }
-}
-
-pub spec fn rejections_hold(case: Case) -> Bool {
-  every filed in case.claims { not is_copy(filed, case) }
-}
-
 // Refuses an id that's unknown, isn't contested or is decided twice.
 pub fn docket_of(case: Case) -> Docket fails Refusal {
   claim succeeds == are_sound(case)
@@ -179,7 +142,7 @@ fn ids_of(claims: [Claim]) -> Set<Text> {
   Set.of(claims.map(each => key_of(each.id)))
 }
 
-fn contested_ids(claims: [Claim]) -> Set<Text> {
+pub fn contested_ids(claims: [Claim]) -> Set<Text> {
   claim every id: Text {
     result.has(id) == any each in claims { each.contested and key(each.id) == id }
   }
@@ -203,75 +166,13 @@ fn listed(later_rounds: [Decisions]) -> List<Decision> {
   all
 }
 
-// What one claim asks to be paid for: its days in the plan, and the keys of its receipts.
-data Grounds { days: List<Span>, receipts: Set<Text> }
+pub spec fn Docket.entry(self, id: Text) -> Decision? { @by_id.get(id) }
 
-data Rejection { claim_id: Text, round: Int, grounds: Grounds }
+// How the claim is decided, in whichever round that is.
+pub fn Docket.decision_on(self, claim_id: Str) -> read Decision? {
+  claim result == @entry(key(claim_id))
 
-// Refuses a case in which a claim that was never contested would bring back a day or a receipt that
-// its tenant had rejected. Only a caseworker knows whether such a copy should stand.
-pub fn Docket.refuse_copies(self, case: Case) fails Refusal {
-  proved require @is_of(case)
-  claim succeeds == rejections_hold(case)
-
-  rejections = @rejections_by_tenant(case)
-  contested = contested_ids(case.claims)
-  var problems = List<Problem>()
-  for at, filed in case.claims {
-    invariant problems.is_empty() == every each in case.claims[..at] { not is_copy(each, case) }
-
-    own = rejections.get(key_of(filed.tenant)) else continue
-    if contested.has(key_of(filed.id)) { continue }
-
-    grounds = grounds_of(filed, period_of(case.plan))
-    prove every each in own {
-      every lost in case.claims {
-        if each.grounds.are_of(lost, period_of(case.plan)) {
-          each.grounds.overlap(grounds) == overlap(lost, filed, period_of(case.plan))
-        }
-      }
-    }
-
-    if own.first_where(each => each.grounds.overlaps(grounds)) is some(lost) {
-      problems.push_unique(:uncontested_copy(filed.id, lost.claim_id, lost.round))
-    }
-  }
-
-  if not problems.is_empty() { fail Refusal { problems } }
-}
-
-fn Docket.rejections_by_tenant(self, case: Case) -> Map<Text, List<Rejection>> {
-  proved require @is_of(case)
-  claim are_rejections_in(result, case.claims, case)
-
-  var found = Map<Text, List<Rejection>>()
-  for at, filed in case.claims {
-    invariant are_rejections_in(found, case.claims[..at], case)
-
-    if @by_id.get(key_of(filed.id)) is some(decision) and decision.outcome == :rejected {
-      grounds = grounds_of(filed, period_of(case.plan))
-      edit own = found.get_or_insert(key_of(filed.tenant), [])
-      own.push(Rejection { claim_id: filed.id, round: decision.round, grounds })
-    }
-  }
-
-  found
-}
-
-fn grounds_of(filed: Claim, period: Span) -> Grounds {
-  claim result.are_of(filed, period)
-
-  Grounds {
-    days: filed.tenancies.filter_map(each => period.during(each)),
-    receipts: Set.of(filed.expenses.map(each => key_of(each.receipt))),
-  }
-}
-
-fn Grounds.overlaps(self, other: Grounds) -> Bool {
-  claim result == @overlap(other)
-
-  @receipts.has_any(other.receipts)
-    or @days.any(one => other.days.any(each => one.overlap(each.from, each.to) is not none))
+  @by_id.get(key_of(claim_id))
 }
 
 pub spec fn Docket.says(self, decision: Decision) -> Bool {
@@ -289,7 +190,7 @@ pub fn Docket.decided_in(self, round: Int, claim_ids: [Text]) -> List<Decision> 
 
   var found = List<Decision>()
   for claim_id in claim_ids {
-    if @by_id.get(key_of(claim_id)) is some(decision) and decision.round == round {
+    if @decision_on(claim_id) is some(decision) and decision.round == round {
       found.push(Decision { claim_id, outcome: decision.outcome, round })
     }
   }
@@ -328,7 +229,7 @@ pub fn Docket.standing(self, round: Int, case: Case) -> List<Claim> {
 fn Docket.outcome_by(self, round: Int, claim_id: Str) -> Outcome? {
   claim result == @ruling(round, key(claim_id))
 
-  decision = try @by_id.get(key_of(claim_id))
+  decision = try @decision_on(claim_id)
   if decision.round <= round { decision.outcome } else { none }
 }
 

@@ -1,6 +1,7 @@
 // The rounds after the first, in which contested claims are decided and the fund is divided again.
 import ./building
 import ./case_file { Case, Claim, Plan, key, key_of }
+import ./copies
 import ./decisions { Decision, Docket, is_waiting, loses_claim, standing_in, takes_part }
 import ./expenses { Need }
 import ./hardship { Hardship, Span, period_of }
@@ -246,7 +247,7 @@ pub spec fn Round.follows(self, before: Round, case: Case) -> Bool {
 
 pub fn divide(case: Case) -> Rounds fails Refusal {
   claim if not decisions.are_sound(case) { fails }
-  claim if succeeds { decisions.rejections_hold(case) }
+  claim if succeeds { copies.rejections_hold(case) }
   claim if succeeds { identical(result.first, settlement.divide(case)) }
   claim if succeeds { result.later.size == case.later_rounds.size }
   claim if succeeds and result.later.size > 0 {
@@ -263,7 +264,7 @@ pub fn divide(case: Case) -> Rounds fails Refusal {
 
   docket = decisions.docket_of(case)
   first = settlement.divide(case)
-  docket.refuse_copies(case)
+  copies.refuse(case, docket)
   var later = List<Round>()
   opening = as_round(first)
   proof first_is_true(opening, first, case)

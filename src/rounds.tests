@@ -1,29 +1,5 @@
 import ./case_file { Claim, Decisions, Label }
-import ./samples { contested, date, expense, filing, outage, severity, tenancy }
-
-// Apartments 1A, 2B and 3C had no heat in January.
-fn cold_january(
-  fund: Money,
-  minimum: Money,
-  cap: Money,
-  claims: [Claim],
-  later: [Decisions],
-) -> Case {
-  Case {
-    title: "Test",
-    plan: Plan {
-      fund,
-      minimum_award: minimum,
-      household_cap: cap,
-      from: date("2025-01-01"),
-      to: date("2025-12-31"),
-      points_per_month: severity,
-    },
-    outages: [outage(:no_heat, "2025-01-01", "2025-01-31", ["1A", "2B", "3C"])],
-    claims,
-    later_rounds: later,
-  }
-}
+import ./samples { cold_january, contested, expense, filing, tenancy }
 
 fn uphold(id: Label) -> Decisions { Decisions { upheld: [id] } }
 

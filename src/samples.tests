@@ -39,6 +39,30 @@ pub fn filing(
 
 pub fn contested(filed: Claim) -> Claim { Claim { ..filed, contested: true } }
 
+// A plan for all of 2025.
+pub fn year_plan(fund: Money, minimum_award: Money, household_cap: Money) -> Plan {
+  Plan {
+    fund,
+    minimum_award,
+    household_cap,
+    from: date("2025-01-01"),
+    to: date("2025-12-31"),
+    points_per_month: severity,
+  }
+}
+
+// Apartments 1A, 2B and 3C had no heat in January.
+pub fn cold_january(
+  fund: Money,
+  minimum: Money,
+  cap: Money,
+  claims: [Claim],
+  later_rounds: [Decisions] = [],
+) -> Case {
+  outages = [outage(:no_heat, "2025-01-01", "2025-01-31", ["1A", "2B", "3C"])]
+  Case { title: "Test", plan: year_plan(fund, minimum, cap), outages, claims, later_rounds }
+}
+
 // A plan for April 2025, in which each day without heat is a point.
 pub fn april_plan(fund: Money, minimum_award: Money, household_cap: Money) -> Plan {
   Plan {

@@ -1,24 +1,7 @@
 import ./case_file { Claim, Severity }
-import ./samples { date, expense, filing, outage, severity, tenancy }
+import ./samples { cold_january, date, expense, filing, outage, tenancy }
 
 const example: [u8] = embed "../examples/alder-street.json"
-
-// Apartments 1A and 2B had no heat in January.
-fn cold_january(fund: Money, minimum: Money, cap: Money, claims: [Claim]) -> Case {
-  Case {
-    title: "Test",
-    plan: Plan {
-      fund,
-      minimum_award: minimum,
-      household_cap: cap,
-      from: date("2025-01-01"),
-      to: date("2025-12-31"),
-      points_per_month: severity,
-    },
-    outages: [outage(:no_heat, "2025-01-01", "2025-01-31", ["1A", "2B"])],
-    claims,
-  }
-}
 
 // Each tenant's name, what they're paid and what's held back, or else the problems.
 fn outcome(case: Case) -> List<Text> {
