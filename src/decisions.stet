@@ -1,10 +1,6 @@
-// Checks the decisions on contested claims, and works out which claims stand in each round.
+// Checks the decisions on contested claims, and looks them up by the claim's id.
 import ./case_file { Case, Claim, Decisions, key, key_of }
-import ./hardship { Span, period_of }
-import ./merging { reaches }
 import ./problems { Problem, Refusal }
-
-part proofs/decisions
 
 pub type Outcome = upheld | rejected
 
@@ -31,50 +27,6 @@ pub spec fn is_decided(filed: Claim, outcome: Outcome, first: Int, last: Int, ca
       and decision.outcome == outcome
       and first <= decision.round <= last
   }
-}
-
-pub spec fn is_still_contested(filed: Claim, round: Int, case: Case) -> Bool {
-  filed.contested
-    and not is_decided(filed, :upheld, 2, round, case)
-    and not is_decided(filed, :rejected, 2, round, case)
-}
-
-// The tenant has a claim that's still contested after that round.
-pub spec fn is_waiting(name: Text, round: Int, case: Case) -> Bool {
-  any each in case.claims {
-    key(each.tenant) == key(name) and is_still_contested(each, round, case)
-  }
-}
-
-// A claim of the tenant's is rejected in that round.
-pub spec fn loses_claim(name: Text, round: Int, case: Case) -> Bool {
-  any each in case.claims {
-    key(each.tenant) == key(name) and is_decided(each, :rejected, round, round, case)
-  }
-}
-
-pub spec fn has_day(filed: Claim, period: Span) -> Bool {
-  any each in filed.tenancies { reaches(each, period) }
-}
-
-// The tenant has a day in the plan, on a claim that hasn't been rejected by that round.
-pub spec fn takes_part(name: Text, round: Int, case: Case) -> Bool {
-  any each in case.claims {
-    key(each.tenant) == key(name)
-      and not is_decided(each, :rejected, 2, round, case)
-      and has_day(each, period_of(case.plan))
-  }
-}
-
-pub spec fn stands(filed: Claim, round: Int, case: Case) -> Bool {
-  not is_decided(filed, :rejected, 2, round, case) and takes_part(filed.tenant, round, case)
-}
-
-// The claims that the round divides the fund among.
-pub spec fn standing_in(round: Int, case: Case) -> [Claim] {
-  case.claims
-    .filter(each => stands(each, round, case))
-    .map(each => Claim { ..each, contested: is_still_contested(each, round, case) })
 }
 
 // The docket has just the case's decisions, and each is on an id that's contested.
@@ -198,57 +150,23 @@ pub fn Docket.decided_in(self, round: Int, claim_ids: [Text]) -> List<Decision> 
   found
 }
 
-// The claims that take part in that round. An upheld one is no longer contested, and a rejected one
-// is left out. So are all the claims of a tenant who has no day left in the plan.
-pub fn Docket.standing(self, round: Int, case: Case) -> List<Claim> {
-  proved require @is_of(case)
-  claim identical(result, standing_in(round, case))
-
-  period = period_of(case.plan)
-  proof outcomes_are_entered(self, round, case)
-  kept = case.claims.filter(each => @outcome_by(round, each.id) != :rejected)
-  prove identical(kept, case.claims.filter(each => not is_decided(each, :rejected, 2, round, case)))
-  staying = tenants_with_days(kept, period)
-  prove every name: Text { staying.has(key(name)) == takes_part(name, round, case) }
-  standing = kept.filter(each => staying.has(key_of(each.tenant)))
-  prove identical(standing, kept.filter(each => takes_part(each.tenant, round, case)))
-  proof filters_combine(case.claims, round, case)
-  prove identical(standing, case.claims.filter(each => stands(each, round, case)))
-  prove every each in standing {
-    is_still_contested(each, round, case)
-      == (each.contested and @ruling(round, key(each.id)) is none)
-  }
-
-  standing.map(each => Claim {
-    ..each,
-    contested: each.contested and @outcome_by(round, each.id) is none,
-  })
+pub spec fn Docket.ruling(self, round: Int, id: Text) -> Outcome? {
+  if @by_id.get(id) is some(decision) and decision.round <= round { decision.outcome } else { none }
 }
 
 // How the claim was decided, if that was in this round or an earlier one.
-fn Docket.outcome_by(self, round: Int, claim_id: Str) -> Outcome? {
+pub fn Docket.outcome_by(self, round: Int, claim_id: Str) -> Outcome? {
   claim result == @ruling(round, key(claim_id))
 
   decision = try @decision_on(claim_id)
   if decision.round <= round { decision.outcome } else { none }
 }
 
-fn tenants_with_days(claims: [Claim], period: Span) -> Set<Text> {
-  claim every name: Text {
-    result.has(name) == any each in claims { key(each.tenant) == name and has_day(each, period) }
-  }
-
-  var names = Set<Text>()
-  for at, filed in claims {
-    invariant every name: Text {
-      names.has(name)
-        == any each in claims[..at] { key(each.tenant) == name and has_day(each, period) }
-    }
-
-    if filed.tenancies.any(each => period.during(each) is not none) {
-      names.add(key_of(filed.tenant))
+pub proof fn outcomes_are_entered(docket: Docket, round: Int, case: Case) {
+  require docket.is_of(case)
+  claim every filed: Claim {
+    every outcome: Outcome {
+      (docket.ruling(round, key(filed.id)) == outcome) == is_decided(filed, outcome, 2, round, case)
     }
   }
-
-  names
 }

@@ -2,7 +2,7 @@
 import ./building
 import ./case_file { Case, Claim, Plan, key, key_of }
 import ./copies
-import ./decisions { Decision, Docket, is_waiting, loses_claim, standing_in, takes_part }
+import ./decisions { Decision, Docket }
 import ./expenses { Need }
 import ./hardship { Hardship, Span, period_of }
 import ./merging { Stay, Tenant }
@@ -10,6 +10,7 @@ import ./money { Dollars, Money }
 import ./problems { Refusal }
 import ./reallocation { Position, reallocate }
 import ./settlement { Award, Distribution, Member, Points, building_of }
+import ./standing { is_waiting, loses_claim, standing_in, takes_part }
 
 part proofs/rounds
 
@@ -340,14 +341,14 @@ fn next_round(before: Round, case: Case, docket: Docket) -> Round fails Refusal 
   claim if succeeds { result.follows(before, case) and result.is_true_to(case) }
 
   number = before.number + 1
-  standing = members_in(number, case, docket)
-  members = by_name(standing)
-  proof standing_are_members(members, standing, number, case)
-  carried = before.households.map(accounts => carry_all(accounts, number, members, case, docket))
+  members = members_in(number, case, docket)
+  named = by_name(members)
+  proof standing_are_members(named, members, number, case)
+  carried = before.households.map(accounts => carry_all(accounts, number, named, case, docket))
   proof minimums_fit(carried, before, case)
   round = divide_among(carried, number, case)
   proof round_follows(round, carried, before, case)
-  proof round_is_counted(round, carried, members, standing, case)
+  proof round_is_counted(round, carried, named, members, case)
   round
 }
 
@@ -359,7 +360,7 @@ fn members_in(round: Int, case: Case, docket: Docket) -> List<Member> fails Refu
   }
 
   period = period_of(case.plan)
-  tenants = merging.merge(docket.standing(round, case), period)
+  tenants = merging.merge(standing.claims_in(round, case, docket), period)
   hardships = building.survey(case.outages, tenants, period, case.plan.points_per_month)
   members = List.filled_by(tenants.size, i => Member { tenant: tenants[i], hardship: hardships[i] })
   if not settlement.is_countable(members, case.plan) { fail Refusal { problems: [:too_large] } }

@@ -52,7 +52,7 @@ proof fn some_claim_has_day(claims: [Claim], stay: Stay, period: Span) {
 
   claim if period.has(date)
       and merging.is_claimed(merging.tenancies_in(claims), key(stay.apartment), date) {
-    any each in claims { decisions.has_day(each, period) }
+    any each in claims { standing.has_day(each, period) }
   }
 
   if claims.size > 0 { some_claim_has_day(claims[..claims.size - 1], stay, period) }
@@ -63,7 +63,7 @@ proof fn nothing_is_decided_yet(name: Text, case: Case) {
 
   claim is_waiting(name, 1, case) == filed.any(each => each.contested)
   claim takes_part(name, 1, case)
-    == any each in filed { decisions.has_day(each, period_of(case.plan)) }
+    == any each in filed { standing.has_day(each, period_of(case.plan)) }
 }
 
 // What can change for a tenant from one round to the next.
@@ -138,11 +138,11 @@ proof fn standing_are_members(named: Map<Text, Member>, members: [Member], round
 }
 
 proof fn who_stands(name: Text, round: Int, case: Case) {
-  spec standing = standing_in(round, case)
+  spec claims = standing_in(round, case)
 
-  claim takes_part(name, round, case) == any each in standing { key(each.tenant) == key(name) }
+  claim takes_part(name, round, case) == any each in claims { key(each.tenant) == key(name) }
   claim (takes_part(name, round, case) and is_waiting(name, round, case))
-    == any each in standing { key(each.tenant) == key(name) and each.contested }
+    == any each in claims { key(each.tenant) == key(name) and each.contested }
 }
 
 // It's the same tenant, with the claims that stand and the minimum that's due. That's no more than
