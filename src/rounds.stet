@@ -1,5 +1,4 @@
 // The rounds after the first, in which contested claims are decided and the fund is divided again.
-import ./building
 import ./case_file { Case, Claim, Plan, key, key_of }
 import ./copies
 import ./decisions { Decision, Docket }
@@ -9,7 +8,8 @@ import ./merging { Stay, Tenant }
 import ./money { Dollars, Money }
 import ./problems { Refusal }
 import ./reallocation { Position, reallocate }
-import ./settlement { Award, Distribution, Member, Points, building_of }
+import ./roster { Member, building_of, have_points }
+import ./settlement { Award, Distribution, Points }
 import ./standing { is_waiting, loses_claim, standing_in, takes_part }
 
 part proofs/rounds
@@ -341,7 +341,7 @@ fn next_round(before: Round, case: Case, docket: Docket) -> Round fails Refusal 
   claim if succeeds { result.follows(before, case) and result.is_true_to(case) }
 
   number = before.number + 1
-  members = members_in(number, case, docket)
+  members = roster.members_of(standing.claims_in(number, case, docket), case)
   named = by_name(members)
   proof standing_are_members(named, members, number, case)
   carried = before.households.map(accounts => carry_all(accounts, number, named, case, docket))
@@ -350,22 +350,6 @@ fn next_round(before: Round, case: Case, docket: Docket) -> Round fails Refusal 
   proof round_follows(round, carried, before, case)
   proof round_is_counted(round, carried, named, members, case)
   round
-}
-
-// The tenants who take part in that round.
-fn members_in(round: Int, case: Case, docket: Docket) -> List<Member> fails Refusal {
-  proved require docket.is_of(case)
-  claim if succeeds {
-    are_standing(result.map(member => member.tenant), round, case) and have_points(result, case)
-  }
-
-  period = period_of(case.plan)
-  tenants = merging.merge(standing.claims_in(round, case, docket), period)
-  hardships = building.survey(case.outages, tenants, period, case.plan.points_per_month)
-  members = List.filled_by(tenants.size, i => Member { tenant: tenants[i], hardship: hardships[i] })
-  if not settlement.is_countable(members, case.plan) { fail Refusal { problems: [:too_large] } }
-  prove identical(members.map(member => member.tenant), tenants)
-  members
 }
 
 fn by_name(members: [Member]) -> Map<Text, Member> {

@@ -11,6 +11,7 @@ import ./hardship { Hardship, Span, period_of }
 import ./merging { Tenant }
 import ./money { Dollars, Money }
 import ./problems { Problem, Refusal }
+import ./roster { Member, building_of, is_too_large }
 import ./rounding { is_rounded }
 import ./shares { Rate, Stake }
 import ./to_check/apartments
@@ -174,8 +175,6 @@ pub spec fn Distribution.tenants(self) -> [Tenant] {
   @households.flat_map(awards => awards).map(award => award.tenant)
 }
 
-pub data Member { tenant: Tenant, hardship: Hardship }
-
 spec fn owed_to(members: [Member]) -> List<Int> { members.map(member => member.tenant.owed()) }
 
 // These are the case's tenants, by household, with their receipts and points.
@@ -188,15 +187,6 @@ spec fn are_members_of(households: [List<Member>], case: Case) -> Bool {
     and every member in members {
       member.hardship.parts == building_of(case, tenants).earned(member.tenant.stays)
     }
-}
-
-pub spec fn building_of(case: Case, tenants: [Tenant]) -> Building {
-  Building {
-    outages: case.outages,
-    tenants,
-    period: period_of(case.plan),
-    severity: case.plan.points_per_month,
-  }
 }
 
 // All the tenants' points together are each day in each apartment, counted once.
@@ -229,11 +219,6 @@ spec fn is_real(problem: Problem, households: [List<Member>], plan: Plan) -> Boo
       amount > 0 and amount.units == terms.fund - households.sum(each => most_for(each, terms))
     else => false
   }
-}
-
-spec fn is_too_large(members: [Member], plan: Plan) -> Bool {
-  members.sum(each => each.hardship.parts) > Int.max_value()
-    or members.sum(each => each.tenant.owed() + plan.minimum_award.units) > Int.max_value()
 }
 
 spec fn most_for(members: [Member], terms: Terms) -> Int {
@@ -274,18 +259,16 @@ pub fn divide(case: Case) -> Distribution fails Refusal {
 
   plan = case.plan
   period = period_of(plan)
-  tenants = merging.merge(case.claims, period)
-  hardships = building.survey(case.outages, tenants, period, plan.points_per_month)
-  members = List.filled_by(tenants.size, i => Member { tenant: tenants[i], hardship: hardships[i] })
-  prove identical(members.map(member => member.tenant), tenants)
+  proof too_large_is_real(case)
+  members = roster.members_of(case.claims, case)
   households = households_of(members)
   prove are_members_of(households, case)
-  if not is_countable(members, plan) { fail Refusal { problems: [:too_large] } }
-
   allocated = allocate(households, plan)
   awards = all_awards(households, allocated, plan)
+  spec tenants = members.map(member => member.tenant)
   proof points_add_up(awards.flat_map(each => each), building_of(case, tenants))
-  unmatched = apartments.unmatched(case.outages, tenants.flat_map(tenant => tenant.stays), period)
+  stays = members.flat_map(member => member.tenant.stays)
+  unmatched = apartments.unmatched(case.outages, stays, period)
   Distribution {
     title: case.title,
     plan,
@@ -315,20 +298,6 @@ fn households_of(members: [Member]) -> List<List<Member>> {
   prove identical(runs, members.chunks_by(member => home_of(member)))
   proof runs_are_households(members)
   runs.map(each => copy each)
-}
-
-// Whether the totals that `allocation` works with fit in an Int.
-pub fn is_countable(members: [Member], plan: Plan) -> Bool {
-  claim result == not is_too_large(members, plan)
-
-  var cents: i128 = 0, parts: i128 = 0
-  for member in members {
-    parts += member.hardship.parts
-    cents += plan.minimum_award.units
-    for receipt in member.tenant.receipts { cents += receipt.share.units }
-  }
-
-  cents <= Int.max_value() and parts <= Int.max_value()
 }
 
 fn allocate(households: [List<Member>], plan: Plan) -> Allocation fails Refusal {

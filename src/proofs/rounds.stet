@@ -303,11 +303,6 @@ proof fn accounts_follow(
   claim follow(accounts, before, round, case)
 }
 
-spec fn have_points(members: [Member], case: Case) -> Bool {
-  whole = building_of(case, members.map(member => member.tenant))
-  every member in members { member.hardship.parts == whole.earned(member.tenant.stays) }
-}
-
 spec fn is_from(carried: Carryover, members: Map<Text, Member>) -> Bool {
   carried.tenant.stays.size == 0
     or members.get(key(carried.tenant.name)) is some(member)

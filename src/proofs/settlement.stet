@@ -30,6 +30,33 @@ proof fn runs_are_households(members: [Member]) {
   }
 }
 
+// The roster refuses a case that's too large before its members are put in households.
+proof fn too_large_is_real(case: Case) {
+  claim every members: List<Member> {
+    if roster.are_for_claims(members, case.claims, case) and is_too_large(members, case.plan) {
+      any households: List<List<Member>> {
+        are_members_of(households, case) and is_real(:too_large, households, case.plan)
+      }
+    }
+  } by {
+    runs = members.chunks_by(member => home_of(member))
+    runs_have_everyone(members)
+    prove are_members_of(runs, case)
+    prove is_real(:too_large, runs, case.plan)
+  }
+}
+
+proof fn runs_have_everyone(members: [Member]) {
+  spec runs = members.chunks_by(member => home_of(member))
+
+  require merging.is_by_household(members.map(member => member.tenant))
+
+  claim identical(runs.flat_map(each => each), members)
+  claim are_households(runs.map(each => each.map(member => member.tenant)))
+
+  runs_are_households(members)
+}
+
 spec fn are_for(awards: [Award], members: [Member]) -> Bool {
   awards.size == members.size and every i, award in awards {
     identical(award.tenant, members[i].tenant) and award.hardship == members[i].hardship
