@@ -35,7 +35,7 @@ pub type Money = money.Money
 // What comes out.
 pub type Distribution = settlement.Distribution
 pub type Award = settlement.Award
-pub type Points = settlement.Points
+pub type Points = hardship.Points
 pub type Rate = shares.Rate
 pub type Tenant = merging.Tenant
 pub type Stay = merging.Stay

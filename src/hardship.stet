@@ -50,6 +50,14 @@ pub fn Hardship.add(edit self, other: Hardship) {
   @days_shared += other.days_shared
 }
 
+pub type Points = Decimal(2)
+
+// Rounded for reading. The amounts come from the exact points.
+pub fn points_for(suffered: Hardship) -> Points {
+  Points.from_ratio(Int(suffered.parts), parts_per_point, :half_up)
+    else panic("a point has more than 100 parts")
+}
+
 // What the apartment lacked on that date. It makes no difference how many outages report it.
 fn lack_on(date: Date, outages: [Outage]) -> Lack? {
   match (is_out(:no_heat, date, outages), is_out(:no_water, date, outages)) {

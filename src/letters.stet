@@ -1,8 +1,9 @@
 // Writes each tenant's award letter. A letter names nobody else, and gives nobody else's figures.
 import unicode
 import ./case_file { Plan }
-import ./hardship { parts_per_point }
-import ./money { Dollars, dollars }
+import ./hardship { Hardship, parts_per_point, points_for }
+import ./merging { Stay, Tenant }
+import ./money { Money, dollars }
 import ./rounds { Account, Round }
 import ./settlement { Award, Distribution }
 import ./shares
@@ -63,7 +64,8 @@ fn write(distribution: Distribution, award: Award, is_at_cap: Bool) -> Text {
     opening(distribution.title, award.tenant.claim_ids, award.tenant.name),
     decision(award),
     breakdown(award, distribution.is_minimum(award)),
-    what_counted(award, distribution.plan) + explanation(distribution, award, is_at_cap),
+    what_counted(award.tenant, award.hardship, award.expenses_repaid, distribution.plan)
+      + explanation(distribution, award, is_at_cap),
   ]
 
   paragraphs.join("\n")
@@ -118,15 +120,8 @@ fn write_later(title: Str, round: Int, has_decisions: Bool, plan: Plan, account:
   if not account.has_dropped_out() {
     // The letter blames the fund and the cap for any cut, so this goes by the total before
     // skipping.
-    amount = account.total_before_skipping()
-    award = Award {
-      tenant: account.tenant,
-      hardship: account.hardship,
-      expenses_repaid: min(account.tenant.expenses(), amount),
-      amount,
-    }
-
-    paragraphs.push(what_counted(award, plan))
+    repaid = min(account.tenant.expenses(), account.total_before_skipping())
+    paragraphs.push(what_counted(account.tenant, account.hardship, repaid, plan))
   }
 
   paragraphs.join("\n")
@@ -138,15 +133,15 @@ fn opening(title: Str, claim_ids: [Text], name: Str) -> Text {
 }
 
 // The paragraphs on the tenant's claims, expenses, days and points.
-fn what_counted(award: Award, plan: Plan) -> Text {
+fn what_counted(tenant: Tenant, hardship: Hardship, expenses_repaid: Money, plan: Plan) -> Text {
   var paragraphs = List<Text>()
-  if award.tenant.claim_ids.size > 1 {
+  if tenant.claim_ids.size > 1 {
     paragraphs.push("We combined your claims, and counted each day and each receipt once.\n")
   }
 
-  if not award.tenant.receipts.is_empty() { paragraphs.push(expenses(award)) }
-  paragraphs.push(days_counted(award))
-  paragraphs.push(points(award, plan))
+  if not tenant.receipts.is_empty() { paragraphs.push(expenses(tenant, expenses_repaid)) }
+  paragraphs.push(days_counted(tenant.stays, hardship))
+  paragraphs.push(points(hardship, plan))
   paragraphs.join("\n")
 }
 
@@ -169,9 +164,9 @@ fn breakdown(award: Award, is_minimum: Bool) -> Text {
   ])
 }
 
-fn expenses(award: Award) -> Text {
+fn expenses(tenant: Tenant, repaid: Money) -> Text {
   var rows = List<List<Text>>()
-  for receipt in award.tenant.receipts {
+  for receipt in tenant.receipts {
     expense = receipt.expense
     var label = "{expense.description} (receipt {expense.receipt})"
     if receipt.claimants > 1 { label.add(", split {receipt.claimants} ways") }
@@ -179,20 +174,19 @@ fn expenses(award: Award) -> Text {
   }
 
   var text = "Your documented expenses:\n{amounts(rows)}"
-  if award.expenses_repaid < award.tenant.expenses() {
+  if repaid < tenant.expenses() {
     text.add("These could not be repaid in full within the fund and the household cap.\n")
   }
 
   text
 }
 
-fn days_counted(award: Award) -> Text {
+fn days_counted(stays: [Stay], hardship: Hardship) -> Text {
   var text = "The time that we counted:\n"
-  for stay in award.tenant.stays {
+  for stay in stays {
     text.add("    Apartment {stay.apartment}, {stay.span.from} to {stay.span.to}\n")
   }
 
-  hardship = award.hardship
   for (days, what) in [
     (hardship.days_without_heat, "without heat"),
     (hardship.days_without_water, "without water"),
@@ -209,12 +203,12 @@ fn days_counted(award: Award) -> Text {
   text
 }
 
-fn points(award: Award, plan: Plan) -> Text {
+fn points(hardship: Hardship, plan: Plan) -> Text {
   monthly = plan.points_per_month
   "The plan gives {monthly.no_heat} points for a month without heat, "
     + "{monthly.no_water} for a month\nwithout water, "
     + "and {monthly.no_heat_or_water} for a month with neither. "
-    + "You have {award.points()} points.\n"
+    + "You have {points_for(hardship)} points.\n"
 }
 
 // The sentence that says what set the total in round 1.

@@ -1,5 +1,6 @@
 // The office's own view of a distribution: every tenant's figures, and the lines to check.
 import unicode
+import ./merging { Tenant }
 import ./money { Money, dollars }
 import ./rounds { Account, Round }
 import ./settlement { Award, Distribution }
@@ -25,11 +26,7 @@ fn tenant_table(distribution: Distribution) -> Text {
   for household in distribution.households {
     is_at_cap = distribution.is_at_cap(household)
     for award in household {
-      var notes = List<Text>()
-      if award.tenant.is_contested { notes.push("contested") }
-      if is_at_cap { notes.push("at cap") }
-      if distribution.is_minimum(award) { notes.push("minimum") }
-      if award.expenses_repaid < award.tenant.expenses() { notes.push("expenses cut") }
+      is_minimum = distribution.is_minimum(award)
       rows.push([
         award.tenant.name,
         award.tenant.household,
@@ -37,12 +34,29 @@ fn tenant_table(distribution: Distribution) -> Text {
         dollars(award.expenses_repaid),
         dollars(award.paid()),
         dollars(award.held_back()),
-        notes.join(", "),
+        notes_on(award.tenant, award.expenses_repaid, is_at_cap, is_minimum),
       ])
     }
   }
 
   unicode.format_table(rows, [:left, :left, :right, :right, :right, :right, :left])
+}
+
+// Only round 1 notes a minimum, and only a later round skips a payment.
+fn notes_on(
+  tenant: Tenant,
+  expenses_repaid: Money,
+  is_at_cap: Bool,
+  is_minimum: Bool = false,
+  is_skipped: Bool = false,
+) -> Text {
+  var notes = List<Text>()
+  if tenant.is_contested { notes.push("contested") }
+  if is_at_cap { notes.push("at cap") }
+  if is_minimum { notes.push("minimum") }
+  if expenses_repaid < tenant.expenses() { notes.push("expenses cut") }
+  if is_skipped { notes.push("too small") }
+  notes.join(", ")
 }
 
 fn totals(awards: [Award], fund: Money) -> Text {
@@ -74,7 +88,7 @@ fn account_table(round: Round) -> Text {
         dollars(account.paid_before),
         dollars(account.pay_now()),
         dollars(account.held_back()),
-        notes_on(account, is_at_cap),
+        later_notes_on(account, is_at_cap),
       ])
     }
   }
@@ -82,15 +96,9 @@ fn account_table(round: Round) -> Text {
   unicode.format_table(rows, [:left, :left, :right, :right, :right, :right, :right, :left])
 }
 
-fn notes_on(account: Account, is_at_cap: Bool) -> Text {
+fn later_notes_on(account: Account, is_at_cap: Bool) -> Text {
   if account.has_dropped_out() { return "rejected" }
-
-  var notes = List<Text>()
-  if account.tenant.is_contested { notes.push("contested") }
-  if is_at_cap { notes.push("at cap") }
-  if account.expenses_repaid() < account.tenant.expenses() { notes.push("expenses cut") }
-  if account.skipped > 0 { notes.push("too small") }
-  notes.join(", ")
+  notes_on(account.tenant, account.expenses_repaid(), is_at_cap, is_skipped: account.skipped > 0)
 }
 
 fn later_totals(round: Round) -> Text {

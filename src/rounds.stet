@@ -3,13 +3,13 @@ import ./case_file { Case, Claim, Plan, key, key_of }
 import ./copies
 import ./decisions { Decision, Docket }
 import ./expenses { Need }
-import ./hardship { Hardship, Span, period_of }
+import ./hardship { Hardship, Points, Span, period_of, points_for }
 import ./merging { Stay, Tenant }
 import ./money { Dollars, Money }
 import ./problems { Refusal }
 import ./reallocation { Position, reallocate }
 import ./roster { Member, building_of, have_points }
-import ./settlement { Award, Distribution, Points }
+import ./settlement { Award, Distribution }
 import ./standing { is_waiting, loses_claim, standing_in, takes_part }
 
 part proofs/rounds
@@ -54,7 +54,7 @@ pub fn Account.total_before_skipping(self) -> Money {
 
 pub fn Account.expenses_repaid(self) -> Money { min(@tenant.expenses(), @total) }
 
-pub fn Account.points(self) -> Points { settlement.points_for(@hardship) }
+pub fn Account.points(self) -> Points { points_for(@hardship) }
 
 pub fn Account.has_dropped_out(self) -> Bool { @tenant.stays.is_empty() }
 

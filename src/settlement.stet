@@ -7,7 +7,7 @@ import ./building { Building }
 import ./caps
 import ./case_file { Case, Plan, key, key_of }
 import ./expenses
-import ./hardship { Hardship, Span, period_of }
+import ./hardship { Hardship, Points, period_of, points_for }
 import ./merging { Tenant }
 import ./money { Dollars, Money }
 import ./problems { Problem, Refusal }
@@ -34,14 +34,6 @@ pub fn Award.held_back(self) -> Money {
   claim result + @paid() == @amount
 
   if @tenant.is_contested { @amount } else { 0 }
-}
-
-pub type Points = Decimal(2)
-
-// Rounded for reading. The amounts come from the exact points.
-pub fn points_for(suffered: Hardship) -> Points {
-  Points.from_ratio(Int(suffered.parts), hardship.parts_per_point, :half_up)
-    else panic("a point has more than 100 parts")
 }
 
 pub fn Award.points(self) -> Points { points_for(@hardship) }
