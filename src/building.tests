@@ -1,8 +1,8 @@
 import ./case_file { Claim }
-import ./samples { date, filing, outage, severity, tenancy }
+import ./samples { filing, outage, severity, tenancy, year_2025 }
 
 fn surveyed(outages: [Outage], claims: [Claim]) -> List<Hardship> {
-  period = Span { from: date("2025-01-01"), to: date("2025-12-31") }
+  period = year_2025()
   survey(outages, merging.merge(claims, period), period, severity)
 }
 

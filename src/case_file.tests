@@ -1,4 +1,4 @@
-const example: [u8] = embed "../examples/alder-street.json"
+import ./samples { example, example_with_rounds }
 
 // Returns the complaint about the example, after one edit.
 fn complaint(before: Str, after: Str) -> Text {
@@ -22,12 +22,11 @@ test "a misspelled field is refused" {
 test "a later round has either list or both, and no unknown field" {
   rounds = `[{"upheld": ["A"]}, {"rejected": ["B", "C"]}, {"upheld": ["D"], "rejected": ["E"]}]`
   expect parse(example).later_rounds == []
-  expect parse(example.replace(`"claims"`, `"later_rounds": ` + rounds + `, "claims"`)).later_rounds
-    == [
-      Decisions { upheld: ["A"] },
-      Decisions { rejected: ["B", "C"] },
-      Decisions { upheld: ["D"], rejected: ["E"] },
-    ]
+  expect parse(example_with_rounds(rounds)).later_rounds == [
+    Decisions { upheld: ["A"] },
+    Decisions { rejected: ["B", "C"] },
+    Decisions { upheld: ["D"], rejected: ["E"] },
+  ]
   expect complaint(`"claims"`, `"later_rounds": [{"rejectd": ["C-4"]}], "claims"`)
     .contains("rejectd isn't allowed here")
 }

@@ -1,43 +1,23 @@
 // Whole reports and letters of later rounds, as a user of the library gets them.
-import /settle { Apartments, Case, Claim, Decisions, Expense, Money, Outage, Plan }
+import /settle { Apartments, Case, Claim, Decisions, Expense, Money, Outage }
 import ./samples {
-  april_plan, cedar_row, contested, date, expense, filing, outage, severity, tenancy,
-}
-
-const example: [u8] = embed "../examples/alder-street.json"
-
-fn alder_street(later_rounds: [Decisions]) -> Case {
-  Case { ..settle.parse(example), later_rounds }
+  alder_street, april_plan, cedar_row, contested, expense, filing, outage, plan_for, year_2025,
 }
 
 fn birch_lane(
   fund: Money,
-  minimum_award: Money,
-  household_cap: Money,
+  minimum: Money,
+  cap: Money,
   outages: [Outage],
   claims: [Claim],
   later_rounds: [Decisions],
 ) -> Case {
-  plan = Plan {
-    fund,
-    minimum_award,
-    household_cap,
-    from: date("2025-01-01"),
-    to: date("2025-12-31"),
-    points_per_month: severity,
-  }
-
+  plan = plan_for(year_2025(), fund, minimum, cap)
   Case { title: "Tenants of 12 Birch Lane", plan, outages, claims, later_rounds }
 }
 
 fn cold_until(to: Str, apartments: Apartments) -> Outage {
   outage(:no_heat, "2025-01-01", to, apartments)
-}
-
-// The household is the tenant's last name.
-fn filed(id: Str, tenant: Str, apartment: Str, expenses: [Expense] = []) -> Claim {
-  household = tenant.words().last() else panic("a name isn't blank")
-  Claim { id, tenant, household, tenancies: [tenancy(apartment, "2025-01-01")], expenses }
 }
 
 fn report_in(round: Int, case: Case) -> Text {
@@ -98,11 +78,11 @@ test "a roommate's gain takes nothing back from the others" {
       cold_until("2025-03-31", ["3A"]),
     ],
     [
-      contested(filed("C-1", "Ana Ruiz", "1A")),
-      filed("C-2", "Ben Cole", "1A"),
-      filed("C-3", "Eva Ruiz", "3A"),
-      filed("C-4", "Dee Park", "2A"),
-      filed("C-5", "Kit Moss", "4A"),
+      contested(filing("C-1", "Ana Ruiz", "1A")),
+      filing("C-2", "Ben Cole", "1A"),
+      filing("C-3", "Eva Ruiz", "3A"),
+      filing("C-4", "Dee Park", "2A"),
+      filing("C-5", "Kit Moss", "4A"),
     ],
     [Decisions { rejected: ["C-1"] }],
   )
@@ -134,17 +114,11 @@ fn partly_rejected() -> Case {
     8300,
     [cold_until("2025-02-28", ["1A", "2A", "3A", "4A"])],
     [
-      Claim {
-        ..filed("C-1", "Ana Ruiz", "1A"),
-        tenancies: [tenancy("1A", "2025-01-01", "2025-01-31")],
-      },
-      contested(Claim {
-        ..filed("C-2", "Ana Ruiz", "1A", [motel]),
-        tenancies: [tenancy("1A", "2025-02-01")],
-      }),
-      contested(filed("C-3", "Ben Cole", "2A")),
-      filed("C-4", "Dee Park", "3A"),
-      contested(filed("C-5", "Kit Moss", "4A")),
+      filing("C-1", "Ana Ruiz", "1A", from: "2025-01-01", to: "2025-01-31"),
+      contested(filing("C-2", "Ana Ruiz", "1A", [motel], from: "2025-02-01")),
+      contested(filing("C-3", "Ben Cole", "2A")),
+      filing("C-4", "Dee Park", "3A"),
+      contested(filing("C-5", "Kit Moss", "4A")),
     ],
     [Decisions { rejected: ["c-2"] }, Decisions { upheld: ["C-3"] }],
   )
@@ -171,9 +145,9 @@ test "a tenant is paid on the claim that remains, and the other holdbacks grow" 
 
 fn near_the_cap(later_rounds: [Decisions]) -> Case {
   claims = [
-    contested(filed("C-1", "Ana Ruiz", "1A")),
-    contested(filed("C-2", "Ben Cole", "2A")),
-    filed("C-3", "Dee Park", "3A"),
+    contested(filing("C-1", "Ana Ruiz", "1A")),
+    contested(filing("C-2", "Ben Cole", "2A")),
+    filing("C-3", "Dee Park", "3A"),
   ]
 
   birch_lane(9000, 500, 3500, [cold_until("2025-01-31", ["1A", "2A", "3A"])], claims, later_rounds)
@@ -222,9 +196,9 @@ fn short_fund() -> Case {
   heaters = Expense { receipt: "R-2", amount: 1000, description: "Heaters" }
   hospital = Expense { receipt: "R-3", amount: 3000, description: "Hospital bill" }
   claims = [
-    contested(filed("C-1", "Ana Ruiz", "1A", [motel, heaters])),
-    filed("C-2", "Ben Cole", "1A", [motel]),
-    filed("C-3", "Dee Park", "2A", [hospital]),
+    contested(filing("C-1", "Ana Ruiz", "1A", [motel, heaters])),
+    filing("C-2", "Ben Cole", "1A", [motel]),
+    filing("C-3", "Dee Park", "2A", [hospital]),
   ]
 
   outages = [cold_until("2025-01-31", ["1A", "2A"])]
@@ -346,7 +320,7 @@ test "a letter's heading has every claim, and its details have just those that r
 }
 
 test "a letter lists the round's decisions in the heading's order, even if nothing is paid yet" {
-  claims = ["C-9", "C-1", "C-5"].map(id => contested(filed(id, "Ana Ruiz", "1A")))
+  claims = ["C-9", "C-1", "C-5"].map(id => contested(filing(id, "Ana Ruiz", "1A")))
   decisions = Decisions { upheld: ["c-1"], rejected: ["c-9"] }
   case = birch_lane(100, 0, 100, [cold_until("2025-01-31", ["1A"])], claims, [decisions])
   expect letters_in(2, case)[0].lines()[6..14] == [

@@ -1,7 +1,7 @@
 // These tests run the real main on a simulated machine.
 import server/scenarios { CommandResult, run_command, write_file }
+import ./samples { example, example_with_rounds }
 
-const example: [u8] = embed "../examples/alder-street.json"
 const example_report: [u8] = embed "../examples/alder-street.report.txt"
 const example_letters: [u8] = embed "../examples/alder-street.letters.txt"
 
@@ -124,9 +124,7 @@ test "the report points out each look-alike that moves money in the example" wit
   })
 }
 
-fn add_rounds(rounds: Str) {
-  write_file("case.json", example.replace(`"claims"`, `"later_rounds": ` + rounds + `, "claims"`))
-}
+fn add_rounds(rounds: Str) { write_file("case.json", example_with_rounds(rounds)) }
 
 test "both commands give the last round, or the one that --round names" with scenarios {
   with_tool(() => {

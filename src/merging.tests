@@ -1,8 +1,6 @@
-import ./samples { date, expense, filing, tenancy }
+import ./samples { expense, filing, tenancy, year_2025 }
 
-fn merged(claims: [Claim]) -> List<Tenant> {
-  merge(claims, Span { from: date("2025-01-01"), to: date("2025-12-31") })
-}
+fn merged(claims: [Claim]) -> List<Tenant> { merge(claims, year_2025()) }
 
 fn complaints(claims: [Claim]) -> List<Text> {
   _ = merged(claims) catch refusal { return refusal.problems.map(problem => problem.text()) }

@@ -1,5 +1,6 @@
 // The examples in README.md.
 import /settle
+import ./samples { example, example_with_rounds }
 
 fn letters_from(case_json: [u8]) -> List<settle.Letter> {
   case = settle.parse(case_json)      // or build a settle.Case yourself
@@ -13,13 +14,11 @@ fn latest_letters_from(case_json: [u8]) -> List<settle.Letter> {
   settle.later_letters_for(latest)  // for the figures, use latest.accounts()
 }
 
-const example: [u8] = embed "../examples/alder-street.json"
-
 expect letters_from(example).map(letter => letter.tenant)
   == ["Luis Alvarez", "Maria Alvarez", "Dana Brooks", "Wei Chen", "Sam Okafor"]
 
 test "the latest letters are round 1's until a round is added" {
-  decided = example.replace(`"claims"`, `"later_rounds": [{"rejected": ["C-4"]}], "claims"`)
+  decided = example_with_rounds(`[{"rejected": ["C-4"]}]`)
   expect latest_letters_from(example) == letters_from(example)
   expect latest_letters_from(decided).map(letter => letter.tenant) == ["Dana Brooks", "Wei Chen"]
 }

@@ -3,11 +3,25 @@ import time { Date }
 import ./case_file {
   Apartments, Case, Claim, Condition, Decisions, Expense, Outage, Plan, Severity, Tenancy,
 }
+import ./hardship { Span }
 import ./money { Money }
+
+pub const example: [u8] = embed "../examples/alder-street.json"
+
+// The example's text, with that JSON as its `later_rounds`.
+pub fn example_with_rounds(rounds: Str) -> List<u8> {
+  example.replace(`"claims"`, `"later_rounds": ` + rounds + `, "claims"`)
+}
+
+pub fn alder_street(later_rounds: [Decisions] = []) -> Case {
+  Case { ..case_file.parse(example), later_rounds }
+}
 
 pub const severity = Severity { no_heat: 10, no_water: 8, no_heat_or_water: 15 }
 
 pub fn date(text: Str) -> Date { Date.parse(text) else panic("that isn't a date") }
+
+pub fn year_2025() -> Span { Span { from: date("2025-01-01"), to: date("2025-12-31") } }
 
 pub fn outage(condition: Condition, from: Str, to: Str, apartments: Apartments = ["1A"]) -> Outage {
   Outage { apartments, condition, from: date(from), to: date(to) }
@@ -39,16 +53,14 @@ pub fn filing(
 
 pub fn contested(filed: Claim) -> Claim { Claim { ..filed, contested: true } }
 
-// A plan for all of 2025.
-pub fn year_plan(fund: Money, minimum_award: Money, household_cap: Money) -> Plan {
-  Plan {
-    fund,
-    minimum_award,
-    household_cap,
-    from: date("2025-01-01"),
-    to: date("2025-12-31"),
-    points_per_month: severity,
-  }
+pub fn plan_for(
+  period: Span,
+  fund: Money,
+  minimum_award: Money,
+  household_cap: Money,
+  points_per_month: Severity = severity,
+) -> Plan {
+  Plan { fund, minimum_award, household_cap, from: period.from, to: period.to, points_per_month }
 }
 
 // Apartments 1A, 2B and 3C had no heat in January.
@@ -60,19 +72,14 @@ pub fn cold_january(
   later_rounds: [Decisions] = [],
 ) -> Case {
   outages = [outage(:no_heat, "2025-01-01", "2025-01-31", ["1A", "2B", "3C"])]
-  Case { title: "Test", plan: year_plan(fund, minimum, cap), outages, claims, later_rounds }
+  plan = plan_for(year_2025(), fund, minimum, cap)
+  Case { title: "Test", plan, outages, claims, later_rounds }
 }
 
 // A plan for April 2025, in which each day without heat is a point.
-pub fn april_plan(fund: Money, minimum_award: Money, household_cap: Money) -> Plan {
-  Plan {
-    fund,
-    minimum_award,
-    household_cap,
-    from: date("2025-04-01"),
-    to: date("2025-04-30"),
-    points_per_month: Severity { no_heat: 30, no_water: 20, no_heat_or_water: 40 },
-  }
+pub fn april_plan(fund: Money, minimum: Money, cap: Money) -> Plan {
+  april = Span { from: date("2025-04-01"), to: date("2025-04-30") }
+  plan_for(april, fund, minimum, cap, Severity { no_heat: 30, no_water: 20, no_heat_or_water: 40 })
 }
 
 // Those apartments had no heat in April.

@@ -1,7 +1,5 @@
 import ./case_file { Claim, Severity }
-import ./samples { cold_january, date, expense, filing, outage, tenancy }
-
-const example: [u8] = embed "../examples/alder-street.json"
+import ./samples { alder_street, cold_january, date, expense, filing, outage, tenancy }
 
 // Each tenant's name, what they're paid and what's held back, or else the problems.
 fn outcome(case: Case) -> List<Text> {
@@ -15,7 +13,7 @@ fn outcome(case: Case) -> List<Text> {
 // leaves after their expenses. Okafor's 0.8 points are raised to the minimum. Brooks and Chen each
 // get $60.25 for the heater, and their 15 and 5 points share the last $10,879.50.
 test "the example" {
-  expect outcome(case_file.parse(example)) == [
+  expect outcome(alder_street()) == [
     "Luis Alvarez 4253.85 0.00",
     "Maria Alvarez 7746.15 0.00",
     "Dana Brooks 8219.88 0.00",

@@ -1,39 +1,19 @@
 // Whole reports and letters of rounds that set a smallest payment.
-import /settle { Case, Claim, Decisions, Expense, Plan, Severity }
-import ./samples { april_plan, cedar_row, contested, date, expense, filing, outage, tenancy }
+import /settle { Case, Claim, Decisions, Expense }
+import ./samples { april_plan, cedar_row, contested, expense, filing }
 
-// The tenant had no heat from April 1 until that day. Their household is their last name.
-fn filed(number: Int, tenant: Str, until: Str) -> Claim {
-  household = tenant.words().last() else panic("a name isn't blank")
-  Claim {
-    id: "C-{number}",
-    tenant,
-    household,
-    tenancies: [tenancy("{number}", "2025-04-01", until)],
-  }
-}
-
+// Each tenant had no heat from April 1 until they left.
 fn birch_court(later_rounds: [Decisions]) -> Case {
-  Case {
-    title: "Tenants of 9 Birch Court",
-    plan: Plan {
-      fund: 7200,
-      minimum_award: 100,
-      household_cap: 7200,
-      from: date("2025-04-01"),
-      to: date("2025-04-30"),
-      points_per_month: Severity { no_heat: 30, no_water: 20, no_heat_or_water: 40 },
-    },
-    outages: [outage(:no_heat, "2025-04-01", "2025-04-30", ["1", "2", "3", "4", "5"])],
-    claims: [
-      filed(1, "Ana Abara", "2025-04-30"),
-      filed(2, "Ben Bell", "2025-04-12"),
-      filed(3, "Cy Cole", "2025-04-03"),
-      contested(filed(4, "Dee Diaz", "2025-04-02")),
-      contested(filed(5, "Eve Eng", "2025-04-03")),
-    ],
-    later_rounds,
-  }
+  claims = [
+    filing("C-1", "Ana Abara", "1", to: "2025-04-30"),
+    filing("C-2", "Ben Bell", "2", to: "2025-04-12"),
+    filing("C-3", "Cy Cole", "3", to: "2025-04-03"),
+    contested(filing("C-4", "Dee Diaz", "4", to: "2025-04-02")),
+    contested(filing("C-5", "Eve Eng", "5", to: "2025-04-03")),
+  ]
+
+  case = cedar_row(april_plan(7200, 100, 7200), ["1", "2", "3", "4", "5"], claims, later_rounds)
+  Case { ..case, title: "Tenants of 9 Birch Court" }
 }
 
 fn last_round(case: Case) -> settle.Round {
@@ -223,11 +203,7 @@ test "expenses go by the total after skipping, and the note that it's too small 
 test "a skipped tenant is still told of a decision on their own claim" {
   var case = birch_court([Decisions { rejected: ["C-5"], smallest_payment: 1000 }])
   case.plan.minimum_award = 0
-  case.claims.push(Claim {
-    ..filed(6, "Eve Eng", "2025-04-06"),
-    tenancies: [tenancy("5", "2025-04-04", "2025-04-06")],
-  })
-
+  case.claims.push(filing("C-6", "Eve Eng", "5", from: "2025-04-04", to: "2025-04-06"))
   [eve] = last_letters(case) else panic("there isn't just one letter")
   expect eve.lines()[6..12] == [
     "Your claim C-5 was rejected.",
@@ -373,9 +349,7 @@ test "an upheld tenant's first payment is made, though it's under the smallest" 
     """
 }
 
-// Ana Abara has two contested claims, for different days and receipts. The fund covers half of all
-// the expenses.
-fn two_receipts(decisions: Decisions) -> Case {
+test "a skipped tenant's letter blames the fund if the total before skipping is short too" {
   motel = Expense { receipt: "R-1", amount: 600, description: "Motel" }
   claims = [
     contested(filing("C-1", "Ana Abara", "1", [motel], to: "2025-04-10")),
@@ -383,11 +357,8 @@ fn two_receipts(decisions: Decisions) -> Case {
     filing("C-3", "Ben Bell", "2", [expense("R-3", 1200)]),
   ]
 
-  cedar_row(april_plan(1200, 0, 1200), ["1", "2"], claims, [decisions])
-}
-
-test "a skipped tenant's letter blames the fund if the total before skipping is short too" {
-  case = two_receipts(Decisions { upheld: ["C-1"], rejected: ["C-2"], smallest_payment: 500 })
+  decisions = Decisions { upheld: ["C-1"], rejected: ["C-2"], smallest_payment: 500 }
+  case = cedar_row(april_plan(1200, 0, 1200), ["1", "2"], claims, [decisions])
   [ana] = last_letters(case) else panic("there isn't just one letter")
   expect ana == """
     Tenants of 5 Cedar Row

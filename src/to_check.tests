@@ -2,10 +2,8 @@
 import time { Date }
 import /settle { Case, Claim, divide, report_for }
 import ./model { home_on }
-import ./samples { april_plan, cedar_row, expense, filing, outage, tenancy }
+import ./samples { alder_street, april_plan, cedar_row, expense, filing, outage, tenancy }
 import ./worlds { Person, World, day, draw_world, draw_worlds }
-
-const example: [u8] = embed "../examples/alder-street.json"
 
 test "every kind of line has its place in the report" {
   var case = cedar_row(
@@ -46,7 +44,7 @@ test "every kind of line has its place in the report" {
 }
 
 test "two families that were entered as one household are pointed out" {
-  var case = settle.parse(example)
+  var case = alder_street()
   case.claims[2].tenant = "Dana Alvarez"
   case.claims[2].household = "Alvarez"
   expect report_for(divide(case)) == """
@@ -79,7 +77,7 @@ test "a household is pointed out for a single day of the plan, and not for a mov
     ("brooks", [tenancy("2b", "2025-01-01")], false),
     ("alvarez", [tenancy("3C", "2025-12-31")], true),
   ] {
-    var case = settle.parse(example)
+    var case = alder_street()
     case.claims.push(Claim { ..filing("C-7", "Zoe", "3C"), household, tenancies })
     case.claims[6].tenancies.push(tenancy("3C", "2024-01-01", "2024-12-31"))
     expect report_for(divide(case)).contains("shares one cap") == is_named
@@ -87,7 +85,7 @@ test "a household is pointed out for a single day of the plan, and not for a mov
 }
 
 test "outages and tenancies in the wrong year are pointed out, unless a day is left in the plan" {
-  var case = settle.parse(example)
+  var case = alder_street()
   case.outages[2] = outage(:no_water, "2024-03-01", "2024-04-30")
   case.outages.push(outage(:no_heat, "2024-12-01", "2025-01-01", ["2B"]))
   case.claims[5].tenancies = [tenancy("1a", "2024-01-01", "2024-06-30")]
@@ -124,7 +122,7 @@ test "outages and tenancies in the wrong year are pointed out, unless a day is l
 }
 
 test "each tenancy outside the plan has its line, with the id as it's typed on that claim" {
-  var case = settle.parse(example)
+  var case = alder_street()
   late = Claim { ..case.claims[0], id: "c-1", tenancies: [tenancy("1A", "2026-01-01")] }
   case.claims.append([late, late])
   line = "- The tenancy from 2026-01-01 on claim c-1 has no day between the plan's dates.\n"

@@ -3,9 +3,10 @@
 import random { Rng }
 import time { Date }
 import unicode
-import ./case_file { Case, Claim, Condition, Outage, Plan, Tenancy }
+import ./case_file { Case, Claim, Condition, Outage, Tenancy }
+import ./hardship { Span }
 import ./money { Dollars, Money }
-import ./samples { date, expense, severity }
+import ./samples { date, expense, plan_for }
 
 // Few enough that people often share an apartment, a household or a receipt, or file twice. They're
 // listed by household and then by name, which isn't the order of their names alone.
@@ -117,16 +118,10 @@ pub fn day(number: Int) -> Date {
 pub fn cents(count: Int) -> Money { Dollars.units(count) }
 
 pub fn World.to_case(self) -> Case {
+  period = Span { from: day(5), to: day(50) }
   Case {
     title: "Model",
-    plan: Plan {
-      fund: cents(@fund),
-      minimum_award: cents(@minimum),
-      household_cap: cents(@cap),
-      from: day(5),
-      to: day(50),
-      points_per_month: severity,
-    },
+    plan: plan_for(period, cents(@fund), cents(@minimum), cents(@cap)),
     outages: @lapses.map(lapse => Outage {
       apartments: lapse.apartments.map(
         number => case_file.Label(lapse.spelling.spell("Unit {number}"))

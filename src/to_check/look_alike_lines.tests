@@ -1,40 +1,20 @@
 // Whole reports of cases with labels that look alike, as a user of the library gets them.
-import /settle { Case, Claim, Money, Plan, Apartments, Severity, divide, letters_for, report_for }
-import ../samples { date, expense, outage, tenancy }
+import /settle { Apartments, Case, Claim, Money, Severity, divide, letters_for, report_for }
+import ../samples { contested, expense, filing, outage, plan_for, severity, tenancy, year_2025 }
 
 fn elm_street(cold: Apartments, claims: [Claim], household_cap: Money = 6000) -> Case {
-  Case {
-    title: "Elm Street",
-    plan: Plan {
-      fund: 6000,
-      minimum_award: 100,
-      household_cap,
-      from: date("2025-01-01"),
-      to: date("2025-12-31"),
-      points_per_month: Severity { no_heat: 12, no_water: 8, no_heat_or_water: 15 },
-    },
-    outages: [outage(:no_heat, "2025-01-01", "2025-01-31", cold)],
-    claims,
-  }
-}
-
-fn filed(id: Str, tenant: Str, household: Str, apartment: Str, receipts: [Str] = []) -> Claim {
-  Claim {
-    id,
-    tenant,
-    household,
-    tenancies: [tenancy(apartment, "2025-01-01")],
-    expenses: receipts.map(receipt => expense(receipt, 100)),
-  }
+  plan = plan_for(year_2025(), 6000, 100, household_cap, Severity { ..severity, no_heat: 12 })
+  outages = [outage(:no_heat, "2025-01-01", "2025-01-31", cold)]
+  Case { title: "Elm Street", plan, outages, claims }
 }
 
 test "a name with an accent is pointed out, and still paid" {
   case = elm_street(
     ["1A"],
     [
-      filed("C-1", "Maria Alvarez", "Alvarez", "1A"),
-      filed("C-2", "Luis Alvarez", "Alvarez", "1A"),
-      filed("C-3", "María Alvarez", "Alvarez", "1A"),
+      filing("C-1", "Maria Alvarez", "1A"),
+      filing("C-2", "Luis Alvarez", "1A"),
+      filing("C-3", "María Alvarez", "1A"),
     ],
   )
   expect report_for(divide(case)) == """
@@ -59,10 +39,10 @@ test "a name in another order is pointed out, above the merges" {
   case = elm_street(
     ["2B"],
     [
-      Claim { ..filed("C-1", "Wei Chen", "Chen", "2B"), contested: true },
-      filed("C-2", "Chen, Wei", "Chen", "2B"),
-      filed("C-3", "WEI CHEN", "Chen", "2B"),
-      filed("C-4", "Dana Brooks", "Brooks", "2B"),
+      contested(filing("C-1", "Wei Chen", "2B")),
+      filing("C-2", "Chen, Wei", "2B", household: "Chen"),
+      filing("C-3", "WEI CHEN", "2B", household: "Chen"),
+      filing("C-4", "Dana Brooks", "2B"),
     ],
   )
   expect report_for(divide(case)) == """
@@ -88,9 +68,9 @@ test "three households that look alike share a line" {
   case = elm_street(
     ["3C"],
     [
-      filed("C-1", "Rosa De Leon", "DeLeon", "3C"),
-      filed("C-2", "Hugo De Leon", "de León", "3C"),
-      filed("C-3", "Ines De Leon", "De Leon", "3C"),
+      filing("C-1", "Rosa De Leon", "3C", household: "DeLeon"),
+      filing("C-2", "Hugo De Leon", "3C", household: "de León"),
+      filing("C-3", "Ines De Leon", "3C", household: "De Leon"),
     ],
     household_cap: 2500,
   )
@@ -116,10 +96,10 @@ test "each group has a line, by kind, and claims are read before outages" {
   case = elm_street(
     ["1-A", "1A", "2 B"],
     [
-      filed("C-1", "Sam Okafor", "Okafor", "1A", ["R-1"]),
-      filed("C-2", "Dana Brooks", "Brooks", "1-A", ["r1"]),
-      filed("C-3", "Pat O'Dell", "O'Dell", "2B"),
-      filed("C-4", "Kim O'Dell", "ODell", "2B"),
+      filing("C-1", "Sam Okafor", "1A", [expense("R-1", 100)]),
+      filing("C-2", "Dana Brooks", "1-A", [expense("r1", 100)]),
+      filing("C-3", "Pat O'Dell", "2B"),
+      filing("C-4", "Kim O'Dell", "2B", household: "ODell"),
     ],
   )
   expect report_for(divide(case)) == """
@@ -150,10 +130,10 @@ test "strokes count as accents, and lines are in the order of entry" {
   case = elm_street(
     ["4D", "5E"],
     [
-      filed("C-1", "Michał Søren", "West", "4D"),
-      filed("C-2", "Đặng Thúy", "East", "5E"),
-      filed("C-3", "Thuy Dang", "East", "5E"),
-      filed("C-4", "Michal Soren", "West", "4D"),
+      filing("C-1", "Michał Søren", "4D", household: "West"),
+      filing("C-2", "Đặng Thúy", "5E", household: "East"),
+      filing("C-3", "Thuy Dang", "5E", household: "East"),
+      filing("C-4", "Michal Soren", "4D", household: "West"),
     ],
   )
   expect report_for(divide(case)) == """
@@ -180,9 +160,9 @@ test "labels that match, or only nearly look alike, aren't pointed out" {
   case = elm_street(
     ["12A", "21A"],
     [
-      filed("C-1", "John Smith", "Unit 12", "12A", ["R-12"]),
-      filed("C-2", "John Smith Jr.", "UNIT 12", "12a"),
-      filed("C-3", "Jon Smith", "Unit 21", "21A", ["R-21"]),
+      filing("C-1", "John Smith", "12A", [expense("R-12", 100)], household: "Unit 12"),
+      filing("C-2", "John Smith Jr.", "12a", household: "UNIT 12"),
+      filing("C-3", "Jon Smith", "21A", [expense("R-21", 100)], household: "Unit 21"),
     ],
   )
   expect report_for(divide(case)) == """
@@ -204,9 +184,9 @@ test "a letter says nothing of a name that looks like its own" {
   case = elm_street(
     ["1A"],
     [
-      filed("C-1", "Maria Alvarez", "Alvarez", "1A"),
-      filed("C-2", "Luis Alvarez", "Alvarez", "1A"),
-      filed("C-3", "María Alvarez", "Alvarez", "1A"),
+      filing("C-1", "Maria Alvarez", "1A"),
+      filing("C-2", "Luis Alvarez", "1A"),
+      filing("C-3", "María Alvarez", "1A"),
     ],
   )
   letters = letters_for(divide(case)).filter(letter => letter.tenant == "María Alvarez")
@@ -237,7 +217,7 @@ test "a letter says nothing of a name that looks like its own" {
 }
 
 test "labels count whatever their dates" {
-  var case = elm_street(["1A"], [filed("C-1", "Sam Okafor", "Okafor", "1A")])
+  var case = elm_street(["1A"], [filing("C-1", "Sam Okafor", "1A")])
   case.claims[0].tenancies.insert(0, tenancy("1 A", "2010-01-01", "2010-12-31"))
   case.outages.push(outage(:no_water, "2030-01-01", "2030-01-31", ["#1a"]))
   expect report_for(divide(case))
