@@ -1,5 +1,6 @@
 // Whole reports and letters of later rounds, as a user of the library gets them.
 import /settle { Apartments, Case, Claim, Decisions, Expense, Money, Outage }
+import ./reading { letters_in, report_in }
 import ./samples {
   alder_street, april_plan, cedar_row, contested, expense, filing, outage, plan_for, year_2025,
 }
@@ -18,10 +19,6 @@ fn birch_lane(
 
 fn cold_until(to: Str, apartments: Apartments) -> Outage {
   outage(:no_heat, "2025-01-01", to, apartments)
-}
-
-fn report_in(round: Int, case: Case) -> Text {
-  settle.later_report_for(settle.divide_rounds(case).later[round - 2])
 }
 
 test "a rejected roommate's holdback goes to whoever has room under the cap" {
@@ -221,10 +218,6 @@ test "a short fund repays one fraction of the expenses that remain" {
     Fund         $3,000.00
 
     """
-}
-
-fn letters_in(round: Int, case: Case) -> List<Text> {
-  settle.later_letters_for(settle.divide_rounds(case).later[round - 2]).map(letter => letter.text)
 }
 
 test "letters go to whoever is paid or has a claim decided, and one who dropped out gets no details" {

@@ -5,8 +5,8 @@ import /settle { Account, Case, Decisions, Label, Round, Rounds }
 import ./case_file { key_of }
 import ./model { Row, add_up, highest, home_on, row_for }
 import ./money { dollars }
-import ./report { figures_in }
-import ./worlds { Filed, Person, World, cents, day, draw_worlds }
+import ./reading { figures_in, round_in }
+import ./worlds { Filed, Person, World, cents, day, draw_worlds, plan_from, plan_to }
 
 // A claim that's due in a round after the last is never decided.
 data Fate { round: Int, is_upheld: Bool }
@@ -27,7 +27,7 @@ fn draw_as_entered(seed: u64) -> List<History> {
   draw_worlds(seed).map(world => {
     var filed = copy world.filed
     for each in world.filed {
-      if rng.below(6) == 0 { filed.push(Filed { ..each, from: 0, to: 4 }) }
+      if rng.below(6) == 0 { filed.push(Filed { ..each, from: 0, to: plan_from - 1 }) }
     }
 
     for edit each in filed { each.is_contested = rng.below(2) == 0 }
@@ -52,7 +52,7 @@ fn History.copies(self) -> List<(Int, Int)> {
       is_rejected = other.is_contested and fate.round <= last_round and not fate.is_upheld
       if one.is_contested or not is_rejected or one.person != other.person { continue }
 
-      has_day = max(max(one.from, other.from), 5) <= min(min(one.to, other.to), 50)
+      has_day = max(max(one.from, other.from), plan_from) <= min(min(one.to, other.to), plan_to)
       if has_day or one.bills.any(bill => other.bills.has(bill)) { found.push((at, original)) }
     }
   }
@@ -100,7 +100,7 @@ fn History.case_until(self, last: Int) -> Case {
 fn History.unskipped(self, round: Int) -> Round {
   var case = @case_until(round)
   case.later_rounds[round - 2].smallest_payment = 0
-  settle.divide_rounds(case).later[round - 2]
+  round_in(round, case)
 }
 
 // The world as if the rejected claims, and the tenants with no day left, had never been filed.
@@ -116,7 +116,9 @@ fn History.world_in(self, round: Int) -> World {
 
   World {
     ..@world,
-    filed: filed.filter(one => filed.any(other => other.person == one.person and other.to >= 5)),
+    filed: filed.filter(
+      one => filed.any(other => other.person == one.person and other.to >= plan_from)
+    ),
   }
 }
 

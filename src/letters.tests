@@ -1,9 +1,10 @@
 // Reads the figures back out of the letters of drawn cases, and compares them with the model's.
 import ./case_file { Case, key_of }
 import ./model { Row, holders_of, home_on, part_of_bill, verdict }
+import ./reading { figure_after }
 import ./samples { date }
 import ./settlement { divide }
-import ./worlds { Bill, Person, World, day, draw_worlds }
+import ./worlds { Bill, Person, World, day, draw_worlds, plan_from, plan_to }
 
 // Calls `check` with each tenant's letter, if the world can be divided.
 fn for_each_letter(seed: u64, check: fn(World, Row, Str)) {
@@ -13,13 +14,6 @@ fn for_each_letter(seed: u64, check: fn(World, Row, Str)) {
     if letters.size != rows.size { panic("there isn't a letter for each tenant") }
     for i, row in rows { check(world, row, letters[i].text) }
   }
-}
-
-// The number with two places that comes next after `words`, in hundredths.
-fn figure_after(letter: Str, words: Str) -> Int? {
-  rest = try letter.cut_text(words).1
-  number = try rest.words().first()
-  number.trim_chars(ascii_set("$.")).replace(",", "").replace(".", "").to_int()
 }
 
 fn figure(letter: Str, words: Str) -> Int {
@@ -88,7 +82,7 @@ test "a letter's stays, days and points are the model's" (seed: u64) {
     }
 
     var lived = List<Text>()
-    for today in 5..=50 {
+    for today in plan_from..=plan_to {
       if home_on(world, row.person, today) is some(home) { lived.push("{home}, {day(today)}") }
     }
 

@@ -5,7 +5,7 @@ import ./hardship { parts_per_point }
 import ./samples { expense, tenancy }
 import ./settlement { Award, divide }
 import ./problems { Problem }
-import ./worlds { Bill, Filed, Person, World, cents, draw_world, draw_worlds }
+import ./worlds { Bill, Filed, Person, World, cents, draw_world, draw_worlds, plan_from, plan_to }
 
 fn claims_of(world: World, person: Person) -> List<Filed> {
   world.filed.filter(each => each.person == person)
@@ -46,7 +46,7 @@ pub fn row_for(world: World, person: Person) -> Row {
     repaid: F64(expenses),
   }
 
-  for today in 5..=50 {
+  for today in plan_from..=plan_to {
     home = home_on(world, person, today) else continue
     out = world.lapses.filter(
       each => each.apartments.any(number => number == home) and each.from <= today <= each.to

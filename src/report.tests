@@ -1,15 +1,9 @@
 // Reads the figures back out of the reports of drawn cases, and compares them with the model's.
 import ./model { verdict }
+import ./reading { figures_in }
 import ./samples { april_plan, cedar_row, contested, expense, filing }
 import ./settlement { divide }
 import ./worlds { draw_worlds }
-
-// The numbers with two places in a line, in hundredths.
-pub fn figures_in(line: Str) -> List<Int> {
-  line.words().filter(word => word.has('.')).filter_map(word => {
-    word.trim_prefix("$").replace(",", "").replace(".", "").to_int()
-  })
-}
 
 test "the report has the model's figures, and its columns add up to the fund" (seed: u64) {
   for world in draw_worlds(seed) {

@@ -1,5 +1,6 @@
 // Whole reports and letters of rounds that set a smallest payment.
 import /settle { Case, Claim, Decisions, Expense }
+import ./reading { letters_in, report_in }
 import ./samples { april_plan, cedar_row, contested, expense, filing }
 
 // Each tenant had no heat from April 1 until they left.
@@ -16,21 +17,11 @@ fn birch_court(later_rounds: [Decisions]) -> Case {
   Case { ..case, title: "Tenants of 9 Birch Court" }
 }
 
-fn last_round(case: Case) -> settle.Round {
-  settle.divide_rounds(case).later.last() else panic("there's no later round")
-}
-
-fn last_report(case: Case) -> Text { settle.later_report_for(last_round(case)) }
-
-fn last_letters(case: Case) -> List<Text> {
-  settle.later_letters_for(last_round(case)).map(letter => letter.text)
-}
-
 // Cy Cole's part of what this frees is $18.
 const skips_cy = Decisions { rejected: ["C-4"], smallest_payment: 25 }
 
 test "a payment that's too small is held for the court" {
-  expect last_report(birch_court([skips_cy])) == """
+  expect report_in(2, birch_court([skips_cy])) == """
     Tenants of 9 Birch Court
     Round 2
 
@@ -51,7 +42,7 @@ test "a payment that's too small is held for the court" {
 }
 
 test "a skipped payment brings no letter" {
-  [ana, ben, dee] = last_letters(birch_court([skips_cy])) else panic("there aren't three letters")
+  [ana, ben, dee] = letters_in(2, birch_court([skips_cy])) else panic("there aren't three letters")
   expect ana == """
     Tenants of 9 Birch Court
     Claim C-1
@@ -109,7 +100,7 @@ test "a skipped payment brings no letter" {
 }
 
 test "a payment of exactly the smallest amount is made" {
-  expect last_report(birch_court([Decisions { ..skips_cy, smallest_payment: 18 }])) == """
+  expect report_in(2, birch_court([Decisions { ..skips_cy, smallest_payment: 18 }])) == """
     Tenants of 9 Birch Court
     Round 2
 
@@ -130,7 +121,7 @@ test "a payment of exactly the smallest amount is made" {
 
 test "small amounts add up to a check" {
   case = birch_court([skips_cy, Decisions { rejected: ["C-5"], smallest_payment: 40 }])
-  expect last_report(case) == """
+  expect report_in(3, case) == """
     Tenants of 9 Birch Court
     Round 3
 
@@ -150,7 +141,7 @@ test "small amounts add up to a check" {
 }
 
 test "a round that decides nothing pays out what's left" {
-  expect last_report(birch_court([skips_cy, Decisions {}])) == """
+  expect report_in(3, birch_court([skips_cy, Decisions {}])) == """
     Tenants of 9 Birch Court
     Round 3
 
@@ -173,7 +164,7 @@ test "a household isn't at the cap if it takes a skipped payment to get there" {
   var case = birch_court([Decisions { ..skips_cy, smallest_payment: 15.01 }])
   case.plan.household_cap = 4917
   case.claims[2].household = "Abara"
-  expect last_report(case) == """
+  expect report_in(2, case) == """
     Tenants of 9 Birch Court
     Round 2
 
@@ -196,7 +187,7 @@ test "a household isn't at the cap if it takes a skipped payment to get there" {
 test "expenses go by the total after skipping, and the note that it's too small comes last" {
   var case = birch_court([Decisions { ..skips_cy, smallest_payment: 1000 }])
   for at in [2, 3] { case.claims[at].expenses = [expense("R-1", 1200)] }
-  expect last_report(case).lines()[6]
+  expect report_in(2, case).lines()[6]
     == "Cy Cole    Cole         3.00   $960.00      $960.00    $0.00      $0.00  expenses cut, too small"
 }
 
@@ -204,7 +195,7 @@ test "a skipped tenant is still told of a decision on their own claim" {
   var case = birch_court([Decisions { rejected: ["C-5"], smallest_payment: 1000 }])
   case.plan.minimum_award = 0
   case.claims.push(filing("C-6", "Eve Eng", "5", from: "2025-04-04", to: "2025-04-06"))
-  [eve] = last_letters(case) else panic("there isn't just one letter")
+  [eve] = letters_in(2, case) else panic("there isn't just one letter")
   expect eve.lines()[6..12] == [
     "Your claim C-5 was rejected.",
     "Your payment of $432.00 is too small to send now, and is being kept for you.",
@@ -248,24 +239,25 @@ test "a skipped payment is kept for its tenant when another claim is rejected" {
 }
 
 test "a kept payment may be skipped again" {
-  expect last_report(with_roommate([Decisions { rejected: ["C-5"], smallest_payment: 100 }])) == """
-    Tenants of 9 Birch Court
-    Round 3
+  expect report_in(3, with_roommate([Decisions { rejected: ["C-5"], smallest_payment: 100 }]))
+    == """
+      Tenants of 9 Birch Court
+      Round 3
 
-    Tenant     Household  Points  Expenses  Paid before  Pay now  Held back  Notes
-    Ana Abara  Abara       30.00     $0.00    $3,809.52  $190.48      $0.00  at cap
-    Eve Eng    Abara        0.00     $0.00        $0.00    $0.00      $0.00  rejected
-    Ben Bell   Bell        12.00     $0.00    $2,488.89    $0.00      $0.00
-    Cy Cole    Cole         3.00     $0.00      $619.36    $0.00      $0.00  too small
-    Dee Diaz   Diaz         0.00     $0.00        $0.00    $0.00      $0.00  rejected
+      Tenant     Household  Points  Expenses  Paid before  Pay now  Held back  Notes
+      Ana Abara  Abara       30.00     $0.00    $3,809.52  $190.48      $0.00  at cap
+      Eve Eng    Abara        0.00     $0.00        $0.00    $0.00      $0.00  rejected
+      Ben Bell   Bell        12.00     $0.00    $2,488.89    $0.00      $0.00
+      Cy Cole    Cole         3.00     $0.00      $619.36    $0.00      $0.00  too small
+      Dee Diaz   Diaz         0.00     $0.00        $0.00    $0.00      $0.00  rejected
 
-    Paid before         $6,917.77
-    Pay now               $190.48
-    Held back               $0.00
-    Held for the court     $91.75
-    Fund                $7,200.00
+      Paid before         $6,917.77
+      Pay now               $190.48
+      Held back               $0.00
+      Held for the court     $91.75
+      Fund                $7,200.00
 
-    """
+      """
 }
 
 test "a skipped tenant's letter says so, and doesn't blame the fund or the cap" {
@@ -273,7 +265,7 @@ test "a skipped tenant's letter says so, and doesn't blame the fund or the cap" 
   case.plan.minimum_award = 0
   case.claims[4].expenses = [Expense { receipt: "R-1", amount: 20, description: "Blanket" }]
   case.claims.push(Claim { ..case.claims[4], id: "C-6" })
-  [eve] = last_letters(case) else panic("there isn't just one letter")
+  [eve] = letters_in(2, case) else panic("there isn't just one letter")
   expect eve == """
     Tenants of 9 Birch Court
     Claims C-5, C-6
@@ -304,7 +296,7 @@ test "a skipped tenant's letter says so, and doesn't blame the fund or the cap" 
 
 test "a round that decides nothing doesn't say that it follows decisions" {
   [cy] =
-    last_letters(birch_court([skips_cy, Decisions {}])) else panic("there isn't just one letter")
+    letters_in(3, birch_court([skips_cy, Decisions {}])) else panic("there isn't just one letter")
   expect cy == """
     Tenants of 9 Birch Court
     Claim C-3
@@ -329,7 +321,7 @@ test "a round that decides nothing doesn't say that it follows decisions" {
 
 test "an upheld tenant's first payment is made, though it's under the smallest" {
   decisions = Decisions { upheld: ["C-4"], rejected: ["C-5"], smallest_payment: 350 }
-  expect last_report(birch_court([decisions])) == """
+  expect report_in(2, birch_court([decisions])) == """
     Tenants of 9 Birch Court
     Round 2
 
@@ -359,7 +351,7 @@ test "a skipped tenant's letter blames the fund if the total before skipping is 
 
   decisions = Decisions { upheld: ["C-1"], rejected: ["C-2"], smallest_payment: 500 }
   case = cedar_row(april_plan(1200, 0, 1200), ["1", "2"], claims, [decisions])
-  [ana] = last_letters(case) else panic("there isn't just one letter")
+  [ana] = letters_in(2, case) else panic("there isn't just one letter")
   expect ana == """
     Tenants of 5 Cedar Row
     Claims C-1, C-2

@@ -3,7 +3,7 @@ import time { Date }
 import /settle { Case, Claim, divide, report_for }
 import ./model { home_on }
 import ./samples { alder_street, april_plan, cedar_row, expense, filing, outage, tenancy }
-import ./worlds { Person, World, day, draw_world, draw_worlds }
+import ./worlds { Person, World, day, draw_world, draw_worlds, plan_from, plan_to }
 
 test "every kind of line has its place in the report" {
   var case = cedar_row(
@@ -134,7 +134,7 @@ fn household_lines(world: World) -> List<Text> {
   var lines = List<Text>()
   for number, members in Person.all.group_by(person => person.household) {
     var is_split = false
-    for today in 5..=50 {
+    for today in plan_from..=plan_to {
       homes = Set.of(members.filter_map(person => home_on(world, person, today)))
       if homes.size > 1 { is_split = true }
     }
@@ -151,7 +151,7 @@ fn household_lines(world: World) -> List<Text> {
 
 // Whether any of the plan's days, tried one at a time, is between those dates.
 fn has_plan_day(from: Date, to: Date?) -> Bool {
-  day(5).through(day(50)).any(date => from <= date and date <= (to else date))
+  day(plan_from).through(day(plan_to)).any(date => from <= date and date <= (to else date))
 }
 
 fn outside_lines(case: Case) -> List<Text> {

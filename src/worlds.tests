@@ -40,9 +40,13 @@ pub fn Spelling.spell(self, label: Str) -> Text {
   }
 }
 
-// Day 0 is January 20, 2024. The plan covers days 5 to 50, which take in a leap day.
+// Day 0 is January 20, 2024.
 pub type Day = Int where 0 <= it <= 55
 pub type ApartmentNumber = Int where 0 <= it <= 2
+
+// The first and last days of every drawn plan, which take in a leap day.
+pub const plan_from = 5
+pub const plan_to = 50
 
 pub data Filed {
   person: Person,
@@ -93,7 +97,7 @@ fn draw_filed(edit rng: Rng) -> Filed {
   Filed {
     person: Person.all[rng.below(6)],
     from,
-    to: max(from, 5) + rng.below(56 - max(from, 5)),
+    to: max(from, plan_from) + rng.below(56 - max(from, plan_from)),
     bills: List.filled_by(rng.below(3), _ => Bill.all[rng.below(5)]),
     is_contested: rng.below(4) == 0,
     spelling: Spelling.all[rng.below(Spelling.all.size)],
@@ -118,7 +122,7 @@ pub fn day(number: Int) -> Date {
 pub fn cents(count: Int) -> Money { Dollars.units(count) }
 
 pub fn World.to_case(self) -> Case {
-  period = Span { from: day(5), to: day(50) }
+  period = Span { from: day(plan_from), to: day(plan_to) }
   Case {
     title: "Model",
     plan: plan_for(period, cents(@fund), cents(@minimum), cents(@cap)),
