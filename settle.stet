@@ -16,8 +16,6 @@ import ./src/settlement
 import ./src/shares
 import ./src/to_check/strays
 
-pub type Decisions = case_file.Decisions
-
 // What goes in.
 pub type Case = case_file.Case
 pub type Plan = case_file.Plan
@@ -28,6 +26,7 @@ pub type Condition = case_file.Condition
 pub type Claim = case_file.Claim
 pub type Tenancy = case_file.Tenancy
 pub type Expense = case_file.Expense
+pub type Decisions = case_file.Decisions
 pub type Label = case_file.Label
 pub type Dollars = money.Dollars
 pub type Money = money.Money

@@ -83,8 +83,8 @@ fn capped_cost(household: [Stake], rate: Rate, cap: Int) -> i128 {
   min(cost(household, rate), i128(cap) * rate.per)
 }
 
-// Finds the rate at which the households take exactly `total`. Each round raises the rate and
-// brings more of them to the cap, so the search ends within a round for each household.
+// Finds the rate at which the households take exactly `total`. Each step raises the rate and
+// brings more of them to the cap, so the search ends within a step for each household.
 fn common_rate(total: Int, households: [List<Stake>], cap: Int) -> Rate fails Unspent {
   proved require cap >= 0 and every household in households { floors_of(household) <= cap }
   proved require households.sum(household => floors_of(household)) <= total

@@ -3,7 +3,7 @@
 import random
 import /settle { Account, Case, Decisions, Label, Round, Rounds }
 import ./case_file { key_of }
-import ./model { Row, add_up, highest, home_on, row_for }
+import ./model { Row, add_up, highest, row_for }
 import ./money { dollars }
 import ./reading { figures_in, round_in }
 import ./worlds { Filed, Person, World, cents, day, draw_worlds, plan_from, plan_to }

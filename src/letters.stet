@@ -62,7 +62,7 @@ pub proof fn others_stay_private(
 fn write(distribution: Distribution, award: Award, is_at_cap: Bool) -> Text {
   paragraphs: List<Text> = [
     opening(distribution.title, award.tenant.claim_ids, award.tenant.name),
-    decision(award),
+    headline(award),
     breakdown(award, distribution.is_minimum(award)),
     what_counted(award.tenant, award.hardship, award.expenses_repaid, distribution.plan)
       + explanation(distribution, award, is_at_cap),
@@ -145,7 +145,7 @@ fn what_counted(tenant: Tenant, hardship: Hardship, expenses_repaid: Money, plan
   paragraphs.join("\n")
 }
 
-fn decision(award: Award) -> Text {
+fn headline(award: Award) -> Text {
   if not award.tenant.is_contested {
     return "Your award from the settlement is {dollars(award.paid())}.\n"
   }

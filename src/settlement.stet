@@ -1,4 +1,5 @@
-// The library's entry point: `divide` turns a case into awards and holdbacks.
+// Round 1, in which `divide` turns a case into awards and holdbacks. The later rounds are in
+// rounds.stet.
 import ./allocation {
   Allocation, Loss, Portion, Terms, Unaffordable, come_first, household_total, is_by_hardship,
   owed_for, repaid_of, totals_of,
@@ -217,8 +218,8 @@ spec fn most_for(members: [Member], terms: Terms) -> Int {
   allocation.most_for(owed_to(members), members.any(each => each.hardship.parts > 0), terms)
 }
 
-// Contested claims take part like any other, so each holdback is just what its claim gets if
-// upheld.
+// Contested claims take part as if they were all upheld. A later round may pay more than was held
+// back, once another claim has been rejected.
 pub fn divide(case: Case) -> Distribution fails Refusal {
   spec is_consistent = merging.are_consistent(case.claims, period_of(case.plan))
 

@@ -46,7 +46,7 @@ pub fn floors(stakes: [Stake]) -> Int { stakes.sum(stake => stake.floor) }
 // Finds the rate at which the stakes take exactly `total`. The weights must add up to an Int.
 //
 // It starts too high. Each lower rate drops more people to their floors, so the search ends within
-// a round for each person.
+// a step for each person.
 pub fn rate_for(total: Int, stakes: [Stake]) -> Rate {
   proved require stakes.sum(stake => stake.floor) <= total
   proved require stakes.any(stake => stake.weight > 0)
