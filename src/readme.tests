@@ -1,11 +1,9 @@
-// The examples in README.md.
+// README.md's example of the library, and the same for round 1 alone.
 import /settle
 import ./samples { example, example_with_rounds }
 
 fn letters_from(case_json: [u8]) -> List<settle.Letter> {
-  case = settle.parse(case_json)      // or build a settle.Case yourself
-  distribution = settle.divide(case)  // fails with a settle.Refusal, which lists the reasons
-  settle.letters_for(distribution)    // for the figures, use distribution.awards()
+  settle.letters_for(settle.divide(settle.parse(case_json)))
 }
 
 fn latest_letters_from(case_json: [u8]) -> List<settle.Letter> {
