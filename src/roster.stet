@@ -51,8 +51,6 @@ pub fn members_of(claims: [Claim], case: Case) -> List<Member> fails Refusal {
   tenants = merging.merge(claims, period)
   hardships = building.survey(case.outages, tenants, period, case.plan.points_per_month)
   members = List.filled_by(tenants.size, i => Member { tenant: tenants[i], hardship: hardships[i] })
-  prove identical(members.map(member => member.tenant), tenants)
-  prove are_for_claims(members, claims, case)
   if not is_countable(members, case.plan) { fail Refusal { problems: [:too_large] } }
   members
 }

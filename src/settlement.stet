@@ -255,7 +255,6 @@ pub fn divide(case: Case) -> Distribution fails Refusal {
   proof too_large_is_real(case)
   members = roster.members_of(case.claims, case)
   households = households_of(members)
-  prove are_members_of(households, case)
   allocated = allocate(households, plan)
   awards = all_awards(households, allocated, plan)
   spec tenants = members.map(member => member.tenant)

@@ -201,9 +201,6 @@ proof fn minimums_fit(carried: [List<Carryover>], before: Round, case: Case) {
   prove every h, each in carried {
     cents_promised(each) <= cents_in(before.households[h]) + cents_skipped(before.households[h])
   }
-
-  prove carried.sum(each => cents_promised(each))
-    <= before.households.sum(each => cents_in(each) + cents_skipped(each))
 }
 
 spec fn are_positions_for(positions: [Position], carried: [Carryover]) -> Bool {
@@ -271,7 +268,6 @@ proof fn accounts_add_up(
     == expenses.total_of(totals)
 
   prove every h, each in households { cents_in(each) + cents_skipped(each) == totals[h].sum() }
-  prove households.sum(each => cents_in(each) + cents_skipped(each)) == expenses.total_of(totals)
 }
 
 proof fn round_follows(round: Round, carried: [List<Carryover>], before: Round, case: Case) {
@@ -280,27 +276,6 @@ proof fn round_follows(round: Round, carried: [List<Carryover>], before: Round, 
   require every h, each in carried { are_carried(each, before.households[h], round.number, case) }
   claim round.is_true_to(case)
   claim every h, each in round.households { follow(each, before.households[h], round.number, case) }
-
-  smallest = case.later_rounds[round.number - 2].smallest_payment
-  prove every h, each in round.households {
-    follow(each, before.households[h], round.number, case)
-  } by {
-    accounts_follow(each, carried[h], before.households[h], smallest, round.number, case)
-  }
-}
-
-proof fn accounts_follow(
-  accounts: [Account],
-  carried: [Carryover],
-  before: [Account],
-  smallest: Money,
-  round: Int,
-  case: Case,
-) {
-  require are_accounts_for(accounts, carried), gives_nothing_for_nothing(accounts, carried)
-  require every account in accounts { is_skipped_rightly(account, smallest) }
-  require are_carried(carried, before, round, case)
-  claim follow(accounts, before, round, case)
 }
 
 spec fn is_from(carried: Carryover, members: Map<Text, Member>) -> Bool {

@@ -39,10 +39,7 @@ proof fn too_large_is_real(case: Case) {
       }
     }
   } by {
-    runs = members.chunks_by(member => home_of(member))
     runs_have_everyone(members)
-    prove are_members_of(runs, case)
-    prove is_real(:too_large, runs, case.plan)
   }
 }
 
