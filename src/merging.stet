@@ -278,7 +278,7 @@ fn reused_ids(claims: [Claim]) -> List<Problem> {
       every each in group { key(each.tenant) == key(group[0].tenant) }
     }
 
-    if filed.any(each => key_of(each.tenant) != key_of(filed[0].tenant)) {
+    if filed[1..].any(each => key_of(each.tenant) != key_of(filed[0].tenant)) {
       problems.push(:claim_id_reused(filed[0].id))
     }
   }
@@ -313,7 +313,7 @@ fn merge_one(filed: [Claim], period: Span, edit problems: List<Problem>) -> Tena
 
   name = filed[0].tenant
   household = filed[0].household
-  if filed.first_where(each => key_of(each.household) != key_of(household)) is some(other) {
+  if filed[1..].first_where(each => key_of(each.household) != key_of(household)) is some(other) {
     problems.push(:two_households(name, household, other.household))
   }
 
