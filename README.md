@@ -133,8 +133,8 @@ These are proved of every case that's accepted. The main claims are in src/settl
 1, and in src/rounds.stet for the later rounds.
 
 - What's paid, held back and held for the court equals the fund to the cent in every round.
-- No household gets more than the cap, and everyone who still has a day in the plan gets at least
-  the minimum. Nobody is paid while a claim of theirs is contested.
+- No household's total is above the cap, and no tenant who still has a day in the plan has a total
+  below the minimum. Nobody is paid while a claim of theirs is contested.
 - Each tenant is listed once. Each claimed day in an apartment and each receipt counts once, and is
   split equally, apart from rounding.
 - Before any skipping, each total follows the steps above, or a later round's rules in NOTES.md, to
